@@ -1,0 +1,22 @@
+# Notes
+
+## Open questions
+- **Is a packet that's 20 or more behind late, or from a sender that restarted?** E1.31 takes it for
+  a restart and accepts it, but SPEC.md says that a late packet never overwrites newer levels. We
+  follow SPEC.md: a packet counts only if it's 1 to 127 ahead. So a sender that restarts its count
+  can go unheard for up to the 2.5 s timeout, as if it were silent. One byte can't tell a packet
+  that's over 128 behind from a new one, and after the timeout any number starts a new stream.
+- **Does a universe that wasn't in the exposure matter?** We say yes, since a lamp that has come on
+  spoils the frame. It has to be dark or have no sender, and its tied senders have to agree.
+- **Do tied senders get the tolerance?** We say no. They have to agree exactly.
+
+## Rules that must always hold
+1. I'm told "ready" when, and only when, the lights have matched my last exposure for the whole hold
+   time. Even a flicker starts the hold again.
+2. Only the highest-priority live senders of a universe are judged, and if they disagree, the set
+   isn't ready.
+3. A sender that has been silent past the timeout, or has said that it's stopping, has no control.
+4. A saved universe with no sender never matches, even if it was saved dark.
+5. A late or repeated packet never overwrites newer levels, even when its number wraps to zero.
+6. Once I'm told "marked", those levels are the ones to match until the next mark, even after a crash.
+7. No datagram, however malformed, stops the server.
