@@ -1,0 +1,28 @@
+// An sACN receiver that tells a camera operator when the lights match the previous exposure.
+import cli
+import net
+import tasks
+import server/listener
+import ./live { Live }
+import ./stage { Stage }
+import ./talk
+
+data Options is cli.Cli {
+  control: net.Address,  // where the operator connects, over TCP
+}
+
+// The exit code is 2 for a bad option, and 1 for any other failure.
+fn main() {
+  Options { control } = cli.read<Options>("light-hold")
+  with Live = Stage.new() {
+    has_listened = listener.serve(
+      control.host,
+      control.port,
+      talk.options,
+      port => Console.line("listening on {control.line_with_port(port)}"),
+      connection => talk.handle_connection(edit connection),
+      talk.send_goodbye,
+    )
+    if not has_listened { tasks.quit(1) }
+  }
+}

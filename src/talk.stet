@@ -1,0 +1,43 @@
+// The operator's protocol, which has a line for each command and each reply.
+import net
+import server/listener
+import ./live { Live }
+import ./stage { Status }
+
+const max_line_size = 256
+
+pub const options: listener.Options = listener.Options {
+  shutdown_timeout: 4s,
+  files_per_connection: 0,
+}
+
+type Command = status
+
+fn parse_command(line: [u8]) -> Command? { Command.from_name(try line.trim().utf8()) }
+
+fn status_line(status: Status) -> Text {
+  match status {
+    :unmarked => "unmarked\n"
+  }
+}
+
+pub fn handle_connection(edit connection: listener.Connection) {
+  loop {
+    connection.mark_idle()
+    line = connection.read_line(max_line_size)
+
+    // A bad line closes the connection, since the client may be speaking some other protocol.
+    command = parse_command(line) else return connection.send("error unknown-command\n")
+    match command {
+      :status => connection.send(status_line(Live.status()))
+    }
+  }
+}
+
+pub fn send_goodbye(socket: net.Conn, reason: listener.EndReason) {
+  match reason {
+    :full => _ = Net.write(socket, "error full\n")
+    :too_long => _ = Net.write(socket, "error unknown-command\n")
+    :draining | :idle | :stopped(_) | :closed | :aborted => {}
+  }
+}
