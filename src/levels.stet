@@ -1,0 +1,17 @@
+// The brightness of each channel in a universe.
+must not panic
+
+pub const channel_count = 512
+
+pub type Levels = [u8; channel_count]
+
+pub const dark: Levels = [0; channel_count]
+
+// The channels that a short packet leaves out are dark.
+pub fn from_slots(slots: [u8]) -> Levels {
+  require slots.size <= channel_count
+
+  var levels = dark
+  for i, slot in slots { levels[i] = slot }
+  levels
+}

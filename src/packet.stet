@@ -1,0 +1,75 @@
+// Reads ANSI E1.31 data packets. Each has a root, a framing and a DMP layer, at fixed offsets.
+must not panic
+
+import arrays
+import ./levels { Levels, channel_count }
+
+// The sizes of the preamble and the postamble, and then ACN's identifier.
+const preamble: Str = "\0\u{10}\0\0ASC-E1.17\0\0\0"
+
+const root_at = 16
+const sender_at = 22
+const framing_at = 38
+const priority_at = 108
+const sequence_at = 111
+const options_at = 112
+const universe_at = 113
+const dmp_at = 115
+const value_count_at = 123
+const start_code_at = 125
+const slots_at = 126
+
+const root_vector: [u8] = [0, 0, 0, 4]
+const framing_vector: [u8] = [0, 0, 0, 2]
+
+// "Set property", for one-byte values whose addresses start at 0 and go up by 1.
+const dmp_header: [u8] = [2, 0xa1, 0, 0, 0, 1]
+
+const layer_flags = 0x7000
+const preview_option: u8 = 0x80
+const stop_option: u8 = 0x40
+
+pub type SenderId = [u8; 16]  // E1.31 calls this the CID.
+pub type UniverseId = Int where 1 <= it <= 63_999
+pub type Priority = u8 where it <= 200
+
+pub type Content =
+  | levels(Priority, Levels)
+  | stop
+  | other  // A preview or an alternate start code, which only uses up a sequence number.
+
+pub data Packet { sender: SenderId, universe: UniverseId, sequence: u8, content: Content }
+
+// Returns none for anything but a well-formed data packet. Padding after its end is ignored.
+pub fn parse(datagram: [u8]) -> Packet? {
+  size = start_code_at + Int(try datagram.be16(value_count_at))
+  if not (slots_at <= size <= slots_at + channel_count) { return none }
+  bytes = try datagram.slice(0, size)
+  is_data_packet = bytes.starts_with(preamble)
+    and is_layer(bytes[root_at..], root_vector)
+    and is_layer(bytes[framing_at..], framing_vector)
+    and is_layer(bytes[dmp_at..], dmp_header)
+  if not is_data_packet { return none }
+
+  priority = try Priority.of(bytes[priority_at])
+  content: Content = if (bytes[options_at] & stop_option) != 0 {
+    :stop
+  } else if (bytes[options_at] & preview_option) != 0 or bytes[start_code_at] != 0 {
+    :other
+  } else {
+    :levels(priority, levels.from_slots(bytes[slots_at..]))
+  }
+
+  Packet {
+    sender: arrays.filled_by(i => bytes[sender_at + i]),
+    universe: try UniverseId.of(try bytes.be16(universe_at)),
+    sequence: bytes[sequence_at],
+    content,
+  }
+}
+
+// A layer begins with its flags and its length, which runs to the end of the packet.
+fn is_layer(layer: [u8], header: [u8]) -> Bool {
+  flags_and_length = layer.be16(0) else return false
+  flags_and_length == layer_flags + layer.size and layer[2..].starts_with(header)
+}
