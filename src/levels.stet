@@ -15,3 +15,12 @@ pub fn from_slots(slots: [u8]) -> Levels {
   for i, slot in slots { levels[i] = slot }
   levels
 }
+
+// Returns the index of the first channel that's more than `tolerance` out.
+pub fn first_difference(a: Levels, b: Levels, tolerance: u8) -> Size? {
+  for i in 0..channel_count {
+    if (Int(a[i]) - b[i]).abs() > tolerance { return i }
+  }
+
+  none
+}

@@ -2,7 +2,7 @@
 import net
 import server/listener
 import ./live { Live }
-import ./stage { Status }
+import ./stage { Obstacle, Status }
 
 const max_line_size = 256
 
@@ -15,9 +15,20 @@ type Command = status
 
 fn parse_command(line: [u8]) -> Command? { Command.from_name(try line.trim().utf8()) }
 
+fn describe(obstacle: Obstacle) -> Text {
+  match obstacle {
+    :no_senders => "no-senders"
+    :mismatch(id, :no_sender) => "no-sender universe {id}"
+    :mismatch(id, :conflict) => "conflict universe {id}"
+    :mismatch(id, :differs(channel)) => "differs universe {id} channel {channel}"
+  }
+}
+
 fn status_line(status: Status) -> Text {
   match status {
     :unmarked => "unmarked\n"
+    :waiting(exposure, obstacle) => "waiting {exposure} {describe(obstacle)}\n"
+    :ready(exposure) => "ready {exposure}\n"
   }
 }
 
@@ -29,7 +40,7 @@ pub fn handle_connection(edit connection: listener.Connection) {
     // A bad line closes the connection, since the client may be speaking some other protocol.
     command = parse_command(line) else return connection.send("error unknown-command\n")
     match command {
-      :status => connection.send(status_line(Live.status()))
+      :status => connection.send(status_line(Live.status(Clock.monotonic())))
     }
   }
 }

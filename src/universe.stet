@@ -19,6 +19,9 @@ pub type Universe {
 
 pub type Control = nobody | conflict | agreed(Levels)
 
+// Why a universe doesn't match. Channels are numbered from 1, as on a desk.
+pub type Mismatch = no_sender | conflict | differs(channel: Int)
+
 pub fn Universe.new() -> Universe { Universe {} }
 
 // Numbers wrap, so the half that come after `latest` count as newer. NOTES.md says why this isn't
@@ -48,4 +51,17 @@ pub fn Universe.control(self, at: MonotonicTime) -> Control {
   is_disputed =
     live.any(other => other.priority == leader.priority and other.levels != leader.levels)
   if is_disputed { :conflict } else { :agreed(leader.levels) }
+}
+
+// `saved` is none for a universe that wasn't in the exposure, which has to be dark or have no
+// sender.
+pub fn Universe.mismatch(self, saved: Levels?, tolerance: u8, at: MonotonicTime) -> Mismatch? {
+  match @control(at) {
+    :nobody => if saved is none { none } else { :no_sender }
+    :conflict => :conflict
+    :agreed(current) => {
+      index = try levels.first_difference(current, saved else levels.dark, tolerance)
+      :differs(index + 1)
+    }
+  }
 }

@@ -1,0 +1,72 @@
+import ./samples { at, lit, sends, stops }
+
+fn after(packets: [Packet], tolerance: u8 = 0) -> Stage {
+  var stage = Stage(tolerance)
+  for packet in packets { stage.receive(packet, at(0)) }
+  stage
+}
+
+// The packets arrive, and exposure 1 is marked, at time 0.
+fn marked_after(packets: [Packet], tolerance: u8 = 0) -> Stage {
+  var stage = after(packets, tolerance)
+  stage.adopt(Exposure { number: 1, look: stage.look(at(0)) })
+  stage
+}
+
+test "a look has the levels in control of each universe that has a sender" {
+  stage = after([
+    sends(0, 10),
+    sends(0, 20, sender: 2, priority: 150),
+    sends(0, 30, universe: 2),
+    stops(0, universe: 3),
+  ])
+  look = stage.look(at(0))
+  expect look.size == 2 and look.get(1) == lit(20) and look.get(2) == lit(30)
+}
+
+test "there's no look without a sender, or while tied senders disagree" {
+  expect after([]).look(at(0)) fails :no_senders
+  expect after([sends(0, 10)]).look(at(2501)) fails :no_senders
+  expect after([sends(0, 10), sends(0, 11, sender: 2)]).look(at(0)) fails :mismatch(1, :conflict)
+}
+
+test "a level matches if it's within the tolerance, either way" {
+  var stage = marked_after([sends(0, 10)], tolerance: 2)
+  level: u8 = each(7, 8, 12, 13, 255)
+  stage.receive(sends(1, level), at(0))
+  expected: Status = if level is 8 | 12 {
+    :ready(1)
+  } else {
+    :waiting(1, :mismatch(1, :differs(1)))
+  }
+
+  expect stage.status(at(1000)) == expected
+}
+
+test "the last channel counts too" {
+  var stage = marked_after([sends(0, 10)]), changed = lit(10)
+  changed[511] = 1
+  stage.receive(Packet { ..sends(1, 10), content: :levels(100, changed) }, at(0))
+  expect stage.status(at(1000)) == :waiting(1, :mismatch(1, :differs(512)))
+}
+
+test "tied senders that disagree aren't ready, even if both are within the tolerance" {
+  var stage = marked_after([sends(0, 10)], tolerance: 2)
+  stage.receive(sends(0, 11, sender: 2), at(0))
+  expect stage.status(at(1000)) == :waiting(1, :mismatch(1, :conflict))
+}
+
+test "a saved universe with no sender doesn't match, even if it was dark" {
+  var stage = marked_after([sends(0, 0)])
+  expect stage.status(at(2501)) == :waiting(1, :mismatch(1, :no_sender))
+  stage.receive(stops(1), at(1000))
+  expect stage.status(at(1000)) == :waiting(1, :mismatch(1, :no_sender))
+}
+
+test "a universe that wasn't saved has to be dark" {
+  var stage = marked_after([sends(0, 10)])
+  stage.receive(sends(0, 0, universe: 2), at(1000))
+  expect stage.status(at(1000)) == :ready(1)
+  stage.receive(sends(1, 5, universe: 2), at(1000))
+  expect stage.status(at(1000)) == :waiting(1, :mismatch(2, :differs(1)))
+}
