@@ -9,13 +9,14 @@ import ./talk
 
 data Options is cli.Cli {
   control: net.Address,  // where the operator connects, over TCP
+  hold: Duration = 1s,   // how long the lights have to match
   tolerance: u8 = 0,     // how far a channel may be from its saved level, out of 255
 }
 
 // The exit code is 2 for a bad option, and 1 for any other failure.
 fn main() {
-  Options { control, tolerance } = cli.read<Options>("light-hold")
-  with Live = Stage(tolerance) {
+  Options { control, hold, tolerance } = cli.read<Options>("light-hold")
+  with Live = Stage(hold, tolerance) {
     has_listened = listener.serve(
       control.host,
       control.port,

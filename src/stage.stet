@@ -12,18 +12,36 @@ pub data Exposure { number: Int, look: Look }
 
 pub type Obstacle = no_senders | mismatch(UniverseId, Mismatch)
 
-pub type Status = unmarked | waiting(exposure: Int, Obstacle) | ready(exposure: Int)
+pub type Status =
+  | unmarked
+  | waiting(exposure: Int, Obstacle)
+  | holding(exposure: Int)
+  | ready(exposure: Int)
 
 pub type Stage {
+  hold: Duration,
   tolerance: u8,
   exposure: Exposure? = none,
   universes: Map<UniverseId, Universe> = Map(),
+
+  // The hold starts no earlier than this. It covers the mismatches that `universes` no longer
+  // shows.
+  disturbed_at: MonotonicTime = MonotonicTime.distant_past(),
 }
 
-pub fn Stage.new(tolerance: u8) -> Stage { Stage { tolerance } }
+pub fn Stage.new(hold: Duration, tolerance: u8) -> Stage { Stage { hold, tolerance } }
+
+fn Stage.saved(self, id: UniverseId) -> Levels? { (try @exposure).look.get(id) }
 
 pub fn Stage.receive(edit self, packet: Packet, now: MonotonicTime) {
-  @universes.get_or_insert(packet.universe, Universe()).receive(packet, now)
+  saved = @saved(packet.universe)
+  edit universe = @universes.get_or_insert(packet.universe, Universe())
+  if universe.last_mismatch(saved, @tolerance, now) is some(at) {
+    @disturbed_at = max(@disturbed_at, at)
+  }
+
+  universe.forget_silent(now)
+  universe.receive(packet, now)
 }
 
 // Returns the current levels, for a new exposure.
@@ -41,8 +59,11 @@ pub fn Stage.look(self, now: MonotonicTime) -> Look fails Obstacle {
   look
 }
 
-// Makes `exposure` the one to match.
-pub fn Stage.adopt(edit self, exposure: Exposure) { @exposure = exposure }
+// Makes `exposure` the one to match, and starts its hold.
+pub fn Stage.adopt(edit self, exposure: Exposure, now: MonotonicTime) {
+  @exposure = exposure
+  @disturbed_at = now
+}
 
 fn Stage.obstacle(self, look: Look, now: MonotonicTime) -> Obstacle? {
   for id, _ in look {
@@ -56,8 +77,17 @@ fn Stage.obstacle(self, look: Look, now: MonotonicTime) -> Obstacle? {
   none
 }
 
+fn Stage.hold_start(self, now: MonotonicTime) -> MonotonicTime {
+  var start = @disturbed_at
+  for id, universe in @universes {
+    if universe.last_mismatch(@saved(id), @tolerance, now) is some(at) { start = max(start, at) }
+  }
+
+  start
+}
+
 pub fn Stage.status(self, now: MonotonicTime) -> Status {
   exposure = @exposure else return :unmarked
   if @obstacle(exposure.look, now) is some(obstacle) { return :waiting(exposure.number, obstacle) }
-  :ready(exposure.number)
+  if now - @hold_start(now) < @hold { :holding(exposure.number) } else { :ready(exposure.number) }
 }

@@ -1,15 +1,15 @@
 import ./samples { at, lit, sends, stops }
 
 fn after(packets: [Packet], tolerance: u8 = 0) -> Stage {
-  var stage = Stage(tolerance)
+  var stage = Stage(1s, tolerance)
   for packet in packets { stage.receive(packet, at(0)) }
   stage
 }
 
-// The packets arrive, and exposure 1 is marked, at time 0.
+// The packets arrive, and exposure 1 is marked, at time 0. The hold is a second.
 fn marked_after(packets: [Packet], tolerance: u8 = 0) -> Stage {
   var stage = after(packets, tolerance)
-  stage.adopt(Exposure { number: 1, look: stage.look(at(0)) })
+  stage.adopt(Exposure { number: 1, look: stage.look(at(0)) }, at(0))
   stage
 }
 
@@ -69,4 +69,47 @@ test "a universe that wasn't saved has to be dark" {
   expect stage.status(at(1000)) == :ready(1)
   stage.receive(sends(1, 5, universe: 2), at(1000))
   expect stage.status(at(1000)) == :waiting(1, :mismatch(2, :differs(1)))
+}
+
+test "the hold starts at the mark" {
+  var stage = marked_after([sends(0, 10)])
+  expect stage.status(at(999)) == :holding(1) and stage.status(at(1000)) == :ready(1)
+  stage.adopt(Exposure { number: 2, look: stage.look(at(1200)) }, at(1200))
+  expect stage.status(at(2199)) == :holding(2) and stage.status(at(2200)) == :ready(2)
+}
+
+test "a flicker that takes no time starts the hold again" {
+  var stage = marked_after([sends(0, 10)])
+  stage.receive(each(sends(1, 11), stops(1)), at(900))
+  stage.receive(sends(2, 10), at(900))
+  expect stage.status(at(1899)) == :holding(1) and stage.status(at(1900)) == :ready(1)
+}
+
+test "a packet that doesn't change the lights leaves the hold alone" {
+  var stage = marked_after([sends(0, 10)])
+  stage.receive(
+    each(sends(1, 10), sends(0, 99), sends(255, 99), sends(0, 99, sender: 2, priority: 99)),
+    at(900),
+  )
+  expect stage.status(at(1000)) == :ready(1)
+}
+
+test "a dropout starts the hold again, though nobody asked meanwhile" {
+  var stage = marked_after([sends(0, 10)])
+  stage.receive(sends(1, 10), at(2501))
+  expect stage.status(at(3500)) == :holding(1) and stage.status(at(3501)) == :ready(1)
+}
+
+test "when a wrong sender times out, the hold starts at its timeout" {
+  var stage = marked_after([sends(0, 10)])
+  stage.receive(sends(0, 99, sender: 2, priority: each(100, 150)), at(100))
+  stage.receive(sends(1, 10), at(2000))
+  if each(false, true) { stage.receive(sends(2, 10), at(3000)) }
+  expect stage.status(at(3599)) == :holding(1) and stage.status(at(3600)) == :ready(1)
+}
+
+test "a backup with the same levels takes over without a break" {
+  var stage = marked_after([sends(0, 10)])
+  stage.receive(sends(0, 10, sender: 2, priority: 50), at(2000))
+  expect stage.status(at(2501)) == :ready(1)
 }

@@ -28,6 +28,7 @@ fn status_line(status: Status) -> Text {
   match status {
     :unmarked => "unmarked\n"
     :waiting(exposure, obstacle) => "waiting {exposure} {describe(obstacle)}\n"
+    :holding(exposure) => "holding {exposure}\n"
     :ready(exposure) => "ready {exposure}\n"
   }
 }

@@ -65,3 +65,27 @@ pub fn Universe.mismatch(self, saved: Levels?, tolerance: u8, at: MonotonicTime)
     }
   }
 }
+
+// Returns the latest time up to `now` at which the universe didn't match, if there's been one since
+// its last packet. Between packets, only a timeout can end a mismatch.
+pub fn Universe.last_mismatch(
+  self,
+  saved: Levels?,
+  tolerance: u8,
+  now: MonotonicTime,
+) -> MonotonicTime? {
+  if @mismatch(saved, tolerance, now) is not none { return now }
+
+  var latest: MonotonicTime? = none
+  for _, output in @outputs {
+    at = output.live_until
+    if at < now and @mismatch(saved, tolerance, at) is not none { latest = max(at, latest else at) }
+  }
+
+  latest
+}
+
+pub fn Universe.forget_silent(edit self, now: MonotonicTime) {
+  @streams.retain((_, stream) => now <= stream.live_until)
+  @outputs.retain((_, output) => now <= output.live_until)
+}
