@@ -3,14 +3,18 @@ must not panic
 
 import ./levels { Levels }
 import ./packet { Packet, UniverseId }
-import ./universe { Mismatch, Universe }
+import ./universe { Mismatch, Universe, timeout }
+
+// Anyone can send a datagram, so these bound the memory that senders can take.
+const max_universes = 1024
+const max_senders = 16  // in each universe
 
 // The levels of every universe that has a sender.
 pub type Look = Map<UniverseId, Levels>
 
 pub data Exposure { number: Int, look: Look }
 
-pub type Obstacle = no_senders | mismatch(UniverseId, Mismatch)
+pub type Obstacle = no_senders | overloaded | mismatch(UniverseId, Mismatch)
 
 pub type Status =
   | unmarked
@@ -27,25 +31,51 @@ pub type Stage {
   // The hold starts no earlier than this. It covers the mismatches that `universes` no longer
   // shows.
   disturbed_at: MonotonicTime = MonotonicTime.distant_past(),
+
+  // Until this time, a sender that there was no room for may have control.
+  overloaded_until: MonotonicTime = MonotonicTime.distant_past(),
 }
 
 pub fn Stage.new(hold: Duration, tolerance: u8) -> Stage { Stage { hold, tolerance } }
 
 fn Stage.saved(self, id: UniverseId) -> Levels? { (try @exposure).look.get(id) }
 
-pub fn Stage.receive(edit self, packet: Packet, now: MonotonicTime) {
-  saved = @saved(packet.universe)
-  edit universe = @universes.get_or_insert(packet.universe, Universe())
+fn Stage.has_room_for(self, packet: Packet) -> Bool {
+  universe = @universes.get(packet.universe) else return @universes.size < max_universes
+  universe.streams.has(packet.sender) or universe.streams.size < max_senders
+}
+
+// Notes a universe's last mismatch, and then forgets the silent senders that it depended on.
+fn Stage.catch_up(edit self, id: UniverseId, now: MonotonicTime) {
+  saved = @saved(id)
+  edit universe = @universes.get_or_insert(id, Universe())
   if universe.last_mismatch(saved, @tolerance, now) is some(at) {
     @disturbed_at = max(@disturbed_at, at)
   }
 
   universe.forget_silent(now)
-  universe.receive(packet, now)
+}
+
+pub fn Stage.receive(edit self, packet: Packet, now: MonotonicTime) {
+  if not @has_room_for(packet) {
+    @overloaded_until = now + timeout
+    return
+  }
+
+  @catch_up(packet.universe, now)
+  @universes.get_or_insert(packet.universe, Universe()).receive(packet, now)
+}
+
+// Frees the room that silent senders and their universes take.
+pub fn Stage.forget_silent(edit self, now: MonotonicTime) {
+  for id in @universes.keys() { @catch_up(id, now) }
+  @universes.retain((_, universe) => not universe.is_empty())
 }
 
 // Returns the current levels, for a new exposure.
 pub fn Stage.look(self, now: MonotonicTime) -> Look fails Obstacle {
+  if now <= @overloaded_until { fail :overloaded }
+
   var look: Look = Map()
   for id, universe in @universes {
     match universe.control(now) {
@@ -66,6 +96,7 @@ pub fn Stage.adopt(edit self, exposure: Exposure, now: MonotonicTime) {
 }
 
 fn Stage.obstacle(self, look: Look, now: MonotonicTime) -> Obstacle? {
+  if now <= @overloaded_until { return :overloaded }
   for id, _ in look {
     if not @universes.has(id) { return :mismatch(id, :no_sender) }
   }
@@ -78,7 +109,7 @@ fn Stage.obstacle(self, look: Look, now: MonotonicTime) -> Obstacle? {
 }
 
 fn Stage.hold_start(self, now: MonotonicTime) -> MonotonicTime {
-  var start = @disturbed_at
+  var start = max(@disturbed_at, @overloaded_until)
   for id, universe in @universes {
     if universe.last_mismatch(@saved(id), @tolerance, now) is some(at) { start = max(start, at) }
   }

@@ -113,3 +113,33 @@ test "a backup with the same levels takes over without a break" {
   stage.receive(sends(0, 10, sender: 2, priority: 50), at(2000))
   expect stage.status(at(2501)) == :ready(1)
 }
+
+test "a sender that there's no room for holds up the set until it would have timed out" {
+  var stage = marked_after(List.filled_by(max_senders, i => sends(0, 10, sender: u8(i))))
+  expect stage.status(at(1000)) == :ready(1)
+
+  stage.receive(sends(0, 99, sender: 200, priority: 200), at(1000))
+  stage.receive(sends(1, 10), at(2400))
+  expect stage.status(at(3500)) == :waiting(1, :overloaded)
+  expect stage.look(at(3500)) fails :overloaded
+  expect stage.status(at(4499)) == :holding(1) and stage.status(at(4500)) == :ready(1)
+}
+
+test "silent universes make room for new ones" {
+  var stage = after(List.filled_by(max_universes, i => sends(0, 10, universe: i + 1)))
+  expect stage.look(at(0)).size == max_universes
+  stage.receive(sends(0, 10, universe: 5000), at(0))
+  expect stage.look(at(0)) fails :overloaded
+
+  stage.forget_silent(at(2501))
+  stage.receive(sends(1, 10, universe: 5000), at(2501))
+  expect stage.look(at(2501)).keys() == [5000]
+}
+
+test "forgetting a universe doesn't forget that it was lit" {
+  var stage = marked_after([sends(0, 10)])
+  stage.receive(sends(0, 5, universe: 2), at(0))
+  stage.receive(sends(1, 10), at(2000))
+  stage.forget_silent(at(2600))
+  expect stage.status(at(3499)) == :holding(1) and stage.status(at(3500)) == :ready(1)
+}

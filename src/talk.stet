@@ -18,6 +18,7 @@ fn parse_command(line: [u8]) -> Command? { Command.from_name(try line.trim().utf
 fn describe(obstacle: Obstacle) -> Text {
   match obstacle {
     :no_senders => "no-senders"
+    :overloaded => "overloaded"
     :mismatch(id, :no_sender) => "no-sender universe {id}"
     :mismatch(id, :conflict) => "conflict universe {id}"
     :mismatch(id, :differs(channel)) => "differs universe {id} channel {channel}"

@@ -24,6 +24,8 @@ pub type Mismatch = no_sender | conflict | differs(channel: Int)
 
 pub fn Universe.new() -> Universe { Universe {} }
 
+pub fn Universe.is_empty(self) -> Bool { @streams.is_empty() and @outputs.is_empty() }
+
 // Numbers wrap, so the half that come after `latest` count as newer. NOTES.md says why this isn't
 // E1.31's window of 20.
 fn is_newer(sequence: u8, latest: u8) -> Bool { 1 <= sequence -% latest <= 127 }
