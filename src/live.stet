@@ -1,4 +1,67 @@
-// The one Stage that the server's tasks share.
-import ./stage { Stage }
+// Connects the one Stage that the server's tasks share to the network, the clock and the disk.
+import net
+import tasks
+import ./packet
+import ./saved { database }
+import ./stage { Stage, Status }
+import ./universe
 
-pub shared port Live = Stage { status }
+const max_datagram_size = 1500  // A data packet has at most 638 bytes, but may be padded.
+const tick = 20ms               // about one DMX frame
+
+// A panic in one of these would end the server, so stage.stet is proved to have none.
+pub shared port Live = Stage { receive, forget_silent, look, adopt, exposure_number, status }
+
+// Returns a Stage with the exposure from the last run. Its hold doesn't start until every live
+// sender has had time to be heard, since the first one may not be the one in control.
+pub fn restore(hold: Duration, tolerance: u8) -> Stage {
+  var stage = Stage(hold, tolerance)
+  if database.state().exposure is some(exposure) {
+    stage.adopt(exposure, Clock.monotonic() + universe.timeout)
+  }
+
+  stage
+}
+
+fn adopt_latest_exposure() {
+  if database.state().exposure is some(exposure) and exposure.number != Live.exposure_number() {
+    Live.adopt(exposure, Clock.monotonic())
+  }
+}
+
+// Saves the current levels as the next exposure, and returns its number.
+pub fn mark() -> Int {
+  number = saved.save_exposure(Live.look(Clock.monotonic()))
+  adopt_latest_exposure()
+  number
+}
+
+pub fn status() -> Status {
+  adopt_latest_exposure()  // A mark can be saved even though its own task failed or was stopped.
+  Live.status(Clock.monotonic())
+}
+
+fn receive_packets(socket: net.Socket) {
+  var datagram = List<u8>()
+  loop {
+    datagram.clear()
+    match Udp.receive(socket, edit datagram, max_datagram_size) {
+      :ok(_, _) => if packet.parse(datagram) is some(received) {
+        Live.receive(received, Clock.monotonic())
+      }
+      :refused | :timed_out => {}
+      :canceled => return
+      :closed | :malformed => {
+        Log.line("the sACN socket failed")
+        tasks.quit(1)
+      }
+    }
+  }
+}
+
+fn keep_time() {
+  while tasks.sleep(tick) is :woke { Live.forget_silent(Clock.monotonic()) }
+}
+
+// Keeps the Stage up to date until it's canceled.
+pub fn run(socket: net.Socket) { tasks.cancel_when(() => receive_packets(socket), keep_time) }

@@ -3,28 +3,41 @@ import cli
 import net
 import tasks
 import server/listener
+import server/saved_state
 import ./live { Live }
-import ./stage { Stage }
+import ./saved { database }
 import ./talk
 
 data Options is cli.Cli {
+  sacn: net.Address,     // where lighting data arrives, over UDP (the standard port is 5568)
   control: net.Address,  // where the operator connects, over TCP
   hold: Duration = 1s,   // how long the lights have to match
   tolerance: u8 = 0,     // how far a channel may be from its saved level, out of 255
+  data: cli.File?,       // the folder that keeps the latest exposure (data by default)
 }
 
-// The exit code is 2 for a bad option, and 1 for any other failure.
+fn serve(sacn: net.Address, control: net.Address) {
+  socket = net.listen_udp(sacn.host, sacn.port)
+  has_listened = listener.serve(
+    control.host,
+    control.port,
+    talk.options,
+    port => Console.line("listening on {control.line_with_port(port)}, with sACN on {sacn}"),
+    connection => talk.handle_connection(edit connection),
+    talk.send_goodbye,
+    background: () => live.run(socket),
+  )
+  if not has_listened { tasks.quit(1) }
+}
+
+// The exit code is 2 for a bad option, 3 if the data is in use, 4 if it's damaged, and 1 for any
+// other failure.
 fn main() {
-  Options { control, hold, tolerance } = cli.read<Options>("light-hold")
-  with Live = Stage(hold, tolerance) {
-    has_listened = listener.serve(
-      control.host,
-      control.port,
-      talk.options,
-      port => Console.line("listening on {control.line_with_port(port)}"),
-      connection => talk.handle_connection(edit connection),
-      talk.send_goodbye,
-    )
-    if not has_listened { tasks.quit(1) }
+  options = cli.read<Options>("light-hold")
+  folder: Path = options.data?.path() else "data"
+  with saved_state.Store = database.open_in(folder) {
+    with Live = live.restore(options.hold, options.tolerance) {
+      database.upkeep().run(() => serve(options.sacn, options.control))
+    }
   }
 }

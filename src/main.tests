@@ -1,11 +1,26 @@
 // These tests run the real main on a simulated network and clock.
-import server/scenarios { checkpoint, send_sigterm, write_bytes }
+import tasks
+import server/scenarios {
+  checkpoint, close, power_loss, send_sigterm, set_disk_fault, start, udp_connect_to, wait,
+  write_bytes,
+}
+import ./wire { datagram }
 
 with scenarios
 
 fn with_server(scenario: fn()) {
-  scenarios.run(main, settings: ["--control", "127.0.0.1:8090"], scenario)
+  settings = [
+    "--sacn", "127.0.0.1:5568", "--control", "127.0.0.1:8090", "--hold", "500ms", "--tolerance",
+    "1",
+  ]
+  scenarios.run(main, settings: settings, () => {
+    udp_connect_to("desk", 5568)
+    scenario()
+  })
 }
+
+// Takes a millisecond. A receiver never replies to a datagram.
+fn transmit(bytes: [u8]) { expect write_bytes("desk", bytes, 1ms).bytes().is_empty() }
 
 // Sends a command on the named connection, and returns 100 ms after its reply.
 fn ask(command: Str, connection: Str = "operator") -> Text {
@@ -14,6 +29,110 @@ fn ask(command: Str, connection: Str = "operator") -> Text {
 
 test "a new server has no exposure" {
   with_server(() => { expect ask("status") == "unmarked\n" })
+}
+
+test "the set is ready once the lights have come back and held" {
+  with_server(() => {
+    transmit(datagram(254, [200, 50]))
+    expect ask("mark") == "marked 1\n"
+    transmit(datagram(255, [200, 52]))
+    expect ask("status") == "waiting 1 differs universe 1 channel 2\n"
+
+    transmit(datagram(0, [200, 51]))
+    transmit(datagram(255, [200, 52]))
+    expect ask("status") == "holding 1\n"
+    wait(400ms)
+    expect ask("status") == "ready 1\n"
+    wait(2s)
+    expect ask("status") == "waiting 1 no-sender universe 1\n"
+  })
+}
+
+test "a mark that's refused leaves the last exposure in place" {
+  with_server(() => {
+    expect ask("mark") == "refused no-senders\n"
+    transmit(datagram(0, [10]))
+    expect ask("mark") == "marked 1\n"
+    transmit(datagram(0, [20], sender: 2))
+    expect ask("mark") == "refused conflict universe 1\n"
+    transmit(datagram(1, [20], sender: 2, options: wire.stopping))
+    expect ask("status") == "holding 1\n"
+
+    for sender in 3..=17 { transmit(datagram(0, [10], sender: u8(sender))) }
+    expect ask("mark") == "refused overloaded\n"
+  })
+}
+
+test "datagrams that aren't data packets are ignored" {
+  with_server(() => {
+    transmit(datagram(0, [10]))
+    expect ask("mark") == "marked 1\n"
+    transmit("hello")
+    transmit(datagram(1, [99, 99])[..127])
+    transmit(datagram(1, [99; 2000]))
+    expect ask("status") == "holding 1\n"
+    transmit(datagram(1, [99]))
+    expect ask("status") == "waiting 1 differs universe 1 channel 1\n"
+  })
+}
+
+test "after a power loss the exposure is kept, and the hold waits for every sender to be heard" {
+  with_server(() => {
+    transmit(datagram(0, [10]))
+    expect ask("mark") == "marked 1\n"
+    power_loss()
+    start([])
+    close("operator")
+    expect ask("status") == "waiting 1 no-sender universe 1\n"
+    for sequence in 1..=3 {
+      transmit(datagram(u8(sequence), [10]))
+      expect ask("status") == "holding 1\n"
+      wait(1s)
+    }
+
+    expect ask("status") == "ready 1\n"
+    expect ask("mark") == "marked 2\n"
+  })
+}
+
+test "whatever fails during a mark, the exposure is the old one or the new one, and the new one if that was confirmed" {
+  with_server(() => {
+    transmit(datagram(0, [10]))
+    expect ask("mark") == "marked 1\n"
+    transmit(datagram(1, [20]))
+    reply = simulate(() => ask("mark"))
+
+    power_loss()
+    start([])
+    transmit(datagram(2, [20]))
+    status = ask("status", "later")
+    if status != "holding 2\n" {
+      expect status == "waiting 1 differs universe 1 channel 1\n" and reply != "marked 2\n"
+    } else {
+      expect reply != "error not-saved\n"
+    }
+  })
+}
+
+test "a mark saves the levels from when it was asked for, though the disk is slow" {
+  with_server(() => {
+    transmit(datagram(0, [10]))
+    set_disk_fault(:slow(500ms))
+    expect write_bytes("operator", "mark\n", 10ms).bytes().is_empty()
+    transmit(datagram(1, [20]))
+    expect write_bytes("operator", "", 2s).bytes() == "marked 1\n"
+    expect ask("status") == "waiting 1 differs universe 1 channel 1\n"
+  })
+}
+
+test "operators who mark at once each get their own number" {
+  with_server(() => {
+    transmit(datagram(0, [10]))
+    replies = simulate(only: [], () => tasks.map_index(3, i => ask("mark", "operator-{i}")))
+    expect replies.sorted() == ["marked 1\n", "marked 2\n", "marked 3\n"]
+    transmit(datagram(1, [20]))
+    expect ask("status") == "waiting 3 differs universe 1 channel 1\n"
+  })
 }
 
 test "a line that isn't a command closes the connection" {

@@ -89,10 +89,12 @@ pub fn Stage.look(self, now: MonotonicTime) -> Look fails Obstacle {
   look
 }
 
-// Makes `exposure` the one to match, and starts its hold.
-pub fn Stage.adopt(edit self, exposure: Exposure, now: MonotonicTime) {
+pub fn Stage.exposure_number(self) -> Int? { @exposure?.number }
+
+// Makes `exposure` the one to match, with a hold that starts no earlier than `from`.
+pub fn Stage.adopt(edit self, exposure: Exposure, from: MonotonicTime) {
   @exposure = exposure
-  @disturbed_at = now
+  @disturbed_at = from
 }
 
 fn Stage.obstacle(self, look: Look, now: MonotonicTime) -> Obstacle? {

@@ -1,7 +1,8 @@
 // The operator's protocol, which has a line for each command and each reply.
+import error
 import net
 import server/listener
-import ./live { Live }
+import ./live
 import ./stage { Obstacle, Status }
 
 const max_line_size = 256
@@ -11,7 +12,7 @@ pub const options: listener.Options = listener.Options {
   files_per_connection: 0,
 }
 
-type Command = status
+type Command = mark | status
 
 fn parse_command(line: [u8]) -> Command? { Command.from_name(try line.trim().utf8()) }
 
@@ -34,6 +35,20 @@ fn status_line(status: Status) -> Text {
   }
 }
 
+fn reply_to_mark() -> Text {
+  number = live.mark() catch e {
+    return match e {
+      Obstacle(obstacle) => "refused {describe(obstacle)}\n"
+      error.Error(cause) => {
+        Log.line("couldn't save an exposure: {cause}")
+        if cause.had_no_effect() { "error not-saved\n" } else { "error maybe-saved\n" }
+      }
+    }
+  }
+
+  "marked {number}\n"
+}
+
 pub fn handle_connection(edit connection: listener.Connection) {
   loop {
     connection.mark_idle()
@@ -42,7 +57,8 @@ pub fn handle_connection(edit connection: listener.Connection) {
     // A bad line closes the connection, since the client may be speaking some other protocol.
     command = parse_command(line) else return connection.send("error unknown-command\n")
     match command {
-      :status => connection.send(status_line(Live.status(Clock.monotonic())))
+      :mark => connection.send(reply_to_mark())
+      :status => connection.send(status_line(live.status()))
     }
   }
 }
