@@ -12,6 +12,21 @@ const tick = 20ms               // about one DMX frame
 // A panic in one of these would end the server, so stage.stet is proved to have none.
 pub shared port Live = Stage { receive, forget_silent, look, adopt, exposure_number, status }
 
+// The status as it was last worked out, so that each watcher doesn't have to work it out again.
+pub type Notice { status: Status = :unmarked }
+pub shared port Posted = Notice { post, latest }
+pub const status_changed = tasks.Notify.new()
+
+pub fn Notice.new() -> Notice { Notice {} }
+
+pub fn Notice.latest(self) -> Status { @status }
+
+pub fn Notice.post(edit self, status: Status) {
+  if status == @status { return }
+  @status = status
+  status_changed.wake_all()
+}
+
 // Returns a Stage with the exposure from the last run. Its hold doesn't start until every live
 // sender has had time to be heard, since the first one may not be the one in control.
 pub fn restore(hold: Duration, tolerance: u8) -> Stage {
@@ -23,22 +38,24 @@ pub fn restore(hold: Duration, tolerance: u8) -> Stage {
   stage
 }
 
-fn adopt_latest_exposure() {
+// Works out the status, and tells the watchers if it has changed.
+pub fn refresh() -> Status {
+  // The store decides which exposure is the latest, since a mark can be saved even though its own
+  // task failed or was stopped.
   if database.state().exposure is some(exposure) and exposure.number != Live.exposure_number() {
     Live.adopt(exposure, Clock.monotonic())
   }
+
+  status = Live.status(Clock.monotonic())
+  Posted.post(status)
+  status
 }
 
 // Saves the current levels as the next exposure, and returns its number.
 pub fn mark() -> Int {
   number = saved.save_exposure(Live.look(Clock.monotonic()))
-  adopt_latest_exposure()
+  _ = refresh()  // so that no watcher hears about the old exposure after the reply
   number
-}
-
-pub fn status() -> Status {
-  adopt_latest_exposure()  // A mark can be saved even though its own task failed or was stopped.
-  Live.status(Clock.monotonic())
 }
 
 fn receive_packets(socket: net.Socket) {
@@ -60,7 +77,10 @@ fn receive_packets(socket: net.Socket) {
 }
 
 fn keep_time() {
-  while tasks.sleep(tick) is :woke { Live.forget_silent(Clock.monotonic()) }
+  while tasks.sleep(tick) is :woke {
+    Live.forget_silent(Clock.monotonic())
+    _ = refresh()
+  }
 }
 
 // Keeps the Stage up to date until it's canceled.

@@ -4,7 +4,7 @@ import net
 import tasks
 import server/listener
 import server/saved_state
-import ./live { Live }
+import ./live { Live, Posted }
 import ./saved { database }
 import ./talk
 
@@ -36,7 +36,7 @@ fn main() {
   options = cli.read<Options>("light-hold")
   folder: Path = options.data?.path() else "data"
   with saved_state.Store = database.open_in(folder) {
-    with Live = live.restore(options.hold, options.tolerance) {
+    with Live = live.restore(options.hold, options.tolerance), Posted = live.Notice() {
       database.upkeep().run(() => serve(options.sacn, options.control))
     }
   }

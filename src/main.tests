@@ -27,6 +27,11 @@ fn ask(command: Str, connection: Str = "operator") -> Text {
   write_bytes(connection, "{command}\n", 5s).bytes().utf8_lossy()
 }
 
+// Returns what a watcher is sent within the time limit.
+fn hear(limit: Duration, connection: Str = "camera") -> Text {
+  write_bytes(connection, "", limit).bytes().utf8_lossy()
+}
+
 test "a new server has no exposure" {
   with_server(() => { expect ask("status") == "unmarked\n" })
 }
@@ -135,6 +140,35 @@ test "operators who mark at once each get their own number" {
   })
 }
 
+test "a watcher is told of each change, even one that no packet causes" {
+  with_server(() => {
+    expect ask("watch", "camera") == "unmarked\n"
+    transmit(datagram(0, [10]))
+    expect ask("mark") == "marked 1\n"
+    expect hear(50ms) == "holding 1\n"
+    transmit(datagram(1, [20]))
+    expect hear(50ms) == "waiting 1 differs universe 1 channel 1\n"
+
+    transmit(datagram(2, [10]))
+    expect hear(50ms) == "holding 1\n"
+    expect hear(350ms) == ""
+    expect hear(100ms) == "ready 1\n"
+    expect hear(1800ms) == ""
+    expect hear(200ms) == "waiting 1 no-sender universe 1\n"
+  })
+}
+
+test "a watcher can mark on the same connection, however long it has been quiet" {
+  with_server(() => {
+    expect ask("watch") == "unmarked\n"
+    wait(2h)
+    transmit(datagram(0, [10]))
+    expect ask("mark") == "marked 1\nholding 1\n"
+    expect ask("status") == "holding 1\n"
+    expect hear(1s, "operator") == "ready 1\n"
+  })
+}
+
 test "a line that isn't a command closes the connection" {
   with_server(() => {
     reply = write_bytes("operator", "{each("shoot", "", "x".repeat(300))}\nstatus\n", 1s)
@@ -145,7 +179,7 @@ test "a line that isn't a command closes the connection" {
 
 test "a shutdown doesn't wait for an idle operator" {
   with_server(() => {
-    _ = ask("status")
+    _ = ask(each("status", "watch"))
     since = checkpoint()
     send_sigterm()
     expect since.exit_codes() == [0] and checkpoint().at - since.at < 1000

@@ -2,17 +2,18 @@
 import error
 import net
 import server/listener
-import ./live
+import ./live { Posted }
 import ./stage { Obstacle, Status }
 
 const max_line_size = 256
 
 pub const options: listener.Options = listener.Options {
   shutdown_timeout: 4s,
+  read_timeout: 60s,
   files_per_connection: 0,
 }
 
-type Command = mark | status
+type Command = mark | status | watch
 
 fn parse_command(line: [u8]) -> Command? { Command.from_name(try line.trim().utf8()) }
 
@@ -50,18 +51,36 @@ fn reply_to_mark() -> Text {
 }
 
 pub fn handle_connection(edit connection: listener.Connection) {
+  var watched: Status? = none  // For a client that's watching, the last status that it was sent.
   loop {
+    if is_outdated(watched) {
+      status = Posted.latest()
+      watched = status
+      connection.send(status_line(status))
+    }
+
     connection.mark_idle()
-    line = connection.read_line(max_line_size)
+    line = connection.read_line_or(max_line_size, live.status_changed, () => is_outdated(watched))
+      else continue
 
     // A bad line closes the connection, since the client may be speaking some other protocol.
     command = parse_command(line) else return connection.send("error unknown-command\n")
+    connection.idle_timeout = forever  // An animator can take hours over one frame.
     match command {
-      :mark => connection.send(reply_to_mark())
-      :status => connection.send(status_line(live.status()))
+      :mark => {
+        connection.flush()  // Earlier replies shouldn't wait for the disk.
+        connection.send(reply_to_mark())
+      }
+      :status | :watch => {
+        status = live.refresh()
+        if command is :watch or watched is not none { watched = status }
+        connection.send(status_line(status))
+      }
     }
   }
 }
+
+fn is_outdated(watched: Status?) -> Bool { watched is some(status) and status != Posted.latest() }
 
 pub fn send_goodbye(socket: net.Conn, reason: listener.EndReason) {
   match reason {
