@@ -1,0 +1,92 @@
+// Runs the built server on real sockets, with as many universes and senders as it has room for.
+import codec
+import exec
+import net
+import settings
+import tasks
+
+const universes = 1024
+const senders = 16
+
+// A full data packet, with every channel at `level`.
+fn datagram(sender: Int, universe: Int, sequence: u8, level: u8) -> List<u8> {
+  var bytes = hex("001000004153432d45312e3137000000726e00000004")
+  bytes.grow_by(16, u8(sender))
+  bytes.extend(hex("725800000002"))
+  bytes.grow_by(64, 0)
+  bytes.extend([100, 0, 0, sequence, 0])
+  bytes.put_be16(u16(universe))
+  bytes.extend(hex("720b02a100000001020100"))
+  bytes.grow_by(512, level)
+  bytes
+}
+
+fn hex(digits: Str) -> List<u8> { codec.from_hex(digits) else panic("that isn't hex") }
+
+type Rig { desk: net.Socket, operator: net.Conn, sequence: u8 = 254 }
+
+fn Rig.new(port: net.Port) -> Rig {
+  :ok(desk) = Udp.connect("127.0.0.1", port) else panic("there's no UDP socket")
+  Rig { desk, operator: net.connect("127.0.0.1", port) }
+}
+
+fn Rig.ask(self, command: Str) -> Text {
+  @operator.add("{command}\n".bytes)
+  (@operator.next() else panic("the server hung up")).utf8_lossy()
+}
+
+// Every sender sends to every universe, with pauses so that the server's socket doesn't overflow.
+fn Rig.send_frame(edit self, level: u8) {
+  for universe in 1..=universes {
+    for sender in 0..senders {
+      if Udp.write(@desk, datagram(sender, universe, @sequence, level)) is not :sent {
+        panic("a datagram wasn't sent")
+      }
+    }
+
+    if universe % 4 == 0 { _ = tasks.sleep(1ms) }
+  }
+
+  @sequence +%= 1
+}
+
+// Datagrams can be lost, so this keeps sending as a desk does.
+fn Rig.send_until(edit self, level: u8, expected: Str) {
+  for _ in 0..30 {
+    @send_frame(level)
+    if @ask("status") == expected { return }
+  }
+
+  Log.line("expected {expected}, but got {@ask("status")}")
+  panic("the status was wrong")
+}
+
+fn start_server(port: net.Port) -> exec.Child {
+  program = Env.get("PROGRAM") else panic("PROGRAM isn't set")
+  address = "127.0.0.1:{port}"
+  command = exec.any_program(program, ["--sacn", address, "--control", address, "--hold", "200ms"])
+  :started(server) = exec.start(command, exec.Start { output: :pipe, error: :inherit })
+    else panic("the server didn't start")
+  if Exec.stream(server, :output)?.next() is none { panic("the server didn't listen") }
+  server
+}
+
+fn stop_server(take server: exec.Child) {
+  if exec.stop(server, :term, 10s) is not :exited(0) { panic("the server didn't stop cleanly") }
+}
+
+fn main() {
+  port = settings.port("PORT") else panic("PORT isn't set")
+  first = start_server(port)
+  var rig = Rig(port)
+  for _ in 0..3 { rig.send_frame(200) }
+  if rig.ask("mark") != "marked 1\n" { panic("the mark failed") }
+  rig.send_until(201, "waiting 1 differs universe 1 channel 1\n")
+  rig.send_until(200, "ready 1\n")
+  stop_server(first)
+
+  second = start_server(port)
+  rig = Rig(port)
+  rig.send_until(200, "ready 1\n")
+  stop_server(second)
+}
