@@ -16,8 +16,14 @@ pub fn from_slots(slots: [u8]) -> Levels {
   levels
 }
 
+pub spec fn are_within(a: Levels, b: Levels, tolerance: u8) -> Bool {
+  every i in 0..channel_count { a[i] <= b[i] + tolerance and b[i] <= a[i] + tolerance }
+}
+
 // Returns the index of the first channel that's more than `tolerance` out.
 pub fn first_difference(a: Levels, b: Levels, tolerance: u8) -> Size? {
+  claim (result is none) == are_within(a, b, tolerance)
+
   for i in 0..channel_count {
     if (Int(a[i]) - b[i]).abs() > tolerance { return i }
   }
