@@ -40,6 +40,27 @@ pub fn Stage.new(hold: Duration, tolerance: u8) -> Stage { Stage { hold, toleran
 
 fn Stage.saved(self, id: UniverseId) -> Levels? { (try @exposure).look.get(id) }
 
+spec fn Stage.universe_matches(self, id: UniverseId, at: MonotonicTime) -> Bool {
+  match @universes.get(id) {
+    some(universe) => universe.matches(@saved(id), @tolerance, at)
+    none => @saved(id) is none
+  }
+}
+
+// Whether the hold has to start at `at` or later, on account of this universe. No packet makes this
+// false for a time that has passed, and `status` obeys it, so no mismatch is ever overlooked.
+spec fn Stage.is_disturbed(self, id: UniverseId, at: MonotonicTime) -> Bool {
+  at <= @disturbed_at or not @universe_matches(id, at)
+}
+
+spec fn Stage.remembers(self, before: Stage, now: MonotonicTime) -> Bool {
+  every id: UniverseId {
+    every at: MonotonicTime {
+      if at <= now and before.is_disturbed(id, at) { @is_disturbed(id, at) }
+    }
+  }
+}
+
 fn Stage.has_room_for(self, packet: Packet) -> Bool {
   universe = @universes.get(packet.universe) else return @universes.size < max_universes
   universe.streams.has(packet.sender) or universe.streams.size < max_senders
@@ -47,6 +68,14 @@ fn Stage.has_room_for(self, packet: Packet) -> Bool {
 
 // Notes a universe's last mismatch, and then forgets the silent senders that it depended on.
 fn Stage.catch_up(edit self, id: UniverseId, now: MonotonicTime) {
+  claim @remembers(old self, now)
+  claim every at: MonotonicTime {
+    if at <= now and (old self).is_disturbed(id, at) { at <= @disturbed_at }
+  }
+
+  // Only a real mismatch starts the hold again.
+  claim @disturbed_at == old @disturbed_at or not (old self).universe_matches(id, @disturbed_at)
+
   saved = @saved(id)
   edit universe = @universes.get_or_insert(id, Universe())
   if universe.last_mismatch(saved, @tolerance, now) is some(at) {
@@ -57,6 +86,17 @@ fn Stage.catch_up(edit self, id: UniverseId, now: MonotonicTime) {
 }
 
 pub fn Stage.receive(edit self, packet: Packet, now: MonotonicTime) {
+  claim @remembers(old self, now)
+  claim identical(@exposure, old @exposure)
+
+  // A late or repeated packet leaves its sender's live levels as they were.
+  claim if (old @universes).get(packet.universe) is some(before)
+      and before.is_behind(packet, now)
+      and before.outputs.get(packet.sender) is some(output)
+      and now <= output.live_until {
+    @universes.get(packet.universe) is some(after) and after.outputs.get(packet.sender) == output
+  }
+
   if not @has_room_for(packet) {
     @overloaded_until = now + timeout
     return
@@ -68,12 +108,30 @@ pub fn Stage.receive(edit self, packet: Packet, now: MonotonicTime) {
 
 // Frees the room that silent senders and their universes take.
 pub fn Stage.forget_silent(edit self, now: MonotonicTime) {
-  for id in @universes.keys() { @catch_up(id, now) }
+  claim @remembers(old self, now)
+  claim identical(@exposure, old @exposure)
+
+  for id in @universes.keys() {
+    invariant @remembers(old self, now)
+
+    @catch_up(id, now)
+  }
+
   @universes.retain((_, universe) => not universe.is_empty())
 }
 
 // Returns the current levels, for a new exposure.
 pub fn Stage.look(self, now: MonotonicTime) -> Look fails Obstacle {
+  claim if succeeds {
+    every id, universe in @universes { universe.matches(result.get(id), 0, now) }
+  }
+
+  claim if succeeds {
+    every id: UniverseId {
+      result.has(id) == (@universes.get(id) is some(universe) and universe.has_sender(now))
+    }
+  }
+
   if now <= @overloaded_until { fail :overloaded }
 
   var look: Look = Map()
@@ -98,6 +156,11 @@ pub fn Stage.adopt(edit self, exposure: Exposure, from: MonotonicTime) {
 }
 
 fn Stage.obstacle(self, look: Look, now: MonotonicTime) -> Obstacle? {
+  claim (result is none)
+    == (now > @overloaded_until
+      and (every id, _ in look { @universes.has(id) })
+      and every id, universe in @universes { universe.matches(look.get(id), @tolerance, now) })
+
   if now <= @overloaded_until { return :overloaded }
   for id, _ in look {
     if not @universes.has(id) { return :mismatch(id, :no_sender) }
@@ -111,6 +174,16 @@ fn Stage.obstacle(self, look: Look, now: MonotonicTime) -> Obstacle? {
 }
 
 fn Stage.hold_start(self, now: MonotonicTime) -> MonotonicTime {
+  claim result >= max(@disturbed_at, @overloaded_until)
+  claim every id, _ in @universes {
+    every at: MonotonicTime {
+      if result < at <= now { @universe_matches(id, at) }
+    }
+  }
+
+  claim result == max(@disturbed_at, @overloaded_until)
+    or (result <= now and any id, _ in @universes { not @universe_matches(id, result) })
+
   var start = max(@disturbed_at, @overloaded_until)
   for id, universe in @universes {
     if universe.last_mismatch(@saved(id), @tolerance, now) is some(at) { start = max(start, at) }
@@ -120,6 +193,28 @@ fn Stage.hold_start(self, now: MonotonicTime) -> MonotonicTime {
 }
 
 pub fn Stage.status(self, now: MonotonicTime) -> Status {
+  spec matches_now = @exposure is not none
+    and now > @overloaded_until
+    and every id: UniverseId { @universe_matches(id, now) }
+  spec has_held = now - max(@disturbed_at, @overloaded_until) >= @hold and every id: UniverseId {
+    every at: MonotonicTime {
+      if at <= now and @is_disturbed(id, at) { now - at >= @hold }
+    }
+  }
+
+  claim (result is :ready(_)) == (matches_now and has_held)
+
+  // Nobody is told to shoot while a saved universe has no sender, or while desks are fighting.
+  claim if result is :ready(number) {
+    @exposure is some(marked) and number == marked.number and every id, _ in marked.look {
+      @universes.get(id) is some(universe) and universe.has_sender(now)
+    }
+  }
+
+  claim if result is :ready(_) {
+    every _, universe in @universes { not universe.has_conflict(now) }
+  }
+
   exposure = @exposure else return :unmarked
   if @obstacle(exposure.look, now) is some(obstacle) { return :waiting(exposure.number, obstacle) }
   if now - @hold_start(now) < @hold { :holding(exposure.number) } else { :ready(exposure.number) }

@@ -35,11 +35,15 @@ fn Universe.is_late(self, packet: Packet, now: MonotonicTime) -> Bool {
   now <= stream.live_until and not is_newer(packet.sequence, stream.sequence)
 }
 
-pub fn Universe.receive(edit self, packet: Packet, now: MonotonicTime) {
-  // A repeat, or a packet that's up to 128 behind its sender's newest, changes nothing.
-  spec is_behind = (old @streams).get(packet.sender) is some(stream)
+// Whether `packet` is a repeat, or is up to 128 behind the newest from a sender that's still known.
+pub spec fn Universe.is_behind(self, packet: Packet, now: MonotonicTime) -> Bool {
+  @streams.get(packet.sender) is some(stream)
     and now <= stream.live_until
     and (stream.sequence + 256 - packet.sequence) % 256 <= 128
+}
+
+pub fn Universe.receive(edit self, packet: Packet, now: MonotonicTime) {
+  spec is_behind = (old self).is_behind(packet, now)
   claim if is_behind { identical(self, old self) }
 
   // Any other packet takes effect, and only for its own sender.
