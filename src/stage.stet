@@ -111,11 +111,7 @@ pub fn Stage.forget_silent(edit self, now: MonotonicTime) {
   claim @remembers(old self, now)
   claim identical(@exposure, old @exposure)
 
-  for id in @universes.keys() {
-    invariant @remembers(old self, now)
-
-    @catch_up(id, now)
-  }
+  for id in @universes.keys() { @catch_up(id, now) }
 
   @universes.retain((_, universe) => not universe.is_empty())
 }

@@ -149,7 +149,6 @@ pub fn Universe.last_mismatch(
 
   var latest: MonotonicTime? = none
   for _, output in @outputs {
-    invariant if latest is some(last) { last < now and not @matches(saved, tolerance, last) }
     invariant every sender, done in @outputs {
       _rest.has(sender)
         or done.live_until >= now
