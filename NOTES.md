@@ -20,3 +20,22 @@
 5. A late or repeated packet never overwrites newer levels, even when its number wraps to zero.
 6. Once I'm told "marked", those levels are the ones to match until the next mark, even after a crash.
 7. No datagram, however malformed, stops the server.
+
+## Other rules
+- A sender is known by its CID in each universe, and not by its address.
+- The channels that a short packet leaves out count as 0.
+- A preview, or a packet with an alternate start code such as per-channel priority, advances its
+  sender's count. It doesn't set levels or keep old ones live.
+- A late or repeated packet doesn't keep its sender live, and can't undo a stop within the timeout.
+- A packet's levels apply at once, even if it names a synchronization universe.
+- Malformed packets, priorities over 200, universes outside 1 to 63,999 and datagrams over 1,500
+  bytes are dropped silently. Padding after a packet is ignored.
+- A mark replaces the whole exposure, so it leaves out a universe that has no sender by then.
+- The hold starts no earlier than the mark. For an exposure from before a restart, it starts no
+  earlier than 2.5 s after startup, so that every live sender has been heard.
+- The set counts as overloaded for 2.5 s after a packet that there was no room for, since its sender
+  may have control. The hold starts again after that.
+- If several things are wrong, the status names one of them.
+- A watcher that falls behind skips to the latest status.
+- A line that isn't a command gets `error unknown-command`, and closes the connection. A client may
+  stay silent for as long as it likes once it has sent a command, and for 60 s before that.
