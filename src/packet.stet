@@ -1,7 +1,6 @@
 // Reads ANSI E1.31 data packets. Each has a root, a framing and a DMP layer, at fixed offsets.
 must not panic
 
-import arrays
 import ./levels { Levels, channel_count }
 
 // The sizes of the preamble and the postamble, and then ACN's identifier.
@@ -60,8 +59,11 @@ pub fn parse(datagram: [u8]) -> Packet? {
     :levels(priority, levels.from_slots(bytes[slots_at..]))
   }
 
+  var sender: SenderId = [0; 16]
+  for i in 0..sender.size { sender[i] = bytes[sender_at + i] }
+
   Packet {
-    sender: arrays.filled_by(i => bytes[sender_at + i]),
+    sender,
     universe: try UniverseId.of(try bytes.be16(universe_at)),
     sequence: bytes[sequence_at],
     content,
