@@ -3,7 +3,7 @@ must not panic
 
 import ./levels { Levels }
 import ./packet { Packet, UniverseId }
-import ./universe { Mismatch, Universe, timeout }
+import ./universe { Mismatch, Output, Universe, timeout }
 
 // Anyone can send a datagram, so these bound the memory that senders can take.
 const max_universes = 1024
@@ -96,6 +96,20 @@ pub fn Stage.receive(edit self, packet: Packet, now: MonotonicTime) {
       and now <= output.live_until {
     @universes.get(packet.universe) is some(after) and after.outputs.get(packet.sender) == output
   }
+
+  // Any other packet takes effect, or else the set is overloaded for as long as it would be live.
+  spec is_behind =
+    (old @universes).get(packet.universe) is some(known) and known.is_behind(packet, now)
+  claim is_behind
+    or @overloaded_until == now + timeout
+    or (@universes.get(packet.universe) is some(after) and match packet.content {
+      :levels(priority, levels) => after.outputs.get(packet.sender)
+        == Output { priority, levels, live_until: now + timeout }
+      :stop => not after.outputs.has(packet.sender)
+      :other => true
+    })
+
+  claim if (old self).has_room_for(packet) { @overloaded_until == old @overloaded_until }
 
   if not @has_room_for(packet) {
     @overloaded_until = now + timeout
