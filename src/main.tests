@@ -68,6 +68,20 @@ test "a mark that's refused leaves the last exposure in place" {
   })
 }
 
+test "a sender is known by its whole id, and not by its address" {
+  with_server(() => {
+    var twin: [u8; 16] = [1; 16]
+    twin[each(0, 7, 15)] = 2
+    transmit(datagram(0, [10]))
+    transmit(wire.with_id(datagram(1, [20]), twin))
+    expect ask("mark") == "refused conflict universe 1\n"
+
+    udp_connect_to("elsewhere", 5568)
+    _ = write_bytes("elsewhere", wire.with_id(datagram(2, [10]), twin), 1ms)
+    expect ask("mark") == "marked 1\n"
+  })
+}
+
 test "datagrams that aren't data packets are ignored" {
   with_server(() => {
     transmit(datagram(0, [10]))

@@ -39,8 +39,52 @@ pub type Content =
 
 pub data Packet { sender: SenderId, universe: UniverseId, sequence: u8, content: Content }
 
+// The claims give E1.31's numbers as they stand, so that they'd catch a slip in a constant above.
+spec fn number_at(bytes: [u8], at: Int) -> Int {
+  256 * Int(bytes.get(at) else 0) + Int(bytes.get(at + 1) else 0)
+}
+
+// Where the packet ends, going by its count of values, which includes the start code.
+spec fn declared_size(bytes: [u8]) -> Int { 125 + number_at(bytes, 123) }
+
+spec fn is_well_formed(bytes: [u8]) -> Bool {
+  size = declared_size(bytes)
+  126 <= size <= 638
+    and size <= bytes.size
+    and bytes[..16] == "\0\u{10}\0\0ASC-E1.17\0\0\0".bytes
+    and number_at(bytes, 16) == 0x7000 + size - 16
+    and bytes[18..22] == [0, 0, 0, 4]
+    and number_at(bytes, 38) == 0x7000 + size - 38
+    and bytes[40..44] == [0, 0, 0, 2]
+    and bytes[108] <= 200
+    and 1 <= number_at(bytes, 113) <= 63_999
+    and number_at(bytes, 115) == 0x7000 + size - 115
+    and bytes[117..123] == [2, 0xa1, 0, 0, 0, 1]
+}
+
 // Returns none for anything but a well-formed data packet. Padding after its end is ignored.
 pub fn parse(datagram: [u8]) -> Packet? {
+  claim (result is not none) == is_well_formed(datagram)
+
+  // Every byte of the id counts, since desks from one maker may differ in just one.
+  claim if result is some(packet) {
+    (every i in 0..16 { packet.sender[i] == datagram[22 + i] })
+      and packet.sequence == datagram[111]
+      and packet.universe == number_at(datagram, 113)
+  }
+
+  // A stop is never missed, and a preview or an alternate start code is never taken for levels.
+  claim if result is some(packet) {
+    (packet.content is :stop) == ((datagram[112] & 0x40) != 0)
+      and (packet.content is :levels(_, _)) == ((datagram[112] & 0xc0) == 0 and datagram[125] == 0)
+  }
+
+  claim if result is some(packet) and packet.content is :levels(its_priority, its_levels) {
+    its_priority == datagram[108] and every i in 0..512 {
+      its_levels[i] == if 126 + i < declared_size(datagram) { datagram[126 + i] } else { 0 }
+    }
+  }
+
   size = start_code_at + Int(try datagram.be16(value_count_at))
   if not (slots_at <= size <= slots_at + channel_count) { return none }
   bytes = try datagram.slice(0, size)

@@ -14,6 +14,11 @@ test "a data packet gives its sender, universe, sequence number, priority and le
   expect read_levels[slots.size..].all(level => level == 0)
 }
 
+test "each byte of a sender's id is read from its own place" {
+  id: SenderId = [1, 2, 3, 4, 5, 6, 7, 8, 9, 10, 11, 12, 13, 14, 15, 16]
+  expect parse(wire.with_id(datagram(0, [9]), id))?.sender == id
+}
+
 test "the levels in a stop, a preview or an alternate start code aren't used" {
   expect parse(datagram(0, [9], options: wire.stopping))?.content == :stop
   expect parse(datagram(0, [9], options: wire.stopping, start_code: 0xdd))?.content == :stop

@@ -3,6 +3,12 @@
 pub const preview: u8 = 0x80
 pub const stopping: u8 = 0x40
 
+// Gives a datagram another sender's id.
+pub fn with_id(take bytes: List<u8>, id: [u8; 16]) -> List<u8> {
+  for i, byte in id { bytes[22 + i] = byte }
+  bytes
+}
+
 pub fn datagram(
   sequence: u8,
   slots: [u8],
