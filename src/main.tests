@@ -8,18 +8,20 @@ import ./wire { datagram }
 
 with scenarios
 
-fn with_server(scenario: fn()) {
-  settings = [
-    "--sacn", "127.0.0.1:5568", "--control", "127.0.0.1:8090", "--hold", "500ms", "--tolerance",
-    "1",
-  ]
+fn with_options(options: [Str], scenario: fn()) {
+  var settings: List<Str> = ["--sacn", "127.0.0.1:5568", "--control", "127.0.0.1:8090"]
+  settings.extend(options)
   scenarios.run(main, settings: settings, () => {
     udp_connect_to("desk", 5568)
     scenario()
   })
 }
 
-// Takes a millisecond. A receiver never replies to a datagram.
+fn with_server(scenario: fn()) {
+  with_options(["--hold", "500ms", "--tolerance", "1"], scenario)
+}
+
+// Takes about 70 ms, as the scene lets the server settle. A receiver never replies to a datagram.
 fn transmit(bytes: [u8]) { expect write_bytes("desk", bytes, 1ms).bytes().is_empty() }
 
 // Sends a command on the named connection, and returns 100 ms after its reply.
@@ -50,6 +52,63 @@ test "the set is ready once the lights have come back and held" {
     expect ask("status") == "ready 1\n"
     wait(2s)
     expect ask("status") == "waiting 1 no-sender universe 1\n"
+  })
+}
+
+test "by default the hold is a second, and the levels have to be exact" {
+  with_options([], () => {
+    expect ask("watch", "camera") == "unmarked\n"
+    transmit(datagram(0, [10]))
+    expect ask("mark") == "marked 1\n"
+    expect hear(1ms) == "holding 1\n"
+    transmit(datagram(1, [11]))
+    expect hear(50ms) == "waiting 1 differs universe 1 channel 1\n"
+
+    since = checkpoint()
+    transmit(datagram(2, [10]))
+    expect hear(50ms) == "holding 1\n"
+    expect hear(2s) == "ready 1\n"
+
+    // The scene's own steps add 150 ms, and a watcher is told within 20.
+    expect 1000 <= checkpoint().at - since.at - 150 <= 1020
+  })
+}
+
+test "the exposure is kept in the folder that --data names" {
+  with_options(["--data", "scene-12"], () => {
+    addresses: List<Text> = ["--sacn", "127.0.0.1:5568", "--control", "127.0.0.1:8090"]
+    transmit(datagram(0, [10]))
+    expect ask("mark") == "marked 1\n"
+    start(addresses)
+    expect ask("status", "second") == "unmarked\n"
+    start(addresses + ["--data", "scene-12"])
+    expect ask("status", "third") == "waiting 1 no-sender universe 1\n"
+  })
+}
+
+test "the server frees the room of universes that have gone silent" {
+  with_server(() => {
+    for batch in 0..8 {
+      _ = tasks.map_index(128, i => transmit(datagram(0, [10], universe: u16(1 + 128 * batch + i))))
+    }
+
+    expect ask("mark") == "marked 1\n"
+    transmit(datagram(0, [10], universe: 5000))
+    expect ask("mark") == "refused overloaded\n"
+
+    wait(2500ms)
+    transmit(datagram(1, [10], universe: 5000))
+    expect ask("mark") == "marked 2\n"
+  })
+}
+
+test "the server frees the room of senders that have gone silent" {
+  with_server(() => {
+    for sender in 1..=16 { transmit(datagram(0, [10], sender: u8(sender))) }
+    expect ask("mark") == "marked 1\n"
+    wait(2500ms)
+    transmit(datagram(0, [20], sender: 17))
+    expect ask("status") == "waiting 1 differs universe 1 channel 1\n"
   })
 }
 
