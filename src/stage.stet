@@ -36,7 +36,17 @@ pub type Stage {
   overloaded_until: MonotonicTime = MonotonicTime.distant_past(),
 }
 
-pub fn Stage.new(hold: Duration, tolerance: u8) -> Stage { Stage { hold, tolerance } }
+pub fn Stage.new(hold: Duration, tolerance: u8) -> Stage {
+  claim result.hold == hold and result.tolerance == tolerance
+  claim result.exposure is none and result.universes.is_empty()
+
+  Stage { hold, tolerance }
+}
+
+// Whether the lights are judged as they were: by the same exposure, tolerance and hold time.
+spec fn Stage.has_same_target(self, before: Stage) -> Bool {
+  identical(@exposure, before.exposure) and @hold == before.hold and @tolerance == before.tolerance
+}
 
 fn Stage.saved(self, id: UniverseId) -> Levels? { (try @exposure).look.get(id) }
 
@@ -61,6 +71,14 @@ spec fn Stage.remembers(self, before: Stage, now: MonotonicTime) -> Bool {
   }
 }
 
+// Whether the hold's start is where it was, or has moved on to a real mismatch. Without this,
+// `remembers` would allow a set that's never ready.
+spec fn Stage.invents_no_mismatch(self, before: Stage, now: MonotonicTime) -> Bool {
+  @disturbed_at == before.disturbed_at
+    or (before.disturbed_at < @disturbed_at <= now
+      and any id: UniverseId { not before.universe_matches(id, @disturbed_at) })
+}
+
 fn Stage.has_room_for(self, packet: Packet) -> Bool {
   universe = @universes.get(packet.universe) else return @universes.size < max_universes
   universe.streams.has(packet.sender) or universe.streams.size < max_senders
@@ -74,7 +92,12 @@ fn Stage.catch_up(edit self, id: UniverseId, now: MonotonicTime) {
   }
 
   // Only a real mismatch starts the hold again.
-  claim @disturbed_at == old @disturbed_at or not (old self).universe_matches(id, @disturbed_at)
+  claim @disturbed_at == old @disturbed_at
+    or (old @disturbed_at < @disturbed_at <= now
+      and not (old self).universe_matches(id, @disturbed_at))
+  claim every other: UniverseId {
+    other == id or identical(@universes.get(other), (old @universes).get(other))
+  }
 
   saved = @saved(id)
   edit universe = @universes.get_or_insert(id, Universe())
@@ -86,8 +109,8 @@ fn Stage.catch_up(edit self, id: UniverseId, now: MonotonicTime) {
 }
 
 pub fn Stage.receive(edit self, packet: Packet, now: MonotonicTime) {
-  claim @remembers(old self, now)
-  claim identical(@exposure, old @exposure)
+  claim @remembers(old self, now) and @invents_no_mismatch(old self, now)
+  claim @has_same_target(old self)
 
   // A late or repeated packet leaves its sender's live levels as they were.
   claim if (old @universes).get(packet.universe) is some(before)
@@ -122,10 +145,18 @@ pub fn Stage.receive(edit self, packet: Packet, now: MonotonicTime) {
 
 // Frees the room that silent senders and their universes take.
 pub fn Stage.forget_silent(edit self, now: MonotonicTime) {
-  claim @remembers(old self, now)
-  claim identical(@exposure, old @exposure)
+  claim @remembers(old self, now) and @invents_no_mismatch(old self, now)
+  claim @has_same_target(old self)
 
-  for id in @universes.keys() { @catch_up(id, now) }
+  ids = @universes.keys()
+  for done, id in ids {
+    invariant @invents_no_mismatch(old self, now)
+    invariant every i in done..ids.size {
+      identical(@universes.get(ids[i]), (old @universes).get(ids[i]))
+    }
+
+    @catch_up(id, now)
+  }
 
   @universes.retain((_, universe) => not universe.is_empty())
 }
@@ -161,6 +192,13 @@ pub fn Stage.exposure_number(self) -> Int? { @exposure?.number }
 
 // Makes `exposure` the one to match, with a hold that starts no earlier than `from`.
 pub fn Stage.adopt(edit self, exposure: Exposure, from: MonotonicTime) {
+  claim identical(self, Stage { ..old self, exposure, disturbed_at: from })
+
+  // Nobody is told to shoot on the strength of a hold from before the mark.
+  claim every at: MonotonicTime {
+    if @status(at) is :ready(_) { at - from >= old @hold }
+  }
+
   @exposure = exposure
   @disturbed_at = from
 }
