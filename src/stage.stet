@@ -2,8 +2,8 @@
 must not panic
 
 import ./levels { Levels }
-import ./packet { Packet, UniverseId }
-import ./universe { Mismatch, Output, Universe, timeout }
+import ./packet { Packet, SenderId, UniverseId }
+import ./universe { Mismatch, Output, Stream, Universe, timeout }
 
 // Anyone can send a datagram, so these bound the memory that senders can take.
 const max_universes = 1024
@@ -79,7 +79,43 @@ spec fn Stage.invents_no_mismatch(self, before: Stage, now: MonotonicTime) -> Bo
       and any id: UniverseId { not before.universe_matches(id, @disturbed_at) })
 }
 
+// What a sender is asking for, if that's still live.
+spec fn Stage.output(self, id: UniverseId, sender: SenderId, now: MonotonicTime) -> Output? {
+  output = try (try @universes.get(id)).outputs.get(sender)
+  if now <= output.live_until { output } else { none }
+}
+
+// How far a sender has counted, if that's still live.
+spec fn Stage.stream(self, id: UniverseId, sender: SenderId, now: MonotonicTime) -> Stream? {
+  stream = try (try @universes.get(id)).streams.get(sender)
+  if now <= stream.live_until { stream } else { none }
+}
+
+// Whether a sender's levels, priority, count and timeouts are as they were. One that had stopped or
+// gone silent still has.
+spec fn Stage.keeps(
+  self,
+  before: Stage,
+  id: UniverseId,
+  sender: SenderId,
+  now: MonotonicTime,
+) -> Bool {
+  @output(id, sender, now) == before.output(id, sender, now)
+    and @stream(id, sender, now) == before.stream(id, sender, now)
+}
+
+spec fn Stage.keeps_everyone(self, before: Stage, now: MonotonicTime) -> Bool {
+  every id: UniverseId {
+    every sender: SenderId { @keeps(before, id, sender, now) }
+  }
+}
+
 fn Stage.has_room_for(self, packet: Packet) -> Bool {
+  claim result == match @universes.get(packet.universe) {
+    some(known) => known.streams.has(packet.sender) or known.streams.size < 16
+    none => @universes.size < 1024
+  }
+
   universe = @universes.get(packet.universe) else return @universes.size < max_universes
   universe.streams.has(packet.sender) or universe.streams.size < max_senders
 }
@@ -95,6 +131,9 @@ fn Stage.catch_up(edit self, id: UniverseId, now: MonotonicTime) {
   claim @disturbed_at == old @disturbed_at
     or (old @disturbed_at < @disturbed_at <= now
       and not (old self).universe_matches(id, @disturbed_at))
+
+  claim @keeps_everyone(old self, now)
+  claim @universes.get(id) is some(after) and after.has_only_live_senders(now)
   claim every other: UniverseId {
     other == id or identical(@universes.get(other), (old @universes).get(other))
   }
@@ -120,19 +159,43 @@ pub fn Stage.receive(edit self, packet: Packet, now: MonotonicTime) {
     @universes.get(packet.universe) is some(after) and after.outputs.get(packet.sender) == output
   }
 
-  // Any other packet takes effect, or else the set is overloaded for as long as it would be live.
+  // It changes nothing else either, so it can't undo a stop, rewind a count or keep a sender live.
   spec is_behind =
     (old @universes).get(packet.universe) is some(known) and known.is_behind(packet, now)
-  claim is_behind
-    or @overloaded_until == now + timeout
-    or (@universes.get(packet.universe) is some(after) and match packet.content {
-      :levels(priority, levels) => after.outputs.get(packet.sender)
-        == Output { priority, levels, live_until: now + timeout }
-      :stop => not after.outputs.has(packet.sender)
-      :other => true
-    })
+  claim if is_behind { @keeps_everyone(old self, now) }
 
-  claim if (old self).has_room_for(packet) { @overloaded_until == old @overloaded_until }
+  // If there's no room for a packet, the set is overloaded for as long as it would be live.
+  spec has_room = (old self).has_room_for(packet)
+  claim if has_room {
+    @overloaded_until == old @overloaded_until
+  } else {
+    not is_behind and identical(self, Stage { ..old self, overloaded_until: now + 2500ms })
+  }
+
+  // Any other packet takes effect.
+  claim if has_room and not is_behind {
+    @stream(packet.universe, packet.sender, now)
+      == Stream { sequence: packet.sequence, live_until: now + 2500ms }
+  }
+
+  claim if has_room and not is_behind {
+    @universes.get(packet.universe) is some(after) and match packet.content {
+      :levels(priority, levels) => after.outputs.get(packet.sender)
+        == Output { priority, levels, live_until: now + 2500ms }
+      :stop => not after.outputs.has(packet.sender)
+      :other => @output(packet.universe, packet.sender, now)
+        == (old self).output(packet.universe, packet.sender, now)
+    }
+  }
+
+  // No packet affects another sender, or another universe.
+  claim every other: SenderId {
+    other == packet.sender or @keeps(old self, packet.universe, other, now)
+  }
+
+  claim every other: UniverseId {
+    other == packet.universe or identical(@universes.get(other), (old @universes).get(other))
+  }
 
   if not @has_room_for(packet) {
     @overloaded_until = now + timeout
@@ -146,13 +209,25 @@ pub fn Stage.receive(edit self, packet: Packet, now: MonotonicTime) {
 // Frees the room that silent senders and their universes take.
 pub fn Stage.forget_silent(edit self, now: MonotonicTime) {
   claim @remembers(old self, now) and @invents_no_mismatch(old self, now)
-  claim @has_same_target(old self)
+  claim @has_same_target(old self) and @overloaded_until == old @overloaded_until
+
+  // Every live sender is kept. So is the count of one that has just stopped.
+  claim @keeps_everyone(old self, now)
+
+  // Nothing else takes up room.
+  claim every _, universe in @universes {
+    universe.has_only_live_senders(now) and (universe.streams.size > 0 or universe.outputs.size > 0)
+  }
 
   ids = @universes.keys()
   for done, id in ids {
     invariant @invents_no_mismatch(old self, now)
     invariant every i in done..ids.size {
       identical(@universes.get(ids[i]), (old @universes).get(ids[i]))
+    }
+
+    invariant every each, universe in @universes {
+      universe.has_only_live_senders(now) or any i in done..ids.size { ids[i] == each }
     }
 
     @catch_up(id, now)

@@ -94,6 +94,14 @@ test "a packet that doesn't change the lights leaves the hold alone" {
   expect stage.status(at(1000)) == :ready(1)
 }
 
+test "a late packet doesn't undo a stop, though silent senders were forgotten in between" {
+  var stage = marked_after([sends(254, 10)])
+  stage.receive(stops(0), at(100))
+  stage.forget_silent(at(2600))
+  stage.receive(sends(255, 10), at(2600))
+  expect stage.status(at(2600)) == :waiting(1, :mismatch(1, :no_sender))
+}
+
 test "a dropout starts the hold again, though nobody asked meanwhile" {
   var stage = marked_after([sends(0, 10)])
   stage.receive(sends(1, 10), at(2501))

@@ -78,6 +78,11 @@ pub spec fn Universe.has_sender(self, at: MonotonicTime) -> Bool {
   any _, output in @outputs { at <= output.live_until }
 }
 
+pub spec fn Universe.has_only_live_senders(self, at: MonotonicTime) -> Bool {
+  (every _, stream in @streams { at <= stream.live_until })
+    and every _, output in @outputs { at <= output.live_until }
+}
+
 // Whether `output` is live, and no live sender outranks it.
 pub spec fn Universe.is_led_by(self, output: Output, at: MonotonicTime) -> Bool {
   at <= output.live_until
