@@ -20,9 +20,15 @@ pub spec fn are_within(a: Levels, b: Levels, tolerance: u8) -> Bool {
   every i in 0..channel_count { a[i] <= b[i] + tolerance and b[i] <= a[i] + tolerance }
 }
 
+pub spec fn differ_at(a: Levels, b: Levels, tolerance: u8, index: Int) -> Bool {
+  0 <= index < channel_count
+    and (a[index] > b[index] + tolerance or b[index] > a[index] + tolerance)
+}
+
 // Returns the index of the first channel that's more than `tolerance` out.
 pub fn first_difference(a: Levels, b: Levels, tolerance: u8) -> Size? {
   claim (result is none) == are_within(a, b, tolerance)
+  claim if result is some(index) { differ_at(a, b, tolerance, index) }
 
   for i in 0..channel_count {
     if (Int(a[i]) - b[i]).abs() > tolerance { return i }

@@ -127,6 +127,33 @@ test "a mark that's refused leaves the last exposure in place" {
   })
 }
 
+test "each line names its own exposure, universe and channel" {
+  with_server(() => {
+    transmit(datagram(0, [10]))
+    expect ask("mark") == "marked 1\n"
+    var slots = List.filled(512, u8(10))
+    transmit(datagram(0, slots, universe: 63_999))
+    expect ask("mark") == "marked 2\n"
+    wait(500ms)
+    expect ask("status") == "ready 2\n"
+
+    transmit(datagram(1, [10]))
+    slots[511] = 12
+    transmit(datagram(1, slots, universe: 63_999))
+    expect ask("status") == "waiting 2 differs universe 63999 channel 512\n"
+    transmit(datagram(0, [], sender: 2, universe: 63_999))
+    expect ask("status") == "waiting 2 conflict universe 63999\n"
+    expect ask("mark") == "refused conflict universe 63999\n"
+    for sender in 1..=2 {
+      transmit(datagram(2, [], sender: u8(sender), universe: 63_999, options: wire.stopping))
+    }
+
+    expect ask("status") == "waiting 2 no-sender universe 63999\n"
+    for sender in 2..=17 { transmit(datagram(0, [10], sender: u8(sender))) }
+    expect ask("status") == "waiting 2 overloaded\n"
+  })
+}
+
 test "a sender is known by its whole id, and not by its address" {
   with_server(() => {
     var twin: [u8; 16] = [1; 16]

@@ -248,6 +248,19 @@ pub fn Stage.look(self, now: MonotonicTime) -> Look fails Obstacle {
     }
   }
 
+  // A mark is refused only for a reason that's true, and is never taken while one is.
+  spec is_overloaded = now <= @overloaded_until
+  spec has_sender = any _, universe in @universes { universe.has_sender(now) }
+  claim if succeeds { has_sender and not is_overloaded }
+  claim if fails Obstacle(obstacle) {
+    match obstacle {
+      :overloaded => is_overloaded
+      :no_senders => not has_sender
+      :mismatch(id, why) =>
+        why is :conflict and @universes.get(id) is some(universe) and universe.has_conflict(now)
+    }
+  }
+
   if now <= @overloaded_until { fail :overloaded }
 
   var look: Look = Map()
@@ -278,7 +291,20 @@ pub fn Stage.adopt(edit self, exposure: Exposure, from: MonotonicTime) {
   @disturbed_at = from
 }
 
+// Whether `obstacle` really keeps the lights from matching `look`.
+spec fn Stage.has_fault(self, obstacle: Obstacle, look: Look, now: MonotonicTime) -> Bool {
+  match obstacle {
+    :no_senders => false  // That's only a reason to refuse a mark.
+    :overloaded => now <= @overloaded_until
+    :mismatch(id, why) => match @universes.get(id) {
+      some(universe) => universe.has_fault(why, look.get(id), @tolerance, now)
+      none => why is :no_sender and look.has(id)
+    }
+  }
+}
+
 fn Stage.obstacle(self, look: Look, now: MonotonicTime) -> Obstacle? {
+  claim if result is some(obstacle) { @has_fault(obstacle, look, now) }
   claim (result is none)
     == (now > @overloaded_until
       and (every id, _ in look { @universes.has(id) })
@@ -326,6 +352,16 @@ pub fn Stage.status(self, now: MonotonicTime) -> Status {
   }
 
   claim (result is :ready(_)) == (matches_now and has_held)
+  claim (result is :holding(_)) == (matches_now and not has_held)
+
+  // The status is about the latest exposure, and what it blames is really at fault.
+  claim match result {
+    :unmarked => @exposure is none
+    :holding(number) | :ready(number) => @exposure?.number == number
+    :waiting(number, obstacle) => @exposure is some(marked)
+      and number == marked.number
+      and @has_fault(obstacle, marked.look, now)
+  }
 
   // Nobody is told to shoot while a saved universe has no sender, or while desks are fighting.
   claim if result is :ready(number) {

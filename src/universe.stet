@@ -106,6 +106,26 @@ pub spec fn Universe.matches(self, saved: Levels?, tolerance: u8, at: MonotonicT
   }
 }
 
+// Whether `why` is really so, and so tells the operator what to put right.
+pub spec fn Universe.has_fault(
+  self,
+  why: Mismatch,
+  saved: Levels?,
+  tolerance: u8,
+  at: MonotonicTime,
+) -> Bool {
+  match why {
+    :no_sender => saved is not none and not @has_sender(at)
+    :conflict => @has_conflict(at)
+    :differs(channel) => (any _, output in @outputs { @is_led_by(output, at) })
+      and every _, output in @outputs {
+        if @is_led_by(output, at) {
+          levels.differ_at(output.levels, saved else levels.dark, tolerance, channel - 1)
+        }
+      }
+  }
+}
+
 pub fn Universe.control(self, at: MonotonicTime) -> Control {
   claim (result is :nobody) == not @has_sender(at)
   claim (result is :conflict) == @has_conflict(at)
@@ -126,6 +146,7 @@ pub fn Universe.control(self, at: MonotonicTime) -> Control {
 // sender.
 pub fn Universe.mismatch(self, saved: Levels?, tolerance: u8, at: MonotonicTime) -> Mismatch? {
   claim (result is none) == @matches(saved, tolerance, at)
+  claim if result is some(why) { @has_fault(why, saved, tolerance, at) }
 
   match @control(at) {
     :nobody => if saved is none { none } else { :no_sender }
