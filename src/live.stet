@@ -3,7 +3,7 @@ import net
 import tasks
 import ./packet
 import ./saved { database }
-import ./stage { Stage, Status }
+import ./stage { Look, Stage, Status }
 import ./universe
 
 const max_datagram_size = 1500  // A data packet has at most 638 bytes, but may be padded.
@@ -30,6 +30,10 @@ pub fn Notice.post(edit self, status: Status) {
 // Returns a Stage with the exposure from the last run. Its hold doesn't start until every live
 // sender has had time to be heard, since the first one may not be the one in control.
 pub fn restore(hold: Duration, tolerance: u8) -> Stage {
+  claim before Stage.adopt(_, _, from) {
+    last Clock.monotonic returned now and from == now + 2500ms
+  }
+
   var stage = Stage(hold, tolerance)
   if database.state().exposure is some(exposure) {
     stage.adopt(exposure, Clock.monotonic() + universe.timeout)
@@ -40,6 +44,12 @@ pub fn restore(hold: Duration, tolerance: u8) -> Stage {
 
 // Works out the status, and tells the watchers if it has changed.
 pub fn refresh() -> Status {
+  // A new hold starts now, and the status is the Stage's own, as of now.
+  claim before Live.adopt(_, from) { last Clock.monotonic returned now and from == now }
+  claim before Live.status(at) { last Clock.monotonic returned now and at == now }
+  claim last Live.status returned status and result == status
+  claim Posted.post(result) called
+
   // The store decides which exposure is the latest, since a mark can be saved even though its own
   // task failed or was stopped.
   if database.state().exposure is some(exposure) and exposure.number != Live.exposure_number() {
@@ -51,14 +61,41 @@ pub fn refresh() -> Status {
   status
 }
 
+fn current_look() -> Look {
+  claim before Live.look(at) { last Clock.monotonic returned now and at == now }
+  claim if succeeds { last Live.look returned look and identical(result, look) }
+
+  Live.look(Clock.monotonic())
+}
+
 // Saves the current levels as the next exposure, and returns its number.
 pub fn mark() -> Int {
-  number = saved.save_exposure(Live.look(Clock.monotonic()))
+  // Nobody is told "marked" until the store has taken those very levels.
+  claim before saved.save_exposure(look) {
+    last current_look returned taken and identical(look, taken)
+  }
+
+  claim if succeeds {
+    last saved.save_exposure returned saved_as and result == saved_as
+  }
+
+  claim after saved.save_exposure(_) returned _ { refresh called }
+
+  number = saved.save_exposure(current_look())
   _ = refresh()  // so that no watcher hears about the old exposure after the reply
   number
 }
 
 fn receive_packets(socket: net.Socket) {
+  // The Stage gets every packet that's read, and no other, with the time when it was read.
+  claim before Live.receive(given, at) {
+    (last packet.parse returned parsed and parsed == given)
+      and last Clock.monotonic returned now
+      and at == now
+  }
+
+  claim after packet.parse(_) returned some(parsed) { Live.receive(parsed, _) called }
+
   var datagram = List<u8>()
   loop {
     datagram.clear()
@@ -77,6 +114,8 @@ fn receive_packets(socket: net.Socket) {
 }
 
 fn keep_time() {
+  claim before Live.forget_silent(at) { last Clock.monotonic returned now and at == now }
+
   while tasks.sleep(tick) is :woke {
     Live.forget_silent(Clock.monotonic())
     _ = refresh()
