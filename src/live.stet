@@ -1,6 +1,7 @@
 // Connects the one Stage that the server's tasks share to the network, the clock and the disk.
 import net
 import tasks
+import server/saved_state
 import ./packet
 import ./saved { database }
 import ./stage { Look, Stage, Status }
@@ -49,6 +50,15 @@ pub fn refresh() -> Status {
   claim before Live.status(at) { last Clock.monotonic returned now and at == now }
   claim last Live.status returned status and result == status
   claim Posted.post(result) called
+
+  // The status is about the exposure that's on disk.
+  claim before Live.status(_) {
+    last saved_state.Database<saved.State>.state returned state
+      and if state.exposure is some(latest) {
+        (last Live.exposure_number returned number and number == latest.number)
+          or last Live.adopt(adopted, _) returned _ and identical(adopted, latest)
+      }
+  }
 
   // The store decides which exposure is the latest, since a mark can be saved even though its own
   // task failed or was stopped.

@@ -230,6 +230,18 @@ test "a mark saves the levels from when it was asked for, though the disk is slo
   })
 }
 
+test "a mark that the disk fails isn't confirmed, and its reply says whether it may have been saved" {
+  with_server(() => {
+    transmit(datagram(0, [10]))
+    expect ask("mark") == "marked 1\n"
+    transmit(datagram(1, [20]))
+    is_full = each(true, false)
+    set_disk_fault(if is_full { :full } else { :error })
+    expect ask("mark") == if is_full { "error not-saved\n" } else { "error maybe-saved\n" }
+    expect ask("status") == "waiting 1 differs universe 1 channel 1\n"
+  })
+}
+
 test "operators who mark at once each get their own number" {
   with_server(() => {
     transmit(datagram(0, [10]))

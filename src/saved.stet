@@ -8,16 +8,34 @@ pub type State { pub readonly exposure: Exposure? = none }
 pub State is store.Tables
 
 pub State is saved_state.Stored {
-  fn rules(_before: State, _after: State, edit _tx: saved_state.Tx) {}
+  fn rules(before: State, after: State, edit tx: saved_state.Tx) {
+    kept = tx.keeps_rule("an exposure is only replaced by the next", may_follow(before, after))
+    proved require kept
+  }
+}
+
+// The running Stage knows an exposure by its number, so other levels can't be saved under it.
+fn may_follow(before: State, after: State) -> Bool {
+  after.exposure == before.exposure
+    or after.exposure?.number == (before.exposure?.number else 0) + 1
+}
+
+fn State.record(edit self, look: Look) -> Int {
+  claim @exposure is some(exposure) and exposure.number == result and exposure.look == look
+
+  number = (@exposure?.number else 0) + 1
+  @exposure = Exposure { number, look }
+  number
 }
 
 pub const database = saved_state.Database<State>.new()
 
 // Returns the new exposure's number, once it's on disk.
 pub fn save_exposure(look: Look) -> Int {
-  database.change(rules.no_caller(), (state, _) => {
-    number = (state.exposure?.number else 0) + 1
-    state.exposure = Exposure { number, look }
-    number
-  })
+  claim before State.record(_, recorded) { identical(recorded, look) }
+  claim if succeeds {
+    any State.record(_, _) returned number { result == number }
+  }
+
+  database.change(rules.no_caller(), (state, _) => state.record(look))
 }

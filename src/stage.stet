@@ -48,7 +48,11 @@ spec fn Stage.has_same_target(self, before: Stage) -> Bool {
   identical(@exposure, before.exposure) and @hold == before.hold and @tolerance == before.tolerance
 }
 
-fn Stage.saved(self, id: UniverseId) -> Levels? { (try @exposure).look.get(id) }
+fn Stage.saved(self, id: UniverseId) -> Levels? {
+  claim if @exposure is some(marked) { result == marked.look.get(id) } else { result is none }
+
+  (try @exposure).look.get(id)
+}
 
 spec fn Stage.universe_matches(self, id: UniverseId, at: MonotonicTime) -> Bool {
   match @universes.get(id) {
