@@ -281,6 +281,54 @@ test "a watcher can mark on the same connection, however long it has been quiet"
   })
 }
 
+test "watchers all end on the latest exposure when operators mark at once, and never go back" {
+  with_server(() => {
+    transmit(datagram(0, [10]))
+    for i in 0..2 { expect ask("watch", "camera-{i}") == "unmarked\n" }
+    _ = simulate(only: [], () => tasks.map_index(3, i => ask("mark", "operator-{i}")))
+    for i in 0..2 {
+      heard = hear(1ms, "camera-{i}")
+      numbers = heard.lines().map(line => line.words().get(1) else panic("it has a number"))
+      expect numbers.is_sorted() and numbers.last() == "3"
+    }
+  })
+}
+
+test "a watcher that stops reading holds nobody up, and then skips to the latest status" {
+  with_server(() => {
+    transmit(datagram(0, [10]))
+    expect ask("mark") == "marked 1\n"
+    expect ask("watch", "camera") == "holding 1\n"
+
+    // Each of these changes the status, and together they overfill the connection.
+    changes = 2000
+    for i in 1..=changes {
+      transmit(datagram(u8.wrap(i), [10, if i % 2 == 0 { 9 } else { 0 }, 9]))
+    }
+
+    transmit(datagram(u8.wrap(changes + 1), [10]))
+    wait(500ms)
+    expect ask("status") == "ready 1\n"
+
+    heard = hear(1s)
+    expect heard.lines().size < changes and heard.ends_with("\nready 1\n")
+  })
+}
+
+test "a command may end with CR LF, or arrive in pieces" {
+  with_server(() => {
+    expect write_bytes("operator", "sta", 1s).bytes().is_empty()
+    expect ask("tus\r") == "unmarked\n"
+  })
+}
+
+test "a client has a minute to send its first command" {
+  with_server(() => {
+    expect not write_bytes("operator", "", 59s).is_closed()
+    expect write_bytes("operator", "", 2s).is_closed()
+  })
+}
+
 test "a line that isn't a command closes the connection" {
   with_server(() => {
     reply = write_bytes("operator", "{each("shoot", "", "x".repeat(300))}\nstatus\n", 1s)

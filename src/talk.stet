@@ -28,6 +28,8 @@ fn describe(obstacle: Obstacle) -> Text {
 }
 
 fn status_line(status: Status) -> Text {
+  claim result.starts_with("ready") == (status is :ready(_))
+
   match status {
     :unmarked => "unmarked\n"
     :waiting(exposure, obstacle) => "waiting {exposure} {describe(obstacle)}\n"
@@ -37,6 +39,8 @@ fn status_line(status: Status) -> Text {
 }
 
 fn reply_to_mark() -> Text {
+  claim result.starts_with("marked") == live.mark returned _
+
   number = live.mark() catch e {
     return match e {
       Obstacle(obstacle) => "refused {describe(obstacle)}\n"
