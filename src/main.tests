@@ -181,6 +181,29 @@ test "datagrams that aren't data packets are ignored" {
   })
 }
 
+test "a datagram may be padded to 1,500 bytes, and no further" {
+  with_server(() => {
+    var padded = datagram(0, [10; 512])
+    padded.grow_to(1501, 0)
+    transmit(padded)
+    expect ask("mark") == "refused no-senders\n"
+    transmit(padded[..1500])
+    expect ask("mark") == "marked 1\n"
+  })
+}
+
+test "a mark leaves out a universe that has lost its sender" {
+  with_server(() => {
+    for universe in 1..=2 { transmit(datagram(0, [10], universe: u16(universe))) }
+    expect ask("mark") == "marked 1\n"
+    transmit(datagram(1, [10], universe: 2, options: wire.stopping))
+    expect ask("mark") == "marked 2\n"
+    expect ask("status") == "holding 2\n"
+    transmit(datagram(2, [10], universe: 2))
+    expect ask("status") == "waiting 2 differs universe 2 channel 1\n"
+  })
+}
+
 test "after a power loss the exposure is kept, and the hold waits for every sender to be heard" {
   with_server(() => {
     transmit(datagram(0, [10]))
@@ -227,6 +250,19 @@ test "a mark saves the levels from when it was asked for, though the disk is slo
     transmit(datagram(1, [20]))
     expect write_bytes("operator", "", 2s).bytes() == "marked 1\n"
     expect ask("status") == "waiting 1 differs universe 1 channel 1\n"
+  })
+}
+
+test "a flicker while a mark is being saved isn't counted as part of its hold" {
+  with_server(() => {
+    transmit(datagram(0, [10]))
+    set_disk_fault(:slow(1s))
+    expect write_bytes("operator", "mark\n", 10ms).bytes().is_empty()
+    wait(600ms)
+    transmit(datagram(1, [20]))
+    transmit(datagram(2, [10]))
+    expect write_bytes("operator", "", 2s).bytes() == "marked 1\n"
+    expect ask("status") == "holding 1\n"
   })
 }
 

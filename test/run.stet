@@ -1,4 +1,5 @@
-// Runs the built server on real sockets, with as many universes and senders as it has room for.
+// Runs the built server on real sockets, with as many universes and senders as it has room for,
+// and with datagrams from the shortest to the longest.
 import codec
 import exec
 import net
@@ -7,6 +8,7 @@ import tasks
 
 const universes = 1024
 const senders = 16
+const max_udp_size = 65_507
 
 // A full data packet, with every channel at `level`.
 fn datagram(sender: Int, universe: Int, sequence: u8, level: u8) -> List<u8> {
@@ -35,14 +37,29 @@ fn Rig.ask(self, command: Str) -> Text {
   (@operator.next() else panic("the server hung up")).utf8_lossy()
 }
 
+fn Rig.send(self, bytes: [u8]) {
+  if Udp.write(@desk, bytes) is not :sent { panic("a datagram wasn't sent") }
+}
+
+// Each of these comes from a sender that there's no room for, so taking one would overload the set.
+fn Rig.send_junk(self) {
+  var bytes = datagram(senders, 1, 0, 0)
+  for size in 0..bytes.size {
+    @send(bytes[..size])
+    if size % 32 == 0 { _ = tasks.sleep(1ms) }
+  }
+
+  for size in [1501, 9000, max_udp_size] {
+    bytes.grow_to(size, 0)
+    @send(bytes)
+    _ = tasks.sleep(1ms)
+  }
+}
+
 // Every sender sends to every universe, with pauses so that the server's socket doesn't overflow.
 fn Rig.send_frame(edit self, level: u8) {
   for universe in 1..=universes {
-    for sender in 0..senders {
-      if Udp.write(@desk, datagram(sender, universe, @sequence, level)) is not :sent {
-        panic("a datagram wasn't sent")
-      }
-    }
+    for sender in 0..senders { @send(datagram(sender, universe, @sequence, level)) }
 
     if universe % 4 == 0 { _ = tasks.sleep(1ms) }
   }
@@ -88,5 +105,12 @@ fn main() {
   second = start_server(port)
   rig = Rig(port)
   rig.send_until(200, "ready 1\n")
-  stop_server(second)
+  rig.send_junk()
+  if rig.ask("mark") != "marked 2\n" { panic("a malformed datagram had an effect") }
+  if exec.stop(second, :kill, 10s) is not :killed(_) { panic("the server wasn't killed") }
+
+  third = start_server(port)
+  rig = Rig(port)
+  rig.send_until(200, "ready 2\n")
+  stop_server(third)
 }
