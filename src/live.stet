@@ -23,6 +23,8 @@ pub fn Notice.new() -> Notice { Notice {} }
 pub fn Notice.latest(self) -> Status { @status }
 
 pub fn Notice.post(edit self, status: Status) {
+  claim @latest() == status
+
   if status == @status { return }
   @status = status
   status_changed.wake_all()

@@ -306,6 +306,34 @@ test "a watcher is told of each change, even one that no packet causes" {
   })
 }
 
+test "a watcher is told of a flicker that's over before the next check" {
+  with_server(() => {
+    transmit(datagram(0, [10]))
+    expect ask("mark") == "marked 1\n"
+    wait(500ms)
+    expect ask("watch", "camera") == "ready 1\n"
+    _ = tasks.map([datagram(1, [20]), datagram(2, [10])], bytes => transmit(bytes))
+    expect hear(1ms) == "holding 1\n"
+    expect hear(500ms) == "ready 1\n"
+  })
+}
+
+test "a status is up to date between two checks, and a watcher that asks isn't told twice" {
+  with_server(() => {
+    transmit(datagram(0, [10]))
+    expect ask("mark") == "marked 1\n"
+    wait(500ms)
+    expect ask("watch") == "ready 1\n"
+    tasks.all(
+      () => transmit(datagram(1, [20])),
+      () => {
+        _ = tasks.sleep(1ms)
+        expect ask("status") == "waiting 1 differs universe 1 channel 1\n"
+      },
+    )
+  })
+}
+
 test "a watcher can mark on the same connection, however long it has been quiet" {
   with_server(() => {
     expect ask("watch") == "unmarked\n"
@@ -351,10 +379,10 @@ test "a watcher that stops reading holds nobody up, and then skips to the latest
   })
 }
 
-test "a command may end with CR LF, or arrive in pieces" {
+test "a command may end with a space and CR LF, or arrive in pieces" {
   with_server(() => {
     expect write_bytes("operator", "sta", 1s).bytes().is_empty()
-    expect ask("tus\r") == "unmarked\n"
+    expect ask("tus \r") == "unmarked\n"
   })
 }
 

@@ -280,7 +280,11 @@ pub fn Stage.look(self, now: MonotonicTime) -> Look fails Obstacle {
   look
 }
 
-pub fn Stage.exposure_number(self) -> Int? { @exposure?.number }
+pub fn Stage.exposure_number(self) -> Int? {
+  claim if @exposure is some(marked) { result == marked.number } else { result is none }
+
+  @exposure?.number
+}
 
 // Makes `exposure` the one to match, with a hold that starts no earlier than `from`.
 pub fn Stage.adopt(edit self, exposure: Exposure, from: MonotonicTime) {
