@@ -9,6 +9,8 @@
 - **Does a universe that wasn't in the exposure matter?** We say yes, since a lamp that has come on
   spoils the frame. It has to be dark or have no sender, and its tied senders have to agree.
 - **Do tied senders get the tolerance?** We say no. They have to agree exactly.
+- **Should a mark be refused just after startup?** We take it, though for the first 2.5 s a live
+  sender may not have been heard yet. The status shows any difference once that sender is heard.
 
 ## Rules that must always hold
 1. I'm told "ready" when, and only when, the lights have matched my last exposure for the whole hold
@@ -38,4 +40,5 @@
 - If several things are wrong, the status names one of them.
 - A watcher that falls behind skips to the latest status.
 - A line that isn't a command gets `error unknown-command`, and closes the connection. A client may
-  stay silent for as long as it likes once it has sent a command, and for 60 s before that.
+  stay silent for as long as it likes once it has sent a command, and for 60 s before that or
+  partway through a line.

@@ -393,6 +393,14 @@ test "a client has a minute to send its first command" {
   })
 }
 
+test "a client has a minute to finish a line that it has begun" {
+  with_server(() => {
+    expect ask(each("status", "watch")) == "unmarked\n"
+    expect not write_bytes("operator", "sta", 59s).is_closed()
+    expect write_bytes("operator", "", 2s).is_closed()
+  })
+}
+
 test "a line that isn't a command closes the connection" {
   with_server(() => {
     reply = write_bytes("operator", "{each("shoot", "", "x".repeat(300))}\nstatus\n", 1s)
