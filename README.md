@@ -40,23 +40,51 @@ It prints `marked 1` and `holding 1`, and two seconds later `ready 1`.
 | `waiting N overloaded` | There are over 1,024 universes, or over 16 senders in one |
 
 ## What's proved
-These are about the rules in src/universe.stet and src/stage.stet, for any packets and times that
-they're given.
+**Reading a datagram** (src/packet.stet), for any bytes:
+- It's accepted exactly when it's a well-formed data packet. All 16 bytes of the sender's id, the
+  universe, the count, the priority and every level are read from their own places.
+- A stop is read as a stop, and a preview or an alternate start code never as levels.
+
+**The rules** (src/universe.stet and src/stage.stet), for any packets and times that they're given:
 - The status is ready only if every universe matches, and the hold time has passed since the last
-  mismatch. No later packet or timeout makes a mismatch be forgotten.
+  mismatch, the last overload and the mark. No later packet or timeout makes a mismatch be
+  forgotten, or changes the exposure, the hold time or the tolerance.
 - A universe is judged by exactly its highest-priority live senders. It doesn't match if they
   disagree, if a channel is outside the tolerance, or if it was saved and has no sender.
+- What a `waiting` status blames is really at fault, down to the universe and the channel.
 - A sender's levels stop counting 2.5 s after they arrived, or when it says that it's stopping.
-- A repeated packet, or one that's up to 128 behind, leaves its sender's live levels alone, wherever
-  the count wraps. NOTES.md says what one byte can't tell.
+- A repeated packet, or one that's up to 128 behind, changes no live sender's levels, count or
+  timeout, and doesn't undo a stop, wherever the count wraps. That holds for 2.5 s after the
+  sender's newest packet. NOTES.md says what one byte can't tell.
+- Any other packet takes effect, and only for its own sender in its own universe. The exception is a
+  17th sender or a 1,025th universe, which makes the set overloaded for 2.5 s.
+- Freeing room drops every silent sender and empty universe, and keeps every live sender's levels
+  and count.
 - The levels that are taken for a mark are exactly those in control of each universe with a sender.
+  They're refused exactly when there's an overload, a conflict or no sender, with a true reason.
 - Reading a datagram and applying these rules can't crash.
 
+**The server around them** (src/live.stet, src/saved.stet and src/talk.stet):
+- Every packet that's accepted goes to the rules, which are always given the clock's latest
+  reading. An exposure from before a restart starts its hold no earlier than 2.5 s after it's
+  loaded.
+- Each status is worked out for the exposure that the store has at that moment, by its number. Only
+  a ready status is written as `ready`.
+- The reply is `marked` only once the store has taken the levels that were in control. An exposure
+  is only ever replaced by the one with the next number, which is also checked at each save.
+
+The proofs stop there. The packet layout is E1.31 as we know it, and hasn't been tried with a real
+desk. A flicker in a datagram that the network or the kernel drops is never seen. The proofs about
+saving assume that Stet's store does what its authors say.
+
 ## What's only tested
-- That ready comes as soon as it should, which is compared with a slow model.
-- Reading each field of a packet, and the limits on senders and universes.
-- The operator's protocol, and connecting the rules to the network and the clock.
-- That a mark starts a new hold, and that a confirmed one survives a crash or a power loss.
+- That ready comes as soon as it should over a whole run, which is compared with a slow model.
+- That the server keeps reading the socket whatever arrives, takes datagrams of up to 1,500 bytes,
+  reads the clock afresh each time, and frees room and checks the status every 20 ms.
+- The options and their defaults.
+- The rest of the operator's protocol: reading commands, the other words and the numbers in a reply,
+  the time limits, and that watchers are told of each change.
+- That a confirmed mark survives a crash or a power loss, and is loaded at the next start.
 
 When measured, 1,024 full universes at 44 frames a second took a fifth of one core and 10 MB. With
 16 such senders in every universe, datagrams were lost, though the operator still got replies.
