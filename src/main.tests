@@ -168,6 +168,27 @@ test "a sender is known by its whole id, and not by its address" {
   })
 }
 
+test "a desk that restarts its count isn't judged or marked by its old levels" {
+  with_server(() => {
+    transmit(datagram(100, [10]))
+    expect ask("mark") == "marked 1\n"
+    for sequence in 0..10 { transmit(datagram(u8(sequence), [99])) }
+    expect ask("status").starts_with("waiting 1 ")
+    expect ask("mark").starts_with("refused ")
+  })
+}
+
+test "a packet so late that it looks new doesn't make the set ready while its desk sends on" {
+  with_server(() => {
+    transmit(datagram(49, [10]))
+    expect ask("mark") == "marked 1\n"
+    for sequence in [120, 189] { transmit(datagram(u8(sequence), [99])) }
+    transmit(datagram(49, [10]))
+    for sequence in 190..200 { transmit(datagram(u8(sequence), [99])) }
+    expect ask("status").starts_with("waiting 1 ")
+  })
+}
+
 test "datagrams that aren't data packets are ignored" {
   with_server(() => {
     transmit(datagram(0, [10]))
