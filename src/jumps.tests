@@ -1,0 +1,72 @@
+// A desk's count can seem to jump: it restarts, a long run of its packets is lost, or one turns up
+// so late that it looks new. This judges Stage by what the desks are really asking for.
+import ./packet { Packet, Priority }
+import ./samples { at, lit, sends, stops }
+import ./stage { Exposure, Stage }
+
+const saved_level: u8 = 10
+
+table Rank | priority: Priority {
+  low      | 0
+  middle   | 100
+  high     | 200
+}
+
+table Pace   | ms: Int {
+  fading     | 25
+  slow       | 400
+  keep_alive | 1000
+}
+
+data Cue { rank: Rank, is_as_saved: Bool }
+
+// E1.31 takes a packet that's under 20 behind to be late. From 129 on, it looks ahead.
+type Behind = Int where 20 <= it <= 255
+
+fn Cue.level(self) -> u8 {
+  if @is_as_saved { saved_level } else { 99 }
+}
+
+// A desk with no cue says that it's stopping.
+fn packet_for(cue: Cue?, sender: u8, count: Int) -> Packet {
+  sent = cue else return stops(u8.wrap(count), sender)
+  sends(u8.wrap(count), sent.level(), sender, sent.rank.priority)
+}
+
+fn level_in_control(cues: [Cue]) -> u8? {
+  leader = try cues.max_by(cue => cue.rank.priority)
+  if cues.any(cue => cue.rank == leader.rank and cue != leader) { none } else { leader.level() }
+}
+
+fn expect_nothing_false(stage: Stage, level: u8?, ms: Int) {
+  expect level == saved_level or stage.status(at(ms)) is :waiting(_, _)
+  look = stage.look(at(ms)) catch _ { return }
+  expect look.get(1) == level.map(each => lit(each))
+}
+
+test "once a desk has sent two packets, its old levels are never called ready or marked" (
+  count: u8,
+  behind: Behind,
+  before: Cue?,
+  after: Cue?,
+  backup: Cue?,
+  pace: Pace,
+) {
+  var stage = Stage(200ms, 0)
+  stage.adopt(Exposure { number: 1, look: Map.of_pairs([(1, lit(saved_level))]) }, at(0))
+  stage.receive(packet_for(before, 1, count), at(0))
+
+  level = level_in_control([after, backup].filter_map(cue => cue))
+  for frame in 0..4000 / pace.ms {
+    ms = (frame + 1) * pace.ms
+    stage.forget_silent(at(ms))
+    stage.receive(packet_for(after, 1, count - behind + frame), at(ms))
+    stage.receive(packet_for(backup, 2, frame), at(ms))
+    if frame == 0 { continue }
+    for later in [0, pace.ms / 2, pace.ms] { expect_nothing_false(stage, level, ms + later) }
+  }
+
+  // In the end the desk is heard again.
+  expect (stage.status(at(4000)) == :ready(1)) == (level == saved_level)
+  if level is some(heard) { expect stage.look(at(4000)).get(1) == lit(heard) }
+}
