@@ -23,8 +23,8 @@ The operator sends a line for each command. With the desk running, try this in b
 It prints `marked 1` and `holding 1`, and two seconds later `ready 1`.
 
 - `mark` saves the current levels as exposure N, and replies `marked N`. Or it replies `refused`
-  with `no-senders`, `conflict universe U` or `overloaded`. If the disk fails, it replies
-  `error not-saved` or `error maybe-saved`.
+  with `no-senders`, `conflict universe U`, `out-of-step universe U` or `overloaded`. If the disk
+  fails, it replies `error not-saved` or `error maybe-saved`.
 - `status` replies with one of the lines below.
 - `watch` does too, and from then on sends the status again when it changes, which is checked every
   20 ms. The connection still takes commands.
@@ -36,6 +36,7 @@ It prints `marked 1` and `holding 1`, and two seconds later `ready 1`.
 | `holding N` | They match, but haven't for long enough |
 | `waiting N differs universe U channel C` | That channel is outside the tolerance |
 | `waiting N conflict universe U` | Its highest-priority senders disagree |
+| `waiting N out-of-step universe U` | A sender's count has jumped back, as at a restart, so its levels aren't known. It's heard again within 2.5 s |
 | `waiting N no-sender universe U` | Its senders have stopped, or been silent for over 2.5 s |
 | `waiting N overloaded` | There are over 1,024 universes, or over 16 senders in one |
 
@@ -50,7 +51,8 @@ It prints `marked 1` and `holding 1`, and two seconds later `ready 1`.
   mismatch, the last overload and the mark. No later packet or timeout makes a mismatch be
   forgotten, or changes the exposure, the hold time or the tolerance.
 - A universe is judged by exactly its highest-priority live senders. It doesn't match if they
-  disagree, if a channel is outside the tolerance, or if it was saved and has no sender.
+  disagree, if a channel is outside the tolerance, if it was saved and has no sender, or if a sender
+  that's out of step may have control. Noticing that a sender is out of step is only tested.
 - What a `waiting` status blames is really at fault, down to the universe and the channel.
 - A sender's levels stop counting 2.5 s after they arrived, or when it says that it's stopping.
 - A repeated packet, or one that's up to 128 behind, changes no live sender's levels, count or
@@ -61,7 +63,8 @@ It prints `marked 1` and `holding 1`, and two seconds later `ready 1`.
 - Freeing room drops every silent sender and empty universe, and keeps every live sender's levels
   and count.
 - The levels that are taken for a mark are exactly those in control of each universe with a sender.
-  They're refused exactly when there's an overload, a conflict or no sender, with a true reason.
+  They're refused exactly when there's an overload, a conflict, a sender out of step that may have
+  control, or no sender, with a true reason.
 - Reading a datagram and applying these rules can't crash.
 
 **The server around them** (src/live.stet, src/saved.stet and src/talk.stet):

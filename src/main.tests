@@ -173,8 +173,12 @@ test "a desk that restarts its count isn't judged or marked by its old levels" {
     transmit(datagram(100, [10]))
     expect ask("mark") == "marked 1\n"
     for sequence in 0..10 { transmit(datagram(u8(sequence), [99])) }
-    expect ask("status").starts_with("waiting 1 ")
-    expect ask("mark").starts_with("refused ")
+    expect ask("status") == "waiting 1 out-of-step universe 1\n"
+    expect ask("mark") == "refused out-of-step universe 1\n"
+
+    wait(2s)
+    transmit(datagram(10, [99]))
+    expect ask("status") == "waiting 1 differs universe 1 channel 1\n"
   })
 }
 
@@ -185,7 +189,7 @@ test "a packet so late that it looks new doesn't make the set ready while its de
     for sequence in [120, 189] { transmit(datagram(u8(sequence), [99])) }
     transmit(datagram(49, [10]))
     for sequence in 190..200 { transmit(datagram(u8(sequence), [99])) }
-    expect ask("status").starts_with("waiting 1 ")
+    expect ask("status") == "waiting 1 out-of-step universe 1\n"
   })
 }
 

@@ -17,6 +17,8 @@ table Order    | step: Int {
   after_a_loss | 127
   repeated     | 0
   late         | -1
+  fairly_late  | -19
+  far_behind   | -20
   very_late    | -128
 }
 
@@ -24,10 +26,14 @@ data Send { sender: Few, is_second_universe: Bool, is_high: Bool, level: Few }
 type Step = send(Send) | send_odd(Send, Kind, Order) | wait(Few) | mark | forget
 data Heard { send: Send, kind: Kind, count: Int, ms: Int }
 
+// A packet that was behind, and may belong to a new count. `was_high` is about its sender's levels.
+data Stray { heard: Heard, was_high: Bool, is_out_of_step: Bool }
+
 type Model {
   tolerance: Int,
   ms: Int = 0,
   heard: List<Heard> = [],
+  strays: List<Stray> = [],
   saved: Map<Int, Int> = Map(),
   matching_since: Int? = none,
 }
@@ -37,22 +43,49 @@ fn Send.universe(self) -> Int {
 }
 
 fn Model.recent(self, universe: Int, sender: Int) -> List<Heard> {
-  @heard.filter(heard => {
-    heard.send.universe() == universe
-      and heard.send.sender == sender
-      and @ms - heard.ms <= timeout_ms
+  @heard.filter(heard => heard.is_from(universe, sender) and @ms - heard.ms <= timeout_ms)
+}
+
+fn Model.asking(self, universe: Int, sender: Int) -> Send? {
+  recent = @recent(universe, sender)
+  latest = try recent.last_where(heard => heard.kind is not :preview)
+  if latest.kind is :levels { latest.send } else { none }
+}
+
+fn Model.live(self, universe: Int) -> List<Send> {
+  [0, 1, 2].filter_map(sender => @asking(universe, sender))
+}
+
+fn Heard.is_from(self, universe: Int, sender: Int) -> Bool {
+  @send.universe() == universe and @send.sender == sender
+}
+
+fn Model.stray(self, universe: Int, sender: Int) -> Stray? {
+  try @strays.last_where(stray => {
+    stray.heard.is_from(universe, sender) and @ms - stray.heard.ms <= timeout_ms
   })
+}
+
+fn Model.is_out_of_step(self, universe: Int) -> Bool {
+  has_high = @live(universe).any(send => send.is_high)
+  [0, 1, 2].filter_map(sender => @stray(universe, sender)).any(stray => {
+    is_high = stray.was_high or (stray.heard.kind is :levels and stray.heard.send.is_high)
+    stray.is_out_of_step and (is_high or not has_high)
+  })
+}
+
+fn Model.hear_behind(edit self, heard: Heard, order: Order) {
+  (universe, sender) = (heard.send.universe(), Int(heard.send.sender))
+  last = @stray(universe, sender)
+  goes_on = last is some(stray) and 1 <= (heard.count - stray.heard.count).floor_mod(256) <= 127
+  if heard.kind is :preview or not (goes_on or order.step <= -20) { return }
+  was_high = @asking(universe, sender)?.is_high else false
+  @strays.push(Stray { heard, was_high, is_out_of_step: goes_on or last?.is_out_of_step == true })
 }
 
 // The different levels that the senders in control are asking for.
 fn Model.levels(self, universe: Int) -> List<Int> {
-  var live = List<Send>()
-  for sender in 0..=2 {
-    recent = @recent(universe, sender)
-    latest = recent.last_where(heard => heard.kind is not :preview) else continue
-    if latest.kind is :levels { live.push(latest.send) }
-  }
-
+  live = @live(universe)
   has_high = live.any(send => send.is_high)
   Set.of(live.filter(send => send.is_high == has_high).map(send => Int(send.level))).keys()
 }
@@ -60,6 +93,7 @@ fn Model.levels(self, universe: Int) -> List<Int> {
 // If the lights have only now come to match, they've matched from `since` on.
 fn Model.look(edit self, since: Int) {
   matches = [1, 2].all(universe => match @levels(universe) {
+    _ if @is_out_of_step(universe) => false
     [] => not @saved.has(universe)
     [level] => (level - (@saved.get(universe) else 0)).abs() <= @tolerance
     else => false
@@ -75,8 +109,14 @@ fn Model.look(edit self, since: Int) {
 fn deliver(edit model: Model, edit stage: Stage, send: Send, kind: Kind, order: Order) {
   newest = model.recent(send.universe(), send.sender).map(heard => heard.count).max()
   count = (newest else 254) + order.step
+  heard = Heard { send, kind, count, ms: model.ms }
   if newest is none or order.step > 0 {
-    model.heard.push(Heard { send, kind, count, ms: model.ms })
+    model.heard.push(heard)
+    if kind is not :preview {
+      model.strays.retain(stray => not stray.heard.is_from(send.universe(), send.sender))
+    }
+  } else {
+    model.hear_behind(heard, order)
   }
 
   stop = stops(u8.wrap(count), send.sender, send.universe())
@@ -97,7 +137,7 @@ fn deliver(edit model: Model, edit stage: Stage, send: Send, kind: Kind, order: 
 
 fn mark(edit model: Model, edit stage: Stage) {
   counts = [1, 2].map(universe => model.levels(universe).size)
-  if counts.max() != 1 {
+  if counts.max() != 1 or [1, 2].any(universe => model.is_out_of_step(universe)) {
     expect stage.look(at(model.ms)) fails _
     return
   }

@@ -3,7 +3,7 @@ must not panic
 
 import ./levels { Levels }
 import ./packet { Packet, SenderId, UniverseId }
-import ./universe { Mismatch, Output, Stream, Universe, timeout }
+import ./universe { Mismatch, Output, Recount, Stream, Universe, timeout }
 
 // Anyone can send a datagram, so these bound the memory that senders can take.
 const max_universes = 1024
@@ -95,6 +95,11 @@ spec fn Stage.stream(self, id: UniverseId, sender: SenderId, now: MonotonicTime)
   if now <= stream.live_until { stream } else { none }
 }
 
+spec fn Stage.recount(self, id: UniverseId, sender: SenderId, now: MonotonicTime) -> Recount? {
+  recount = try (try @universes.get(id)).recounts.get(sender)
+  if now <= recount.live_until { recount } else { none }
+}
+
 // Whether a sender's levels, priority, count and timeouts are as they were. One that had stopped or
 // gone silent still has.
 spec fn Stage.keeps(
@@ -111,6 +116,12 @@ spec fn Stage.keeps(
 spec fn Stage.keeps_everyone(self, before: Stage, now: MonotonicTime) -> Bool {
   every id: UniverseId {
     every sender: SenderId { @keeps(before, id, sender, now) }
+  }
+}
+
+spec fn Stage.keeps_recounts(self, before: Stage, now: MonotonicTime) -> Bool {
+  every id: UniverseId {
+    every sender: SenderId { @recount(id, sender, now) == before.recount(id, sender, now) }
   }
 }
 
@@ -136,7 +147,7 @@ fn Stage.catch_up(edit self, id: UniverseId, now: MonotonicTime) {
     or (old @disturbed_at < @disturbed_at <= now
       and not (old self).universe_matches(id, @disturbed_at))
 
-  claim @keeps_everyone(old self, now)
+  claim @keeps_everyone(old self, now) and @keeps_recounts(old self, now)
   claim @universes.get(id) is some(after) and after.has_only_live_senders(now)
   claim every other: UniverseId {
     other == id or identical(@universes.get(other), (old @universes).get(other))
@@ -163,7 +174,7 @@ pub fn Stage.receive(edit self, packet: Packet, now: MonotonicTime) {
     @universes.get(packet.universe) is some(after) and after.outputs.get(packet.sender) == output
   }
 
-  // It changes nothing else either, so it can't undo a stop, rewind a count or keep a sender live.
+  // Nor can it undo a stop, rewind a count or keep a sender live.
   spec is_behind =
     (old @universes).get(packet.universe) is some(known) and known.is_behind(packet, now)
   claim if is_behind { @keeps_everyone(old self, now) }
@@ -194,7 +205,10 @@ pub fn Stage.receive(edit self, packet: Packet, now: MonotonicTime) {
 
   // No packet affects another sender, or another universe.
   claim every other: SenderId {
-    other == packet.sender or @keeps(old self, packet.universe, other, now)
+    other == packet.sender
+      or (@keeps(old self, packet.universe, other, now)
+        and @recount(packet.universe, other, now)
+          == (old self).recount(packet.universe, other, now))
   }
 
   claim every other: UniverseId {
@@ -216,11 +230,12 @@ pub fn Stage.forget_silent(edit self, now: MonotonicTime) {
   claim @has_same_target(old self) and @overloaded_until == old @overloaded_until
 
   // Every live sender is kept. So is the count of one that has just stopped.
-  claim @keeps_everyone(old self, now)
+  claim @keeps_everyone(old self, now) and @keeps_recounts(old self, now)
 
   // Nothing else takes up room.
   claim every _, universe in @universes {
-    universe.has_only_live_senders(now) and (universe.streams.size > 0 or universe.outputs.size > 0)
+    universe.has_only_live_senders(now)
+      and (universe.streams.size > 0 or universe.outputs.size > 0 or universe.recounts.size > 0)
   }
 
   ids = @universes.keys()
@@ -260,8 +275,11 @@ pub fn Stage.look(self, now: MonotonicTime) -> Look fails Obstacle {
     match obstacle {
       :overloaded => is_overloaded
       :no_senders => not has_sender
-      :mismatch(id, why) =>
-        why is :conflict and @universes.get(id) is some(universe) and universe.has_conflict(now)
+      :mismatch(id, why) => @universes.get(id) is some(universe) and match why {
+        :conflict => universe.has_conflict(now)
+        :out_of_step => universe.is_out_of_step(now)
+        :no_sender | :differs(_) => false
+      }
     }
   }
 
@@ -272,6 +290,7 @@ pub fn Stage.look(self, now: MonotonicTime) -> Look fails Obstacle {
     match universe.control(now) {
       :nobody => {}
       :conflict => fail :mismatch(id, :conflict)
+      :out_of_step => fail :mismatch(id, :out_of_step)
       :agreed(levels) => look[id] = levels
     }
   }
@@ -380,6 +399,11 @@ pub fn Stage.status(self, now: MonotonicTime) -> Status {
 
   claim if result is :ready(_) {
     every _, universe in @universes { not universe.has_conflict(now) }
+  }
+
+  // Nor while the desk in control may have moved on from the levels that are held for it.
+  claim if result is :ready(_) {
+    every _, universe in @universes { not universe.is_out_of_step(now) }
   }
 
   exposure = @exposure else return :unmarked

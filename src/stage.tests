@@ -151,3 +151,11 @@ test "forgetting a universe doesn't forget that it was lit" {
   stage.forget_silent(at(2600))
   expect stage.status(at(3499)) == :holding(1) and stage.status(at(3500)) == :ready(1)
 }
+
+test "when a sender that's out of step goes silent, the hold starts at its timeout" {
+  var stage = marked_after([stops(100, sender: 2), sends(0, 10)])
+  for sequence in 0..2 { stage.receive(sends(u8(sequence), 99, sender: 2), at(500)) }
+  stage.receive(sends(1, 10), at(2000))
+  if each(false, true) { stage.forget_silent(at(3100)) }
+  expect stage.status(at(3999)) == :holding(1) and stage.status(at(4000)) == :ready(1)
+}

@@ -23,6 +23,7 @@ fn describe(obstacle: Obstacle) -> Text {
     :overloaded => "overloaded"
     :mismatch(id, :no_sender) => "no-sender universe {id}"
     :mismatch(id, :conflict) => "conflict universe {id}"
+    :mismatch(id, :out_of_step) => "out-of-step universe {id}"
     :mismatch(id, :differs(channel)) => "differs universe {id} channel {channel}"
   }
 }

@@ -6,25 +6,41 @@ import ./packet { Packet, Priority, SenderId }
 
 pub const timeout = 2500ms  // E1.31's "network data loss" timeout.
 
+// E1.31 takes a packet that's this far behind to begin a new count.
+const recount_gap = 20
+
 // How far a sender has counted. This outlasts a stop, so that a late packet can't undo one.
 pub data Stream { sequence: u8, live_until: MonotonicTime }
 
 // What a sender is asking for. Only a packet with levels keeps this live.
 pub data Output { priority: Priority, levels: Levels, live_until: MonotonicTime }
 
+// Packets that are far behind their sender's count. They may be late, or the sender may be counting
+// from somewhere else, as after a restart. Once they've counted up, the sender is out of step:
+// nobody knows whether it's asking for their levels or its old ones.
+pub data Recount {
+  sequence: u8,
+  has_counted_up: Bool,
+  priority: Priority,  // the higher of theirs and the old one
+  live_until: MonotonicTime,
+}
+
 pub type Universe {
   pub readonly streams: Map<SenderId, Stream> = Map(),
   pub readonly outputs: Map<SenderId, Output> = Map(),
+  pub readonly recounts: Map<SenderId, Recount> = Map(),
 }
 
-pub type Control = nobody | conflict | agreed(Levels)
+pub type Control = nobody | conflict | out_of_step | agreed(Levels)
 
 // Why a universe doesn't match. Channels are numbered from 1, as on a desk.
-pub type Mismatch = no_sender | conflict | differs(channel: Int)
+pub type Mismatch = no_sender | conflict | out_of_step | differs(channel: Int)
 
 pub fn Universe.new() -> Universe { Universe {} }
 
-pub fn Universe.is_empty(self) -> Bool { @streams.is_empty() and @outputs.is_empty() }
+pub fn Universe.is_empty(self) -> Bool {
+  @streams.is_empty() and @outputs.is_empty() and @recounts.is_empty()
+}
 
 // Numbers wrap, so the half that come after `latest` count as newer. NOTES.md says why this isn't
 // E1.31's window of 20.
@@ -42,9 +58,49 @@ pub spec fn Universe.is_behind(self, packet: Packet, now: MonotonicTime) -> Bool
     and (stream.sequence + 256 - packet.sequence) % 256 <= 128
 }
 
+// Follows a packet that's behind, in case it turns out not to be late.
+fn Universe.follow_recount(edit self, packet: Packet, now: MonotonicTime) {
+  new_priority: Priority = match packet.content {
+    :levels(priority, _) => priority
+    :stop => 0
+    :other => return
+  }
+
+  previous = @live_recount(packet.sender, now)
+  counts_up = previous is some(recount) and is_newer(packet.sequence, recount.sequence)
+  is_far_behind = @streams.get(packet.sender) is some(stream)
+    and stream.sequence -% packet.sequence >= recount_gap
+  if not (counts_up or is_far_behind) { return }
+
+  old_priority: Priority = match @outputs.get(packet.sender) {
+    some(output) if now <= output.live_until => output.priority
+    else => 0
+  }
+
+  @recounts[packet.sender] = Recount {
+    sequence: packet.sequence,
+    has_counted_up: counts_up or (previous?.has_counted_up else false),
+    priority: max(new_priority, old_priority),
+    live_until: now + timeout,
+  }
+}
+
+pub fn Universe.live_recount(self, sender: SenderId, now: MonotonicTime) -> Recount? {
+  recount = try @recounts.get(sender)
+  if now <= recount.live_until { recount } else { none }
+}
+
 pub fn Universe.receive(edit self, packet: Packet, now: MonotonicTime) {
   spec is_behind = (old self).is_behind(packet, now)
-  claim if is_behind { identical(self, old self) }
+  claim if is_behind {
+    identical(@streams, old @streams) and identical(@outputs, old @outputs)
+  }
+
+  // One late packet can't put its sender out of step, and levels or a stop in order end that.
+  claim if @live_recount(packet.sender, now) is some(recount) and recount.has_counted_up {
+    (old self).live_recount(packet.sender, now) is not none
+      and (is_behind or packet.content is :other)
+  }
 
   // Any other packet takes effect, and only for its own sender.
   spec until = now + 2500ms
@@ -60,10 +116,12 @@ pub fn Universe.receive(edit self, packet: Packet, now: MonotonicTime) {
   claim every other: SenderId {
     other == packet.sender
       or (@outputs.get(other) == (old @outputs).get(other)
-        and @streams.get(other) == (old @streams).get(other))
+        and @streams.get(other) == (old @streams).get(other)
+        and @recounts.get(other) == (old @recounts).get(other))
   }
 
-  if @is_late(packet, now) { return }
+  if @is_late(packet, now) { return @follow_recount(packet, now) }
+  if packet.content is not :other { @recounts.swap_remove(packet.sender) }
 
   live_until = now + timeout
   @streams[packet.sender] = Stream { sequence: packet.sequence, live_until }
@@ -80,7 +138,8 @@ pub spec fn Universe.has_sender(self, at: MonotonicTime) -> Bool {
 
 pub spec fn Universe.has_only_live_senders(self, at: MonotonicTime) -> Bool {
   (every _, stream in @streams { at <= stream.live_until })
-    and every _, output in @outputs { at <= output.live_until }
+    and (every _, output in @outputs { at <= output.live_until })
+    and every _, recount in @recounts { at <= recount.live_until }
 }
 
 // Whether `output` is live, and no live sender outranks it.
@@ -97,13 +156,25 @@ pub spec fn Universe.has_conflict(self, at: MonotonicTime) -> Bool {
   }
 }
 
-// What it means for a universe to match an exposure.
-pub spec fn Universe.matches(self, saved: Levels?, tolerance: u8, at: MonotonicTime) -> Bool {
-  (saved is none or @has_sender(at)) and not @has_conflict(at) and every _, output in @outputs {
-    if @is_led_by(output, at) {
-      levels.are_within(output.levels, saved else levels.dark, tolerance)
+// Whether a sender that's out of step may have control.
+pub spec fn Universe.is_out_of_step(self, at: MonotonicTime) -> Bool {
+  any _, recount in @recounts {
+    recount.has_counted_up and at <= recount.live_until and every _, output in @outputs {
+      at > output.live_until or output.priority <= recount.priority
     }
   }
+}
+
+// What it means for a universe to match an exposure.
+pub spec fn Universe.matches(self, saved: Levels?, tolerance: u8, at: MonotonicTime) -> Bool {
+  (saved is none or @has_sender(at))
+    and not @has_conflict(at)
+    and not @is_out_of_step(at)
+    and every _, output in @outputs {
+      if @is_led_by(output, at) {
+        levels.are_within(output.levels, saved else levels.dark, tolerance)
+      }
+    }
 }
 
 // Whether `why` is really so, and so tells the operator what to put right.
@@ -117,6 +188,7 @@ pub spec fn Universe.has_fault(
   match why {
     :no_sender => saved is not none and not @has_sender(at)
     :conflict => @has_conflict(at)
+    :out_of_step => @is_out_of_step(at)
     :differs(channel) => (any _, output in @outputs { @is_led_by(output, at) })
       and every _, output in @outputs {
         if @is_led_by(output, at) {
@@ -127,8 +199,9 @@ pub spec fn Universe.has_fault(
 }
 
 pub fn Universe.control(self, at: MonotonicTime) -> Control {
-  claim (result is :nobody) == not @has_sender(at)
-  claim (result is :conflict) == @has_conflict(at)
+  claim (result is :out_of_step) == @is_out_of_step(at)
+  claim (result is :nobody) == (not @has_sender(at) and not @is_out_of_step(at))
+  claim (result is :conflict) == (@has_conflict(at) and not @is_out_of_step(at))
   claim if result is :agreed(agreed) {
     (any _, output in @outputs { @is_led_by(output, at) }) and every _, output in @outputs {
       if @is_led_by(output, at) { output.levels == agreed }
@@ -136,6 +209,14 @@ pub fn Universe.control(self, at: MonotonicTime) -> Control {
   }
 
   live = @outputs.values().filter(output => at <= output.live_until)
+  is_out_of_step = @recounts.any((_, recount) => {
+    recount.has_counted_up
+      and at <= recount.live_until
+      and live.all(output => output.priority <= recount.priority)
+  })
+
+  if is_out_of_step { return :out_of_step }
+
   leader = live.max_by(output => output.priority) else return :nobody
   is_disputed =
     live.any(other => other.priority == leader.priority and other.levels != leader.levels)
@@ -151,11 +232,20 @@ pub fn Universe.mismatch(self, saved: Levels?, tolerance: u8, at: MonotonicTime)
   match @control(at) {
     :nobody => if saved is none { none } else { :no_sender }
     :conflict => :conflict
+    :out_of_step => :out_of_step
     :agreed(current) => {
       index = try levels.first_difference(current, saved else levels.dark, tolerance)
       :differs(index + 1)
     }
   }
+}
+
+// The times after which the universe can change without a packet.
+fn Universe.timeouts(self) -> List<MonotonicTime> {
+  claim every _, output in @outputs { result.has(output.live_until) }
+  claim every _, recount in @recounts { result.has(recount.live_until) }
+
+  @outputs.map((_, output) => output.live_until) + @recounts.map((_, recount) => recount.live_until)
 }
 
 // Returns the latest time up to `now` at which the universe didn't match, if there's been one since
@@ -174,22 +264,19 @@ pub fn Universe.last_mismatch(
   if @mismatch(saved, tolerance, now) is not none { return now }
 
   var latest: MonotonicTime? = none
-  for _, output in @outputs {
-    invariant every sender, done in @outputs {
-      _rest.has(sender)
-        or done.live_until >= now
-        or @matches(saved, tolerance, done.live_until)
-        or (latest is some(last) and done.live_until <= last)
+  timeouts = @timeouts()
+  for done, at in timeouts {
+    invariant every each in timeouts[..done] {
+      each >= now or @matches(saved, tolerance, each) or (latest is some(last) and each <= last)
     }
 
-    at = output.live_until
     if at < now and @mismatch(saved, tolerance, at) is not none { latest = max(at, latest else at) }
   }
 
   prove every at: MonotonicTime {
     at > now or @matches(saved, tolerance, at) or (latest is some(last) and at <= last)
   } by {
-    mismatch_ends_at_a_timeout(self, saved, tolerance, at, now)
+    mismatch_ends_at_a_timeout(self, timeouts, saved, tolerance, at, now)
   }
 
   latest
@@ -197,25 +284,31 @@ pub fn Universe.last_mismatch(
 
 proof fn mismatch_ends_at_a_timeout(
   universe: Universe,
+  timeouts: [MonotonicTime],
   saved: Levels?,
   tolerance: u8,
   at: MonotonicTime,
   now: MonotonicTime,
 ) {
+  require every _, output in universe.outputs { timeouts.has(output.live_until) }
+  require every _, recount in universe.recounts { timeouts.has(recount.live_until) }
   claim if at <= now
       and not universe.matches(saved, tolerance, at)
       and universe.matches(saved, tolerance, now) {
-    any _, output in universe.outputs {
-      at <= output.live_until < now and not universe.matches(saved, tolerance, output.live_until)
+    any each in timeouts {
+      at <= each < now and not universe.matches(saved, tolerance, each)
     }
   }
 
   // The same senders are live from `at` until the next timeout.
-  live = universe.outputs.values().filter(output => at <= output.live_until)
-  until = min(now, live.min_by(output => output.live_until)?.live_until else now)
+  until = min(now, timeouts.filter(each => at <= each).min() else now)
   if at <= now {
     prove every _, output in universe.outputs {
       (at <= output.live_until) == (until <= output.live_until)
+    }
+
+    prove every _, recount in universe.recounts {
+      (at <= recount.live_until) == (until <= recount.live_until)
     }
 
     prove universe.matches(saved, tolerance, at) == universe.matches(saved, tolerance, until)
@@ -242,6 +335,11 @@ pub fn Universe.forget_silent(edit self, now: MonotonicTime) {
       }
   }
 
+  claim every sender: SenderId {
+    @recounts.get(sender) == (old self).live_recount(sender, now)
+  }
+
   @streams.retain((_, stream) => now <= stream.live_until)
   @outputs.retain((_, output) => now <= output.live_until)
+  @recounts.retain((_, recount) => now <= recount.live_until)
 }

@@ -60,3 +60,41 @@ test "a sender that restarts its count is heard again after the timeout" {
   universe.receive(sends(1, 20), at(2501))
   expect universe.control(at(2501)) == :agreed(lit(20))
 }
+
+test "a sender is out of step once it counts up from 20 or more behind" {
+  counting_up: List<List<Int>> = [[80, 81], [80, 100], [0, 1], [228, 229], [50, 51, 50]]
+  only_late: List<List<Int>> = [[80], [80, 80], [80, 79], [81, 82, 83]]
+  for sequences in counting_up {
+    expect after([sends(100, 10)] + sequences.map(n => sends(u8(n), 20))).control(at(0))
+      == :out_of_step
+  }
+
+  for sequences in only_late {
+    expect after([sends(100, 10)] + sequences.map(n => sends(u8(n), 20))).control(at(0))
+      == :agreed(lit(10))
+  }
+}
+
+test "a sender stays out of step until it sends levels or a stop in order, or goes silent" {
+  var universe = after([sends(100, 10)])
+  for sequence in 0..2 { universe.receive(sends(u8(sequence), 20), at(1000)) }
+  universe.receive(Packet { ..stops(101), content: :other }, at(1000))
+  expect universe.control(at(3500)) == :out_of_step and universe.control(at(3501)) == :nobody
+
+  is_stop = each(true, false)
+  universe.receive(if is_stop { stops(102) } else { sends(102, 30) }, at(1000))
+  expect universe.control(at(1000)) == if is_stop { :nobody } else { :agreed(lit(30)) }
+}
+
+test "a sender that's out of step doesn't matter while it's outranked" {
+  var universe =
+    after([sends(100, 10), sends(0, 20), sends(1, 20), sends(0, 30, sender: 2, priority: 101)])
+  expect universe.control(at(0)) == :agreed(lit(30))
+  universe.receive(sends(2, 20, priority: 101), at(0))
+  expect universe.control(at(0)) == :out_of_step
+}
+
+test "previews don't put a sender out of step" {
+  previews = List.filled_by(3, i => Packet { ..stops(u8(i)), content: :other })
+  expect after([sends(100, 10)] + previews).control(at(0)) == :agreed(lit(10))
+}
