@@ -1,10 +1,11 @@
 // Runs the built server on real sockets, with as many universes and senders as it has room for,
-// and with datagrams from the shortest to the longest.
+// with datagrams from the shortest to the longest, and with stalls.
 import codec
 import exec
 import net
 import settings
 import tasks
+import unix
 
 const universes = 1024
 const senders = 16
@@ -34,6 +35,10 @@ fn Rig.new(port: net.Port) -> Rig {
 
 fn Rig.ask(self, command: Str) -> Text {
   @operator.add("{command}\n".bytes)
+  @reply()
+}
+
+fn Rig.reply(self) -> Text {
   (@operator.next() else panic("the server hung up")).utf8_lossy()
 }
 
@@ -78,10 +83,19 @@ fn Rig.send_until(edit self, level: u8, expected: Str) {
   panic("the status was wrong")
 }
 
-fn start_server(port: net.Port) -> exec.Child {
+fn start_server(port: net.Port, folder: Str = "data") -> exec.Child {
   program = Env.get("PROGRAM") else panic("PROGRAM isn't set")
   address = "127.0.0.1:{port}"
-  command = exec.any_program(program, ["--sacn", address, "--control", address, "--hold", "200ms"])
+  command = exec.any_program(program, [
+    "--sacn",
+    address,
+    "--control",
+    address,
+    "--hold",
+    "200ms",
+    "--data",
+    folder,
+  ])
   :started(server) = exec.start(command, exec.Start { output: :pipe, error: :inherit })
     else panic("the server didn't start")
   if Exec.stream(server, :output)?.next() is none { panic("the server didn't listen") }
@@ -92,8 +106,49 @@ fn stop_server(take server: exec.Child) {
   if exec.stop(server, :term, 10s) is not :exited(0) { panic("the server didn't stop cleanly") }
 }
 
+fn signal(server: exec.Child, kind: unix.SignalKind) {
+  if Exec.signal(server, kind, false) is not :done { panic("a signal wasn't sent") }
+}
+
+// Stalls the server while `backlog` packets at `level` arrive, then one that's brighter, and then a
+// command. Returns the reply.
+fn Rig.ask_in_stall(edit self, server: exec.Child, backlog: Int, level: u8, command: Str) -> Text {
+  signal(server, :stop)
+  for i in 0..=backlog {
+    @send(datagram(0, 1, @sequence, if i < backlog { level } else { level + 1 }))
+    @sequence +%= 1
+  }
+
+  @operator.add("{command}\n".bytes)
+  _ = tasks.sleep(20ms)
+  signal(server, :cont)
+  @reply()
+}
+
+fn check_stalls(port: net.Port) {
+  server = start_server(port, "stalls")
+  var rig = Rig(port)
+  rig.send(datagram(0, 1, rig.sequence - 1, 10))
+  _ = tasks.sleep(20ms)
+  if rig.ask("mark") != "marked 1\n" { panic("the mark failed") }
+  _ = tasks.sleep(200ms)
+
+  status = rig.ask_in_stall(server, 150, 10, "status")
+  if status != "waiting 1 differs universe 1 channel 1\n" {
+    Log.line("got {status}")
+    panic("the status overlooked a packet that had arrived")
+  }
+
+  if rig.ask_in_stall(server, 150, 11, "mark") != "marked 2\n" { panic("the mark failed") }
+  _ = tasks.sleep(250ms)
+  if rig.ask("status") != "ready 2\n" { panic("the mark overlooked a packet that had arrived") }
+  stop_server(server)
+}
+
 fn main() {
   port = settings.port("PORT") else panic("PORT isn't set")
+  check_stalls(port)
+
   first = start_server(port)
   var rig = Rig(port)
   for _ in 0..3 { rig.send_frame(200) }
