@@ -53,6 +53,11 @@ pub fn refresh() -> Status {
   claim last Live.status returned status and result == status
   claim Posted.post(result) called
 
+  // No status overlooks a datagram that had arrived. The socket's queue holds fewer than 4,096.
+  claim before Live.status(_) {
+    last Udp.receive_now returned :empty or Udp.receive_now.calls.size >= 4096
+  }
+
   // The status is about the exposure that's on disk.
   claim before Live.status(_) {
     last saved_state.Database<saved.State>.state returned state

@@ -131,17 +131,27 @@ fn check_stalls(port: net.Port) {
   rig.send(datagram(0, 1, rig.sequence - 1, 10))
   _ = tasks.sleep(20ms)
   if rig.ask("mark") != "marked 1\n" { panic("the mark failed") }
-  _ = tasks.sleep(200ms)
 
-  status = rig.ask_in_stall(server, 150, 10, "status")
-  if status != "waiting 1 differs universe 1 channel 1\n" {
-    Log.line("got {status}")
-    panic("the status overlooked a packet that had arrived")
+  // Each mark saves the level that the next round's backlog has.
+  for round in 0..=50 {
+    backlog = 3 * round
+    level = u8(10 + 2 * round)
+    status = rig.ask_in_stall(server, backlog, level, "status")
+    if status != "waiting {round + 1} differs universe 1 channel 1\n" {
+      Log.line("after a backlog of {backlog}, got {status}")
+      panic("the status overlooked a packet that had arrived")
+    }
+
+    reply = rig.ask_in_stall(server, backlog, level + 1, "mark")
+    if reply != "marked {round + 2}\n" { panic("the mark failed") }
+    _ = tasks.sleep(20ms)
+    status_after = rig.ask("status")
+    if status_after != "holding {round + 2}\n" and status_after != "ready {round + 2}\n" {
+      Log.line("after a backlog of {backlog}, got {status_after}")
+      panic("the mark overlooked a packet that had arrived")
+    }
   }
 
-  if rig.ask_in_stall(server, 150, 11, "mark") != "marked 2\n" { panic("the mark failed") }
-  _ = tasks.sleep(250ms)
-  if rig.ask("status") != "ready 2\n" { panic("the mark overlooked a packet that had arrived") }
   stop_server(server)
 }
 
