@@ -24,6 +24,7 @@
 7. No datagram, however malformed, stops the server.
 8. A desk that has sent two packets since its count jumped back by 20 or more is never judged or
    marked by its old levels.
+9. No status or mark overlooks a packet that had reached the server, even after a stall.
 
 ## Other rules
 - A sender is known by its CID in each universe, and not by its address.

@@ -10,21 +10,39 @@ import ./universe
 const max_datagram_size = 1500  // A data packet has at most 638 bytes, but may be padded.
 const tick = 20ms               // about one DMX frame
 
+// That's more datagrams than the socket's queue can hold, so a flood can't put a check off.
+const max_backlog = 4096
+
 // A panic in one of these would end the server, so stage.stet is proved to have none.
 pub shared port Live = Stage { receive, forget_silent, look, adopt, exposure_number, status }
 
-// The status as it was last worked out, so that each watcher doesn't have to work it out again.
-pub type Notice { status: Status = :unmarked }
-pub shared port Posted = Notice { post, latest }
+// The outcome of the latest check. Only the task that reads the socket makes one, since it alone
+// knows when the Stage has every packet that has arrived.
+pub type Notice { status: Status = :unmarked, checks: u64 = 0, is_wanted: Bool = false }
+pub shared port Posted = Notice { post, latest, check_count, want_check, is_check_wanted }
 pub const status_changed = tasks.Notify.new()
+const check_wanted = tasks.Notify.new()
+const check_done = tasks.Notify.new()
 
 pub fn Notice.new() -> Notice { Notice {} }
 
 pub fn Notice.latest(self) -> Status { @status }
 
+pub fn Notice.check_count(self) -> u64 { @checks }
+
+pub fn Notice.is_check_wanted(self) -> Bool { @is_wanted }
+
+pub fn Notice.want_check(edit self) {
+  @is_wanted = true
+  check_wanted.wake_all()
+}
+
 pub fn Notice.post(edit self, status: Status) {
   claim @latest() == status
 
+  @checks +%= 1
+  @is_wanted = false
+  check_done.wake_all()
   if status == @status { return }
   @status = status
   status_changed.wake_all()
@@ -45,15 +63,17 @@ pub fn restore(hold: Duration, tolerance: u8) -> Stage {
   stage
 }
 
-// Works out the status, and tells the watchers if it has changed.
-pub fn refresh() -> Status {
+// Reads what has arrived, works out the status and posts it. It never waits, so a check is posted
+// before any other task runs.
+fn check_status(socket: net.Socket) {
+  claim before Live.forget_silent(at) { last Clock.monotonic returned now and at == now }
+
   // A new hold starts now, and the status is the Stage's own, as of now.
   claim before Live.adopt(_, from) { last Clock.monotonic returned now and from == now }
   claim before Live.status(at) { last Clock.monotonic returned now and at == now }
-  claim last Live.status returned status and result == status
-  claim Posted.post(result) called
+  claim last Live.status returned status and Posted.post(status) called
 
-  // No status overlooks a datagram that had arrived. The socket's queue holds fewer than 4,096.
+  // No status overlooks a datagram that had arrived.
   claim before Live.status(_) {
     last Udp.receive_now returned :empty or Udp.receive_now.calls.size >= 4096
   }
@@ -67,21 +87,39 @@ pub fn refresh() -> Status {
       }
   }
 
+  checked_at = receive_backlog(socket)
+  Live.forget_silent(checked_at)
+
   // The store decides which exposure is the latest, since a mark can be saved even though its own
   // task failed or was stopped.
   if database.state().exposure is some(exposure) and exposure.number != Live.exposure_number() {
-    Live.adopt(exposure, Clock.monotonic())
+    Live.adopt(exposure, checked_at)
   }
 
-  status = Live.status(Clock.monotonic())
-  Posted.post(status)
-  status
+  Posted.post(Live.status(checked_at))
+}
+
+// Has a check made at once. Returns false if this task is canceled first.
+fn wait_for_check() -> Bool {
+  count = Posted.check_count()
+  Posted.want_check()
+  check_done.wait_until(forever, () => Posted.check_count() != count)
+}
+
+// Returns a status that takes in every packet that had arrived, or none if this task is canceled.
+pub fn fresh_status() -> Status? {
+  claim before Posted.latest() { last wait_for_check returned true }
+  claim if result is some(status) { last Posted.latest returned posted and status == posted }
+
+  if wait_for_check() { Posted.latest() } else { none }
 }
 
 fn current_look() -> Look {
+  claim before Live.look(_) { last wait_for_check returned true }
   claim before Live.look(at) { last Clock.monotonic returned now and at == now }
   claim if succeeds { last Live.look returned look and identical(result, look) }
 
+  if not wait_for_check() { fail NoAnswer {} }
   Live.look(Clock.monotonic())
 }
 
@@ -96,14 +134,14 @@ pub fn mark() -> Int {
     last saved.save_exposure returned saved_as and result == saved_as
   }
 
-  claim after saved.save_exposure(_) returned _ { refresh called }
+  claim after saved.save_exposure(_) returned _ { wait_for_check called }
 
   number = saved.save_exposure(current_look())
-  _ = refresh()  // so that no watcher hears about the old exposure after the reply
+  _ = wait_for_check()  // so that no watcher hears about the old exposure after the reply
   number
 }
 
-fn receive_packets(socket: net.Socket) {
+fn receive_datagram(datagram: [u8]) {
   // The Stage gets every packet that's read, and no other, with the time when it was read.
   claim before Live.receive(given, at) {
     (last packet.parse returned parsed and parsed == given)
@@ -113,31 +151,58 @@ fn receive_packets(socket: net.Socket) {
 
   claim after packet.parse(_) returned some(parsed) { Live.receive(parsed, _) called }
 
+  if packet.parse(datagram) is some(received) { Live.receive(received, Clock.monotonic()) }
+}
+
+fn quit_without_socket() {
+  Log.line("the sACN socket failed")
+  tasks.quit(1)
+}
+
+// Reads the datagrams that are queued, and returns the time up to which the Stage has them all.
+fn receive_backlog(socket: net.Socket) -> MonotonicTime {
+  claim after Udp.receive_now(_, _, _) returned :ok(_, _) { receive_datagram called }
+
+  var datagram = List<u8>()
+  for _ in 0..max_backlog {
+    now = Clock.monotonic()  // This comes first, since the process can stall at any point.
+    datagram.clear()
+    match Udp.receive_now(socket, edit datagram, max_datagram_size) {
+      :ok(_, _) => receive_datagram(datagram)
+      :empty => return now
+      :refused => {}
+      :closed => quit_without_socket()
+    }
+  }
+
+  Clock.monotonic()
+}
+
+fn receive_until_canceled(socket: net.Socket) {
+  claim after Udp.receive(_, _, _) returned :ok(_, _) { receive_datagram called }
+
   var datagram = List<u8>()
   loop {
     datagram.clear()
     match Udp.receive(socket, edit datagram, max_datagram_size) {
-      :ok(_, _) => if packet.parse(datagram) is some(received) {
-        Live.receive(received, Clock.monotonic())
-      }
+      :ok(_, _) => receive_datagram(datagram)
       :refused | :timed_out => {}
       :canceled => return
-      :closed | :malformed => {
-        Log.line("the sACN socket failed")
-        tasks.quit(1)
-      }
+      :closed | :malformed => quit_without_socket()
     }
   }
 }
 
-fn keep_time() {
-  claim before Live.forget_silent(at) { last Clock.monotonic returned now and at == now }
-
-  while tasks.sleep(tick) is :woke {
-    Live.forget_silent(Clock.monotonic())
-    _ = refresh()
+// Keeps the Stage up to date until it's canceled, with a check each tick and whenever one is
+// wanted.
+pub fn run(socket: net.Socket) {
+  while not tasks.is_canceled() {
+    tasks.cancel_when(
+      () => receive_until_canceled(socket),
+      () => {
+        _ = check_wanted.wait_until(tick, () => Posted.is_check_wanted())
+      },
+    )
+    check_status(socket)
   }
 }
-
-// Keeps the Stage up to date until it's canceled.
-pub fn run(socket: net.Socket) { tasks.cancel_when(() => receive_packets(socket), keep_time) }

@@ -442,3 +442,15 @@ test "a shutdown doesn't wait for an idle operator" {
     expect since.exit_codes() == [0] and checkpoint().at - since.at < 1000
   })
 }
+
+test "a shutdown waits for a mark that's being saved, and it's confirmed" {
+  with_server(() => {
+    transmit(datagram(0, [10]))
+    set_disk_fault(:slow(200ms))
+    expect write_bytes("operator", "mark\nstatus\n", 10ms).bytes().is_empty()
+    since = checkpoint()
+    send_sigterm()
+    expect write_bytes("operator", "", 1s).bytes() == "marked 1\nholding 1\n"
+    expect since.exit_codes() == [0]
+  })
+}

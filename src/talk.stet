@@ -45,6 +45,7 @@ fn reply_to_mark() -> Text {
   number = live.mark() catch e {
     return match e {
       Obstacle(obstacle) => "refused {describe(obstacle)}\n"
+      NoAnswer(_) => "error not-saved\n"
       error.Error(cause) => {
         Log.line("couldn't save an exposure: {cause}")
         if cause.had_no_effect() { "error not-saved\n" } else { "error maybe-saved\n" }
@@ -77,7 +78,7 @@ pub fn handle_connection(edit connection: listener.Connection) {
         connection.send(reply_to_mark())
       }
       :status | :watch => {
-        status = live.refresh()
+        status = live.fresh_status() else fail listener.EndReason.aborted
         if command is :watch or watched is not none { watched = status }
         connection.send(status_line(status))
       }
