@@ -55,6 +55,10 @@ pub fn restore(hold: Duration, tolerance: u8) -> Stage {
     last Clock.monotonic returned now and from == now + 2500ms
   }
 
+  // Otherwise the first check would adopt the exposure, and start its hold at once.
+  claim last saved_state.Database<saved.State>.state returned state
+    and result.exposure_number() == state.exposure?.number
+
   var stage = Stage(hold, tolerance)
   if database.state().exposure is some(exposure) {
     stage.adopt(exposure, Clock.monotonic() + universe.timeout)
