@@ -4,13 +4,25 @@
 - **Is a packet that's 20 or more behind late, or from a sender that restarted?** E1.31 takes it for
   a restart and accepts it, but SPEC.md says that a late packet never overwrites newer levels. We
   follow SPEC.md: a packet counts only if it's 1 to 127 ahead. So a sender that restarts its count
-  can go unheard for up to the 2.5 s timeout, and is out of step meanwhile. One byte can't tell a
-  packet that's over 128 behind from a new one, and after the timeout any number starts a new stream.
+  can go unheard for up to the 2.5 s timeout, and is out of step meanwhile. One that restarts under
+  20 behind looks late, so its old levels can be called ready or marked until its count catches up
+  or the timeout passes. E1.31 ignores those packets too.
+- **Should one packet be trusted when it can't be told from a late one?** We say yes. A packet that's
+  over 128 behind looks new, and after the timeout any number starts a new stream. So if its desk
+  sends nothing more, a very late packet's levels count for 2.5 s, and can be called ready. Waiting
+  for a second packet would delay every new sender by up to a second.
+- **Should lost packets start the hold again?** We say no, since a sender is live until its timeout.
+  So if the network or a full socket queue drops a change, the old levels can be called ready or
+  marked until the next packet. A stall of a second at 64 universes does that. A hold of over 2.5 s
+  rides out a single dropout, but doesn't protect a mark.
 - **Does a universe that wasn't in the exposure matter?** We say yes, since a lamp that has come on
   spoils the frame. It has to be dark or have no sender, and its tied senders have to agree.
 - **Do tied senders get the tolerance?** We say no. They have to agree exactly.
 - **Should a mark be refused just after startup?** We take it, though for the first 2.5 s a live
-  sender may not have been heard yet. The status shows any difference once that sender is heard.
+  sender may not have been heard yet. Then the mark saves a backup's levels or leaves out a
+  universe, and can be called ready. The status shows the difference once that sender is heard.
+- **Should a mark be refused while a saved universe has no sender?** We take it, with no warning. The
+  new exposure leaves that universe out, so the set can be ready with those lamps dead.
 
 ## Rules that must always hold
 1. I'm told "ready" when, and only when, the lights have matched my last exposure for the whole hold
@@ -24,7 +36,7 @@
 7. No datagram, however malformed, stops the server.
 8. A desk that has sent two packets since its count jumped back by 20 or more is never judged or
    marked by its old levels.
-9. No status or mark overlooks a packet that had reached the server, even after a stall.
+9. No status or mark overlooks a packet that is queued on the server's socket, even after a stall.
 
 ## Other rules
 - A sender is known by its CID in each universe, and not by its address.
@@ -38,13 +50,14 @@
 - A packet's levels apply at once, even if it names a synchronization universe.
 - Malformed packets, priorities over 200, universes outside 1 to 63,999 and datagrams over 1,500
   bytes are dropped silently. Padding after a packet is ignored.
-- A mark replaces the whole exposure, so it leaves out a universe that has no sender by then.
 - The hold starts no earlier than the mark. For an exposure from before a restart, it starts no
   earlier than 2.5 s after startup, so that every live sender has been heard.
 - The set counts as overloaded for 2.5 s after a packet that there was no room for, since its sender
   may have control. The hold starts again after that.
+- Senders of previews and stops count toward the limits on universes and senders too.
 - If several things are wrong, the status names one of them.
-- A watcher that falls behind skips to the latest status.
+- A watcher that falls behind skips to the latest status. With a hold of under 20 ms, it can miss a
+  flicker. A client that closes its sending side gets its replies, and then its watch ends.
 - A line that isn't a command gets `error unknown-command`, and closes the connection. A client may
   stay silent for as long as it likes once it has sent a command, and for 60 s before that or
   partway through a line.

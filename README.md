@@ -71,21 +71,22 @@ It prints `marked 1` and `holding 1`, and two seconds later `ready 1`.
 - Every packet that's accepted goes to the rules, which are always given the clock's latest
   reading. An exposure from before a restart starts its hold no earlier than 2.5 s after it's
   loaded.
-- A status is worked out only once the datagrams that were waiting have been read, or 4,096 of them.
+- Before each status is worked out, the queue of datagrams is read until it's empty, or for 4,096
+  datagrams, which is more than it holds.
 - Each status is worked out for the exposure that the store has at that moment, by its number. Only
   a ready status is written as `ready`.
 - The reply is `marked` only once the store has taken the levels that were in control. An exposure
   is only ever replaced by the one with the next number, which is also checked at each save.
 
 The proofs stop there. The packet layout is E1.31 as we know it, and hasn't been tried with a real
-desk. A flicker in a datagram that the network or the kernel drops is never seen. The proofs about
-saving assume that Stet's store does what its authors say.
+desk. A change in a datagram that the network or the kernel drops isn't seen until the next one, and
+a flicker may never be. The proofs about saving assume that Stet's store does what its authors say.
 
 ## What's only tested
 - That ready comes as soon as it should over a whole run, which is compared with a slow model.
 - That the server keeps reading the socket whatever arrives, takes datagrams of up to 1,500 bytes,
   reads the clock afresh each time, and frees room and checks the status every 20 ms.
-- That `status` and `mark` take in every packet that had arrived, even after the server has stalled.
+- That `status` and `mark` take in every packet that's queued, even after the server has stalled.
 - The options and their defaults.
 - The rest of the operator's protocol: reading commands, the other words and the numbers in a reply,
   the time limits, and that watchers are told of each change.
