@@ -7,10 +7,10 @@
   can go unheard for up to the 2.5 s timeout, and is out of step meanwhile. One that restarts under
   20 behind looks late, so its old levels can be called ready or marked until its count catches up
   or the timeout passes. E1.31 ignores those packets too.
-- **Should one packet be trusted when it can't be told from a late one?** We say yes. A packet that's
-  over 128 behind looks new, and after the timeout any number starts a new stream. So if its desk
-  sends nothing more, a very late packet's levels count for 2.5 s, and can be called ready. Waiting
-  for a second packet would delay every new sender by up to a second.
+- **Should one packet be trusted when it can't be told from a late one?** We say yes. A packet
+  that's over 128 behind looks new, and after the timeout any number starts a new stream. So if its
+  desk sends nothing more, a very late packet's levels count for 2.5 s, and can be called ready.
+  Waiting for a second packet would delay every new sender by up to a second.
 - **Should lost packets start the hold again?** We say no, since a sender is live until its timeout.
   So if the network or a full socket queue drops a change, the old levels can be called ready or
   marked until the next packet. A stall of a second at 64 universes does that. A hold of over 2.5 s
@@ -21,8 +21,8 @@
 - **Should a mark be refused just after startup?** We take it, though for the first 2.5 s a live
   sender may not have been heard yet. Then the mark saves a backup's levels or leaves out a
   universe, and can be called ready. The status shows the difference once that sender is heard.
-- **Should a mark be refused while a saved universe has no sender?** We take it, with no warning. The
-  new exposure leaves that universe out, so the set can be ready with those lamps dead.
+- **Should a mark be refused while a saved universe has no sender?** We take it, with no warning.
+  The new exposure leaves that universe out, so the set can be ready with those lamps dead.
 
 ## Rules that must always hold
 1. I'm told "ready" when, and only when, the lights have matched my last exposure for the whole hold
