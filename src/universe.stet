@@ -311,6 +311,7 @@ proof fn mismatch_ends_at_a_timeout(
       (at <= recount.live_until) == (until <= recount.live_until)
     }
 
+    // So a mismatch at `at` lasts until then.
     prove universe.matches(saved, tolerance, at) == universe.matches(saved, tolerance, until)
   }
 }
