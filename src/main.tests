@@ -98,7 +98,7 @@ test "the server frees the room of universes that have gone silent" {
 
     wait(2500ms)
     transmit(datagram(1, [10], universe: 5000))
-    expect ask("mark") == "marked 2\n"
+    expect ask("mark anyway") == "marked 2\n"
   })
 }
 
@@ -217,12 +217,12 @@ test "a datagram may be padded to 1,500 bytes, and no further" {
   })
 }
 
-test "a mark leaves out a universe that has lost its sender" {
+test "`mark anyway` leaves out a universe that has lost its sender" {
   with_server(() => {
     for universe in 1..=2 { transmit(datagram(0, [10], universe: u16(universe))) }
     expect ask("mark") == "marked 1\n"
     transmit(datagram(1, [10], universe: 2, options: wire.stopping))
-    expect ask("mark") == "marked 2\n"
+    expect ask("mark anyway") == "marked 2\n"
     expect ask("status") == "holding 2\n"
     transmit(datagram(2, [10], universe: 2))
     expect ask("status") == "waiting 2 differs universe 2 channel 1\n"
@@ -428,7 +428,8 @@ test "a client has a minute to finish a line that it has begun" {
 
 test "a line that isn't a command closes the connection" {
   with_server(() => {
-    reply = write_bytes("operator", "{each("shoot", "", "x".repeat(300))}\nstatus\n", 1s)
+    line = each("shoot", "", "x".repeat(300), "mark  anyway", "mark_anyway", "mark anyway now")
+    reply = write_bytes("operator", "{line}\nstatus\n", 1s)
     expect reply.bytes() == "error unknown-command\n"
     expect reply.is_closed()
   })

@@ -15,7 +15,14 @@ pub const options: listener.Options = listener.Options {
 
 type Command = mark | status | watch
 
-fn parse_command(line: [u8]) -> Command? { Command.from_name(try line.trim().utf8()) }
+fn parse_command(line: [u8]) -> Command? {
+  match try line.trim().utf8() {
+    "mark" | "mark anyway" => :mark
+    "status" => :status
+    "watch" => :watch
+    else => none
+  }
+}
 
 fn describe(obstacle: Obstacle) -> Text {
   match obstacle {
