@@ -34,6 +34,33 @@ fn hear(limit: Duration, connection: Str = "camera") -> Text {
   write_bytes(connection, "", limit).bytes().utf8_lossy()
 }
 
+data Desk { universe: u16 = 1, level: u8 = 200, sender: u8 = 1, priority: u8 = 100 }
+
+// A desk counts by the clock, so that each of its packets is newer than the last.
+fn Desk.send(self, options: u8 = 0) {
+  transmit(
+    datagram(u8.wrap(checkpoint().at / 50), [@level], @sender, @universe, @priority, options)
+  )
+}
+
+fn Desk.stop(self) { @send(wire.stopping) }
+
+// The desks send ten times a second for this long.
+fn play(desks: [Desk], time: Duration) {
+  for _ in 0..time.ms() / 100 {
+    tasks.all(() => _ = tasks.map(desks, desk => desk.send()), () => _ = tasks.sleep(100ms))
+  }
+}
+
+// Begins 3 s after startup, with a hold of 200 ms and these desks marked as exposure 1.
+fn with_marked(desks: [Desk], scenario: fn()) {
+  with_options(["--hold", "200ms"], () => {
+    play(desks, 3s)
+    expect ask("mark") == "marked 1\n"
+    scenario()
+  })
+}
+
 test "a new server has no exposure" {
   with_server(() => { expect ask("status") == "unmarked\n" })
 }
@@ -226,6 +253,51 @@ test "`mark anyway` leaves out a universe that has lost its sender" {
     expect ask("status") == "holding 2\n"
     transmit(datagram(2, [10], universe: 2))
     expect ask("status") == "waiting 2 differs universe 2 channel 1\n"
+  })
+}
+
+test "a mark is refused while a saved universe is silent, and taken once it's back" {
+  (first, second) = (Desk {}, Desk { universe: 2 })
+  with_marked([first, second], () => {
+    play([first], 3s)
+    expect ask("mark") == "refused no-sender universe 2\n"
+    expect ask("status") == "waiting 1 no-sender universe 2\n"
+    play([first, second], 500ms)
+    expect ask("status") == "ready 1\n"
+    expect ask("mark") == "marked 2\n"
+  })
+}
+
+test "even a universe that was saved dark is only struck by `mark anyway`" {
+  (lit, dark) = (Desk {}, Desk { universe: 2, level: 0 })
+  with_marked([lit, dark], () => {
+    dark.stop()
+    expect ask("mark") == "refused no-sender universe 2\n"
+    expect ask("mark anyway") == "marked 2\n"
+    play([lit], 500ms)
+    expect ask("status") == "ready 2\n"
+    expect ask("mark") == "marked 3\n"
+  })
+}
+
+test "`mark anyway` is refused for a conflict, and with no senders at all" {
+  (first, second, rival) = (Desk {}, Desk { universe: 2 }, Desk { sender: 2, level: 10 })
+  with_marked([first, second], () => {
+    second.stop()
+    play([first, rival], 200ms)
+    expect ask("mark anyway") == "refused conflict universe 1\n"
+    for desk in [first, rival] { desk.stop() }
+    expect ask("mark") == "refused no-senders\n"
+    expect ask("mark anyway") == "refused no-senders\n"
+  })
+}
+
+test "a universe that isn't in the exposure may come and go" {
+  (saved, visitor) = (Desk {}, Desk { universe: 7 })
+  with_marked([saved], () => {
+    play([saved, visitor], 1s)
+    if each(true, false) { visitor.stop() } else { play([saved], 3s) }
+    expect ask("mark") == "marked 2\n"
   })
 }
 
