@@ -4,7 +4,7 @@ import tasks
 import server/saved_state
 import ./packet
 import ./saved { database }
-import ./stage { Look, Stage, Status }
+import ./stage { Look, Scope, Stage, Status }
 import ./universe
 
 const max_datagram_size = 1500  // A data packet has at most 638 bytes, but may be padded.
@@ -128,19 +128,19 @@ fn current_look() -> Look {
 }
 
 // Saves the current levels as the next exposure, and returns its number.
-pub fn mark() -> Int {
+pub fn mark(scope: Scope) -> Int {
   // Nobody is told "marked" until the store has taken those very levels.
-  claim before saved.save_exposure(look) {
-    last current_look returned taken and identical(look, taken)
+  claim before saved.save_exposure(look, given) {
+    last current_look returned taken and identical(look, taken) and given == scope
   }
 
   claim if succeeds {
     last saved.save_exposure returned saved_as and result == saved_as
   }
 
-  claim after saved.save_exposure(_) returned _ { wait_for_check called }
+  claim after saved.save_exposure(_, _) returned _ { wait_for_check called }
 
-  number = saved.save_exposure(current_look())
+  number = saved.save_exposure(current_look(), scope)
   _ = wait_for_check()  // so that no watcher hears about the old exposure after the reply
   number
 }

@@ -8,6 +8,11 @@ import ./live { Live, Posted }
 import ./saved { database }
 import ./talk
 
+// There's no other way to change the exposure, so the claims on this one cover every exposure.
+claim never uses saved_state.Database.change except [saved.save_exposure]
+claim never uses saved.save_exposure except [live.mark]
+claim never uses live.mark except [talk.reply_to_mark]
+
 data Options is cli.Cli {
   sacn: net.Address,     // where lighting data arrives, over UDP (the standard port is 5568)
   control: net.Address,  // where the operator connects, over TCP

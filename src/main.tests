@@ -385,6 +385,30 @@ test "operators who mark at once each get their own number" {
   })
 }
 
+test "each mark is judged by the one before it, even if that's still being saved" {
+  (steady, visitor) = (Desk {}, Desk { universe: 2 })
+  with_marked([steady], () => {
+    set_disk_fault(:slow(2s))
+    var expected = List<Text>(), is_saved = false, number = 1
+    for i in 0..3 {
+      (is_sending, command) = (each(true, false), each("mark", "mark anyway"))
+      steady.send()
+      if is_sending { visitor.send() } else { visitor.stop() }
+      expect write_bytes("operator-{i}", "{command}\n", 10ms).bytes().is_empty()
+
+      if command == "mark" and is_saved and not is_sending {
+        expected.push("refused no-sender universe 2\n")
+      } else {
+        is_saved = is_sending
+        number += 1
+        expected.push("marked {number}\n")
+      }
+    }
+
+    for i, reply in expected { expect hear(10s, "operator-{i}") == reply }
+  })
+}
+
 test "a watcher is told of each change, even one that no packet causes" {
   with_server(() => {
     expect ask("watch", "camera") == "unmarked\n"

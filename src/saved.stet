@@ -2,7 +2,7 @@
 import server/rules
 import server/saved_state
 import server/store
-import ./stage { Exposure, Look }
+import ./stage { Exposure, Look, Scope }
 
 pub type State { pub readonly exposure: Exposure? = none }
 pub State is store.Tables
@@ -20,8 +20,13 @@ fn may_follow(before: State, after: State) -> Bool {
     or after.exposure?.number == (before.exposure?.number else 0) + 1
 }
 
-fn State.record(edit self, look: Look) -> Int {
+fn State.record(edit self, look: Look, scope: Scope) -> Int {
   claim @exposure is some(exposure) and exposure.number == result and exposure.look == look
+
+  // No universe drops out of the exposure unless the operator said so.
+  claim if scope is not :anyway and old @exposure is some(before) {
+    @exposure is some(after) and every id, _ in before.look { after.look.has(id) }
+  }
 
   number = (@exposure?.number else 0) + 1
   @exposure = Exposure { number, look }
@@ -31,11 +36,11 @@ fn State.record(edit self, look: Look) -> Int {
 pub const database = saved_state.Database<State>.new()
 
 // Returns the new exposure's number, once it's on disk.
-pub fn save_exposure(look: Look) -> Int {
-  claim before State.record(_, recorded) { identical(recorded, look) }
+pub fn save_exposure(look: Look, scope: Scope) -> Int {
+  claim before State.record(_, recorded, given) { identical(recorded, look) and given == scope }
   claim if succeeds {
-    any State.record(_, _) returned number { result == number }
+    any State.record(_, _, _) returned number { result == number }
   }
 
-  database.change(rules.no_caller(), (state, _) => state.record(look))
+  database.change(rules.no_caller(), (state, _) => state.record(look, scope))
 }

@@ -14,6 +14,10 @@ pub type Look = Map<UniverseId, Levels>
 
 pub data Exposure { number: Int, look: Look }
 
+// Whether a mark has to cover every universe of the exposure before it, or may leave out those that
+// have no sender.
+pub type Scope = whole_set | anyway
+
 pub type Obstacle = no_senders | overloaded | mismatch(UniverseId, Mismatch)
 
 pub type Status =

@@ -3,7 +3,7 @@ import error
 import net
 import server/listener
 import ./live { Posted }
-import ./stage { Obstacle, Status }
+import ./stage { Obstacle, Scope, Status }
 
 const max_line_size = 256
 
@@ -13,11 +13,14 @@ pub const options: listener.Options = listener.Options {
   files_per_connection: 0,
 }
 
-type Command = mark | status | watch
+type Command = mark(Scope) | status | watch
 
 fn parse_command(line: [u8]) -> Command? {
+  claim (result is some(:mark(:anyway))) == (line.trim().utf8() == "mark anyway")
+
   match try line.trim().utf8() {
-    "mark" | "mark anyway" => :mark
+    "mark" => :mark(:whole_set)
+    "mark anyway" => :mark(:anyway)
     "status" => :status
     "watch" => :watch
     else => none
@@ -46,10 +49,11 @@ fn status_line(status: Status) -> Text {
   }
 }
 
-fn reply_to_mark() -> Text {
+fn reply_to_mark(scope: Scope) -> Text {
   claim result.starts_with("marked") == live.mark returned _
+  claim before live.mark(given) { given == scope }
 
-  number = live.mark() catch e {
+  number = live.mark(scope) catch e {
     return match e {
       Obstacle(obstacle) => "refused {describe(obstacle)}\n"
       NoAnswer(_) => "error not-saved\n"
@@ -64,6 +68,10 @@ fn reply_to_mark() -> Text {
 }
 
 pub fn handle_connection(edit connection: listener.Connection) {
+  claim before reply_to_mark(scope) {
+    last parse_command returned some(:mark(asked)) and scope == asked
+  }
+
   var watched: Status? = none  // For a client that's watching, the last status that it was sent.
   loop {
     if is_outdated(watched) {
@@ -80,9 +88,9 @@ pub fn handle_connection(edit connection: listener.Connection) {
     command = parse_command(line) else return connection.send("error unknown-command\n")
     connection.idle_timeout = forever  // An animator can take hours over one frame.
     match command {
-      :mark => {
+      :mark(scope) => {
         connection.flush()  // Earlier replies shouldn't wait for the disk.
-        connection.send(reply_to_mark())
+        connection.send(reply_to_mark(scope))
       }
       :status | :watch => {
         status = live.fresh_status() else fail listener.EndReason.aborted
