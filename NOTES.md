@@ -21,8 +21,6 @@
 - **Should a mark be refused just after startup?** We take it, though for the first 2.5 s a live
   sender may not have been heard yet. Then the mark saves a backup's levels or leaves out a
   universe, and can be called ready. The status shows the difference once that sender is heard.
-- **Should a mark be refused while a saved universe has no sender?** We take it, with no warning.
-  The new exposure leaves that universe out, so the set can be ready with those lamps dead.
 
 ## Rules that must always hold
 1. I'm told "ready" when, and only when, the lights have matched my last exposure for the whole hold
@@ -37,6 +35,9 @@
 8. A desk that has sent two packets since its count jumped back by 20 or more is never judged or
    marked by its old levels.
 9. No status or mark overlooks a packet that is queued on the server's socket, even after a stall.
+10. Only `mark anyway` ever makes an exposure that lacks a universe of the exposure before it, even
+    when operators mark at once.
+11. A refused mark leaves the exposure, its number and the running hold as they were.
 
 ## Other rules
 - A sender is known by its CID in each universe, and not by its address.
@@ -52,6 +53,7 @@
   bytes are dropped silently. Padding after a packet is ignored.
 - The hold starts no earlier than the mark. For an exposure from before a restart, it starts no
   earlier than 2.5 s after startup, so that every live sender has been heard.
+- While a mark is still being saved, another `mark` has to cover that exposure and the one before it.
 - The set counts as overloaded for 2.5 s after a packet that there was no room for, since its sender
   may have control. The hold starts again after that.
 - Senders of previews and stops count toward the limits on universes and senders too.

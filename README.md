@@ -23,13 +23,19 @@ The operator sends a line for each command. With the desk running, try this in b
 It prints `marked 1` and `holding 1`, and two seconds later `ready 1`.
 
 - `mark` saves the current levels as exposure N, and replies `marked N`. Or it replies `refused`
-  with `no-senders`, `conflict universe U`, `out-of-step universe U` or `overloaded`. If the disk
-  fails, it replies `error not-saved` or `error maybe-saved`.
+  with one of the reasons below, and changes nothing. If the disk fails, it replies
+  `error not-saved` or `error maybe-saved`.
 - `mark anyway` is for a universe that you've struck on purpose. It leaves out the universes that
   have no sender, and has the same replies.
 - `status` replies with one of the lines below.
 - `watch` does too, and from then on sends the status again when it changes, which is checked every
   20 ms. The connection still takes commands.
+
+| Refusal | Meaning |
+|-|-|
+| `no-senders` | No universe has a sender |
+| `no-sender universe U` | That universe is in the latest exposure, lit or dark, and has no sender. `mark anyway` never gives this |
+| `conflict universe U`, `out-of-step universe U`, `overloaded` | As for a status |
 
 | Status | Meaning |
 |-|-|

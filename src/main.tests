@@ -292,6 +292,18 @@ test "`mark anyway` is refused for a conflict, and with no senders at all" {
   })
 }
 
+test "a dead universe is named, and the exposure kept, though the disk is failing" {
+  (first, second) = (Desk {}, Desk { universe: 2 })
+  with_marked([first, second], () => {
+    second.stop()
+    is_full = each(true, false)
+    set_disk_fault(if is_full { :full } else { :error })
+    expect ask("mark anyway") == if is_full { "error not-saved\n" } else { "error maybe-saved\n" }
+    expect ask("mark") == "refused no-sender universe 2\n"
+    expect ask("status") == "waiting 1 no-sender universe 2\n"
+  })
+}
+
 test "a universe that isn't in the exposure may come and go" {
   (saved, visitor) = (Desk {}, Desk { universe: 7 })
   with_marked([saved], () => {

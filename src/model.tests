@@ -2,7 +2,7 @@
 // wrapping, and looks at the lights at every moment.
 import ./packet { Packet }
 import ./samples { at, sends, stops }
-import ./stage { Exposure, Stage }
+import ./stage { Exposure, Scope, Stage, check_scope }
 
 // Things happen on whole beats, and the model also looks halfway between them.
 const beat_ms = 500
@@ -23,7 +23,7 @@ table Order    | step: Int {
 }
 
 data Send { sender: Few, is_second_universe: Bool, is_high: Bool, level: Few }
-type Step = send(Send) | send_odd(Send, Kind, Order) | wait(Few) | mark | forget
+type Step = send(Send) | send_odd(Send, Kind, Order) | wait(Few) | mark(Scope) | forget
 data Heard { send: Send, kind: Kind, count: Int, ms: Int }
 
 // A packet that was behind, and may belong to a new count. `was_high` is about its sender's levels.
@@ -34,6 +34,7 @@ type Model {
   ms: Int = 0,
   heard: List<Heard> = [],
   strays: List<Stray> = [],
+  marks: Int = 0,
   saved: Map<Int, Int> = Map(),
   matching_since: Int? = none,
 }
@@ -135,14 +136,25 @@ fn deliver(edit model: Model, edit stage: Stage, send: Send, kind: Kind, order: 
   stage.receive(packet, at(model.ms))
 }
 
-fn mark(edit model: Model, edit stage: Stage) {
+fn mark(edit model: Model, edit stage: Stage, edit latest: Exposure?, scope: Scope) {
   counts = [1, 2].map(universe => model.levels(universe).size)
   if counts.max() != 1 or [1, 2].any(universe => model.is_out_of_step(universe)) {
     expect stage.look(at(model.ms)) fails _
     return
   }
 
-  stage.adopt(Exposure { number: 1, look: stage.look(at(model.ms)) }, at(model.ms))
+  look = stage.look(at(model.ms))
+  dead = model.saved.keys().first_where(universe => model.levels(universe).is_empty())
+  if scope is :whole_set and dead is some(universe) {
+    expect check_scope(latest, look, scope) fails :mismatch(universe, :no_sender)
+    return
+  }
+
+  check_scope(latest, look, scope)
+  model.marks += 1
+  exposure = Exposure { number: model.marks, look }
+  stage.adopt(exposure, at(model.ms))
+  latest = exposure
   model.matching_since = none
   model.saved.clear()
   for universe in [1, 2] {
@@ -154,11 +166,12 @@ test "a Stage agrees with the model" (steps: List<Step>, hold_beats: Few, is_exa
   hold_ms = beat_ms * Int(hold_beats)
   tolerance: u8 = if is_exact { 0 } else { 1 }
   var model = Model { tolerance }, stage = Stage(Duration.from_ms(hold_ms), tolerance)
+  var latest: Exposure? = none
   for step in steps {
     match step {
       :send(send) => deliver(edit model, edit stage, send, :levels, :next)
       :send_odd(send, kind, order) => deliver(edit model, edit stage, send, kind, order)
-      :mark => mark(edit model, edit stage)
+      :mark(scope) => mark(edit model, edit stage, edit latest, scope)
       :forget => stage.forget_silent(at(model.ms))
       :wait(more_beats) => for _ in 0..=more_beats {
         start = model.ms
@@ -171,10 +184,10 @@ test "a Stage agrees with the model" (steps: List<Step>, hold_beats: Few, is_exa
     model.look(model.ms)
     status = stage.status(at(model.ms))
     match model.matching_since {
-      some(since) if model.ms - since >= hold_ms => expect status == :ready(1)
-      some(_) => expect status == :holding(1)
+      some(since) if model.ms - since >= hold_ms => expect status == :ready(model.marks)
+      some(_) => expect status == :holding(model.marks)
       none if model.saved.is_empty() => expect status == :unmarked
-      none => expect status is :waiting(1, _)
+      none => expect status is :waiting(number, _) and number == model.marks
     }
   }
 }

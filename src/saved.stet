@@ -20,14 +20,21 @@ fn may_follow(before: State, after: State) -> Bool {
     or after.exposure?.number == (before.exposure?.number else 0) + 1
 }
 
+// A mark is judged here, inside the change, since the Stage doesn't know of an exposure that's
+// still being saved.
 fn State.record(edit self, look: Look, scope: Scope) -> Int {
-  claim @exposure is some(exposure) and exposure.number == result and exposure.look == look
+  claim if succeeds {
+    @exposure is some(exposure) and exposure.number == result and exposure.look == look
+  } else {
+    identical(self, old self)
+  }
 
   // No universe drops out of the exposure unless the operator said so.
   claim if scope is not :anyway and old @exposure is some(before) {
     @exposure is some(after) and every id, _ in before.look { after.look.has(id) }
   }
 
+  stage.check_scope(@exposure, look, scope)
   number = (@exposure?.number else 0) + 1
   @exposure = Exposure { number, look }
   number
@@ -42,5 +49,7 @@ pub fn save_exposure(look: Look, scope: Scope) -> Int {
     any State.record(_, _, _) returned number { result == number }
   }
 
+  // The change isn't run while the disk is failing, and a dead universe still has to be named.
+  stage.check_scope(database.state().exposure, look, scope)
   database.change(rules.no_caller(), (state, _) => state.record(look, scope))
 }

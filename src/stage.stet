@@ -303,6 +303,22 @@ pub fn Stage.look(self, now: MonotonicTime) -> Look fails Obstacle {
   look
 }
 
+// Refuses a mark of `look` if a universe of the latest exposure has lost its sender.
+pub fn check_scope(latest: Exposure?, look: Look, scope: Scope) fails Obstacle {
+  claim if fails Obstacle(obstacle) {
+    scope is :whole_set
+      and obstacle is :mismatch(id, :no_sender)
+      and (latest is some(before) and before.look.has(id))
+      and not look.has(id)
+  }
+
+  if scope is :whole_set and latest is some(before) {
+    for id, _ in before.look {
+      if not look.has(id) { fail :mismatch(id, :no_sender) }
+    }
+  }
+}
+
 pub fn Stage.exposure_number(self) -> Int? {
   claim if @exposure is some(marked) { result == marked.number } else { result is none }
 
