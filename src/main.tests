@@ -1,7 +1,7 @@
 // These tests run the real main on a simulated network and clock.
 import tasks
 import server/scenarios {
-  checkpoint, close, power_loss, send_sigterm, set_disk_fault, start, udp_connect_to, wait,
+  checkpoint, close, kill, power_loss, send_sigterm, set_disk_fault, start, udp_connect_to, wait,
   write_bytes,
 }
 import ./wire { datagram }
@@ -310,6 +310,36 @@ test "a universe that isn't in the exposure may come and go" {
     play([saved, visitor], 1s)
     if each(true, false) { visitor.stop() } else { play([saved], 3s) }
     expect ask("mark") == "marked 2\n"
+  })
+}
+
+test "a mark just after startup doesn't save the backup desk" {
+  (backup, desk) = (Desk { sender: 2, priority: 50, level: 10 }, Desk {})
+  with_options(["--hold", "200ms"], () => {
+    expect ask("mark") == "refused starting\n"
+    play([backup], 400ms)
+    expect ask("mark") == "refused starting\n"
+    expect ask("mark anyway") == "refused starting\n"
+    expect ask("status") == "unmarked\n"
+    play([backup], 200ms)
+    play([backup, desk], 2s)
+    expect ask("mark") == "marked 1\n"
+    desk.stop()
+    expect ask("status") == "waiting 1 differs universe 1 channel 1\n"
+  })
+}
+
+test "after a restart, a mark waits for the senders, and then for every saved universe" {
+  (first, second) = (Desk {}, Desk { universe: 2 })
+  with_marked([first, second], () => {
+    kill()
+    start([])
+    close("operator")
+    play([first], 1s)
+    expect ask("mark") == "refused starting\n"
+    play([first], 2s)
+    expect ask("mark") == "refused no-sender universe 2\n"
+    expect ask("mark anyway") == "marked 2\n"
   })
 }
 
