@@ -343,6 +343,34 @@ test "after a restart, a mark waits for the senders, and then for every saved un
   })
 }
 
+test "whenever the desks are first heard, a mark that's taken has what was really on the set" {
+  backup = Desk { sender: 2, priority: 50, level: 10 }
+  slow = each(Desk {}, Desk { universe: 2 })  // It's live all along, and repeats itself rarely.
+  (first_heard, command) = (each(200ms, 1200ms, 2400ms), each("mark", "mark anyway"))
+  with_options(["--hold", "200ms"], () => {
+    if each(false, true) {
+      play([backup], 3s)
+      expect ask("mark") == "marked 1\n"
+      start([])
+      close("operator")
+    }
+
+    // The operator keeps trying until a mark is taken.
+    var reply = ""
+    tasks.all(
+      () => for _ in 0..30 {
+        if not reply.starts_with("marked") { reply = ask(command) }
+      },
+      () => {
+        play([backup], first_heard)
+        play([backup, slow], 3500ms - first_heard)
+      },
+    )
+
+    expect reply.starts_with("marked") and ask("status") == reply.replace("marked", "ready")
+  })
+}
+
 test "after a power loss the exposure is kept, and the hold waits for every sender to be heard" {
   with_server(() => {
     transmit(datagram(0, [10]))
