@@ -18,9 +18,6 @@
 - **Does a universe that wasn't in the exposure matter?** We say yes, since a lamp that has come on
   spoils the frame. It has to be dark or have no sender, and its tied senders have to agree.
 - **Do tied senders get the tolerance?** We say no. They have to agree exactly.
-- **Should a mark be refused just after startup?** We take it, though for the first 2.5 s a live
-  sender may not have been heard yet. Then the mark saves a backup's levels or leaves out a
-  universe, and can be called ready. The status shows the difference once that sender is heard.
 
 ## Rules that must always hold
 1. I'm told "ready" when, and only when, the lights have matched my last exposure for the whole hold
@@ -38,6 +35,7 @@
 10. Only `mark anyway` ever makes an exposure that lacks a universe of the exposure before it, even
     when operators mark at once.
 11. A refused mark leaves the exposure, its number and the running hold as they were.
+12. No exposure is saved until the server has listened long enough to hear every live sender.
 
 ## Other rules
 - A sender is known by its CID in each universe, and not by its address.
@@ -52,7 +50,7 @@
 - Malformed packets, priorities over 200, universes outside 1 to 63,999 and datagrams over 1,500
   bytes are dropped silently. Padding after a packet is ignored.
 - The hold starts no earlier than the mark. For an exposure from before a restart, it starts no
-  earlier than 2.5 s after startup, so that every live sender has been heard.
+  earlier than 2.5 s after the server begins to listen, so that every live sender has been heard.
 - While a mark is still being saved, another `mark` has to cover that exposure and the one before it.
 - The set counts as overloaded for 2.5 s after a packet that there was no room for, since its sender
   may have control. The hold starts again after that.

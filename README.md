@@ -16,6 +16,7 @@ lights match the previous exposure.
 ## Marking and watching
 The operator sends a line for each command. With the desk running, try this in bash:
 
+    sleep 3  # The server takes no marks for its first 2.5 s.
     exec 3<>/dev/tcp/127.0.0.1/5569
     printf 'mark\nwatch\n' >&3
     cat <&3
@@ -33,6 +34,7 @@ It prints `marked 1` and `holding 1`, and two seconds later `ready 1`.
 
 | Refusal | Meaning |
 |-|-|
+| `starting` | The server has listened for under 2.5 s, so a live desk may not have been heard. This comes ahead of any other reason |
 | `no-senders` | No universe has a sender |
 | `no-sender universe U` | That universe is in the latest exposure, lit or dark, and has no sender. `mark anyway` never gives this |
 | `conflict universe U`, `out-of-step universe U`, `overloaded` | As for a status |

@@ -4,7 +4,7 @@ import tasks
 import server/saved_state
 import ./packet
 import ./saved { database }
-import ./stage { Look, Scope, Stage, Status }
+import ./stage { Look, Obstacle, Scope, Stage, Status }
 import ./universe
 
 const max_datagram_size = 1500  // A data packet has at most 638 bytes, but may be padded.
@@ -14,7 +14,15 @@ const tick = 20ms               // about one DMX frame
 const max_backlog = 4096
 
 // A panic in one of these would end the server, so stage.stet is proved to have none.
-pub shared port Live = Stage { receive, forget_silent, look, adopt, exposure_number, status }
+pub shared port Live = Stage {
+  receive,
+  forget_silent,
+  is_starting,
+  look,
+  adopt,
+  exposure_number,
+  status,
+}
 
 // The outcome of the latest check. Only the task that reads the socket makes one, since it alone
 // knows when the Stage has every packet that has arrived.
@@ -48,20 +56,25 @@ pub fn Notice.post(edit self, status: Status) {
   status_changed.wake_all()
 }
 
-// Returns a Stage with the exposure from the last run. Its hold doesn't start until every live
-// sender has had time to be heard, since the first one may not be the one in control.
+// Returns a Stage that's listening from now on, with the exposure from the last run. Its hold
+// doesn't start until every live sender has had time to be heard, since the first one may not be
+// the one in control.
 pub fn restore(hold: Duration, tolerance: u8) -> Stage {
   claim before Stage.adopt(_, _, from) {
     last Clock.monotonic returned now and from == now + 2500ms
   }
 
+  claim last Clock.monotonic returned now
+    and every at: MonotonicTime { result.is_starting(at) == (at - now < 2500ms) }
+
   // Otherwise the first check would adopt the exposure, and start its hold at once.
   claim last saved_state.Database<saved.State>.state returned state
     and result.exposure_number() == state.exposure?.number
 
-  var stage = Stage(hold, tolerance)
+  started_at = Clock.monotonic()
+  var stage = Stage(hold, tolerance, started_at)
   if database.state().exposure is some(exposure) {
-    stage.adopt(exposure, Clock.monotonic() + universe.timeout)
+    stage.adopt(exposure, started_at + universe.timeout)
   }
 
   stage
@@ -123,6 +136,12 @@ fn current_look() -> Look {
   claim before Live.look(at) { last Clock.monotonic returned now and at == now }
   claim if succeeds { last Live.look returned look and identical(result, look) }
 
+  // The queue is read after the start is over, so every live sender has been heard.
+  claim before Live.is_starting(at) { last Clock.monotonic returned now and at == now }
+  claim before wait_for_check() { last Live.is_starting returned false }
+  claim (fails Obstacle(:starting)) or last Live.is_starting returned false
+
+  if Live.is_starting(Clock.monotonic()) { fail Obstacle.starting }
   if not wait_for_check() { fail NoAnswer {} }
   Live.look(Clock.monotonic())
 }

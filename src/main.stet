@@ -21,8 +21,7 @@ data Options is cli.Cli {
   data: cli.File?,       // the folder that keeps the latest exposure (data by default)
 }
 
-fn serve(sacn: net.Address, control: net.Address) {
-  socket = net.listen_udp(sacn.host, sacn.port)
+fn serve(socket: net.Socket, sacn: net.Address, control: net.Address) {
   has_listened = listener.serve(
     control.host,
     control.port,
@@ -38,11 +37,15 @@ fn serve(sacn: net.Address, control: net.Address) {
 // The exit code is 2 for a bad option, 3 if the data is in use, 4 if it's damaged, and 1 for any
 // other failure.
 fn main() {
+  // The time that senders have to be heard in doesn't begin until they can be.
+  claim before live.restore(_, _) { net.listen_udp returned _ }
+
   options = cli.read<Options>("light-hold")
   folder: Path = options.data?.path() else "data"
   with saved_state.Store = database.open_in(folder) {
+    socket = net.listen_udp(options.sacn.host, options.sacn.port)
     with Live = live.restore(options.hold, options.tolerance), Posted = live.Notice() {
-      database.upkeep().run(() => serve(options.sacn, options.control))
+      database.upkeep().run(() => serve(socket, options.sacn, options.control))
     }
   }
 }

@@ -8,11 +8,19 @@ import ./wire { datagram }
 
 with scenarios
 
-fn with_options(options: [Str], scenario: fn()) {
+fn from_startup(options: [Str], scenario: fn()) {
   var settings: List<Str> = ["--sacn", "127.0.0.1:5568", "--control", "127.0.0.1:8090"]
   settings.extend(options)
   scenarios.run(main, settings: settings, () => {
     udp_connect_to("desk", 5568)
+    scenario()
+  })
+}
+
+// Begins once the server takes marks.
+fn with_options(options: [Str], scenario: fn()) {
+  from_startup(options, () => {
+    wait(2500ms)
     scenario()
   })
 }
@@ -54,7 +62,7 @@ fn play(desks: [Desk], time: Duration) {
 
 // Begins 3 s after startup, with a hold of 200 ms and these desks marked as exposure 1.
 fn with_marked(desks: [Desk], scenario: fn()) {
-  with_options(["--hold", "200ms"], () => {
+  from_startup(["--hold", "200ms"], () => {
     play(desks, 3s)
     expect ask("mark") == "marked 1\n"
     scenario()
@@ -315,7 +323,7 @@ test "a universe that isn't in the exposure may come and go" {
 
 test "a mark just after startup doesn't save the backup desk" {
   (backup, desk) = (Desk { sender: 2, priority: 50, level: 10 }, Desk {})
-  with_options(["--hold", "200ms"], () => {
+  from_startup(["--hold", "200ms"], () => {
     expect ask("mark") == "refused starting\n"
     play([backup], 400ms)
     expect ask("mark") == "refused starting\n"
@@ -347,7 +355,7 @@ test "whenever the desks are first heard, a mark that's taken has what was reall
   backup = Desk { sender: 2, priority: 50, level: 10 }
   slow = each(Desk {}, Desk { universe: 2 })  // It's live all along, and repeats itself rarely.
   (first_heard, command) = (each(200ms, 1200ms, 2400ms), each("mark", "mark anyway"))
-  with_options(["--hold", "200ms"], () => {
+  from_startup(["--hold", "200ms"], () => {
     if each(false, true) {
       play([backup], 3s)
       expect ask("mark") == "marked 1\n"
@@ -368,6 +376,19 @@ test "whenever the desks are first heard, a mark that's taken has what was reall
     )
 
     expect reply.starts_with("marked") and ask("status") == reply.replace("marked", "ready")
+  })
+}
+
+test "marks that are refused during the start leave the exposure and its hold alone" {
+  with_marked([Desk {}], () => {
+    start(["--sacn", "127.0.0.1:5568", "--control", "127.0.0.1:8090", "--hold", "1s"])
+    close("operator")
+    play([Desk {}], 2s)
+    expect ask(each("mark", "mark anyway")) == "refused starting\n"
+    play([Desk {}], 1s)
+    expect ask("status") == "holding 1\n"
+    play([Desk {}], 300ms)
+    expect ask("status") == "ready 1\n"
   })
 }
 

@@ -31,6 +31,7 @@ data Stray { heard: Heard, was_high: Bool, is_out_of_step: Bool }
 
 type Model {
   tolerance: Int,
+  listening_since: Int,
   ms: Int = 0,
   heard: List<Heard> = [],
   strays: List<Stray> = [],
@@ -137,6 +138,10 @@ fn deliver(edit model: Model, edit stage: Stage, send: Send, kind: Kind, order: 
 }
 
 fn mark(edit model: Model, edit stage: Stage, edit latest: Exposure?, scope: Scope) {
+  is_starting = model.ms - model.listening_since < 2500
+  expect stage.is_starting(at(model.ms)) == is_starting
+  if is_starting { return }
+
   counts = [1, 2].map(universe => model.levels(universe).size)
   if counts.max() != 1 or [1, 2].any(universe => model.is_out_of_step(universe)) {
     expect stage.look(at(model.ms)) fails _
@@ -162,10 +167,17 @@ fn mark(edit model: Model, edit stage: Stage, edit latest: Exposure?, scope: Sco
   }
 }
 
-test "a Stage agrees with the model" (steps: List<Step>, hold_beats: Few, is_exact: Bool) {
+test "a Stage agrees with the model" (
+  steps: List<Step>,
+  hold_beats: Few,
+  start_beats: Few,
+  is_exact: Bool,
+) {
   hold_ms = beat_ms * Int(hold_beats)
   tolerance: u8 = if is_exact { 0 } else { 1 }
-  var model = Model { tolerance }, stage = Stage(Duration.from_ms(hold_ms), tolerance)
+  listening_since = beat_ms * Int(start_beats) - 2500
+  var model = Model { tolerance, listening_since }
+  var stage = Stage(Duration.from_ms(hold_ms), tolerance, at(listening_since))
   var latest: Exposure? = none
   for step in steps {
     match step {

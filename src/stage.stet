@@ -18,7 +18,7 @@ pub data Exposure { number: Int, look: Look }
 // have no sender.
 pub type Scope = whole_set | anyway
 
-pub type Obstacle = no_senders | overloaded | mismatch(UniverseId, Mismatch)
+pub type Obstacle = starting | no_senders | overloaded | mismatch(UniverseId, Mismatch)
 
 pub type Status =
   | unmarked
@@ -29,6 +29,7 @@ pub type Status =
 pub type Stage {
   hold: Duration,
   tolerance: u8,
+  listening_since: MonotonicTime,
   exposure: Exposure? = none,
   universes: Map<UniverseId, Universe> = Map(),
 
@@ -39,12 +40,24 @@ pub type Stage {
   // Until this time, a sender that there was no room for may have control.
   overloaded_until: MonotonicTime = MonotonicTime.distant_past(),
 }
+  claim every method { @listening_since == old @listening_since }
 
-pub fn Stage.new(hold: Duration, tolerance: u8) -> Stage {
+pub fn Stage.new(hold: Duration, tolerance: u8, listening_since: MonotonicTime) -> Stage {
   claim result.hold == hold and result.tolerance == tolerance
+  claim result.listening_since == listening_since
   claim result.exposure is none and result.universes.is_empty()
 
-  Stage { hold, tolerance }
+  Stage { hold, tolerance, listening_since }
+}
+
+// Whether a sender may be live, and not have been heard yet.
+pub fn Stage.is_starting(self, now: MonotonicTime) -> Bool {
+  // Once the start is over, a sender that has sent nothing since it began has timed out.
+  claim result or every sent_at: MonotonicTime {
+    if sent_at < @listening_since { now - sent_at > 2500ms }
+  }
+
+  now - @listening_since < timeout
 }
 
 // Whether the lights are judged as they were: by the same exposure, tolerance and hold time.
@@ -277,6 +290,7 @@ pub fn Stage.look(self, now: MonotonicTime) -> Look fails Obstacle {
   claim if succeeds { has_sender and not is_overloaded }
   claim if fails Obstacle(obstacle) {
     match obstacle {
+      :starting => false
       :overloaded => is_overloaded
       :no_senders => not has_sender
       :mismatch(id, why) => @universes.get(id) is some(universe) and match why {
@@ -341,7 +355,7 @@ pub fn Stage.adopt(edit self, exposure: Exposure, from: MonotonicTime) {
 // Whether `obstacle` really keeps the lights from matching `look`.
 spec fn Stage.has_fault(self, obstacle: Obstacle, look: Look, now: MonotonicTime) -> Bool {
   match obstacle {
-    :no_senders => false  // That's only a reason to refuse a mark.
+    :starting | :no_senders => false  // Those are only reasons to refuse a mark.
     :overloaded => now <= @overloaded_until
     :mismatch(id, why) => match @universes.get(id) {
       some(universe) => universe.has_fault(why, look.get(id), @tolerance, now)

@@ -1,7 +1,7 @@
 import ./samples { at, lit, sends, stops }
 
 fn after(packets: [Packet], tolerance: u8 = 0) -> Stage {
-  var stage = Stage(1s, tolerance)
+  var stage = Stage(1s, tolerance, at(-2500))
   for packet in packets { stage.receive(packet, at(0)) }
   stage
 }
@@ -28,6 +28,13 @@ test "there's no look without a sender, or while tied senders disagree" {
   expect after([]).look(at(0)) fails :no_senders
   expect after([sends(0, 10)]).look(at(2501)) fails :no_senders
   expect after([sends(0, 10), sends(0, 11, sender: 2)]).look(at(0)) fails :mismatch(1, :conflict)
+}
+
+test "the start lasts for 2.5 s, whatever has been heard" {
+  var stage = Stage(1s, 0, at(0))
+  stage.receive(sends(0, 10), at(0))
+  expect stage.is_starting(at(0)) and stage.is_starting(at(2499))
+  expect not stage.is_starting(at(2500))
 }
 
 test "a level matches if it's within the tolerance, either way" {

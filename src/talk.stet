@@ -29,6 +29,7 @@ fn parse_command(line: [u8]) -> Command? {
 
 fn describe(obstacle: Obstacle) -> Text {
   match obstacle {
+    :starting => "starting"
     :no_senders => "no-senders"
     :overloaded => "overloaded"
     :mismatch(id, :no_sender) => "no-sender universe {id}"

@@ -102,6 +102,9 @@ fn start_server(port: net.Port, folder: Str = "data") -> exec.Child {
   server
 }
 
+// A new server takes no marks until it has had time to hear every sender.
+fn wait_for_start() { _ = tasks.sleep(2500ms) }
+
 fn stop_server(take server: exec.Child) {
   if exec.stop(server, :term, 10s) is not :exited(0) { panic("the server didn't stop cleanly") }
 }
@@ -128,6 +131,7 @@ fn Rig.ask_in_stall(edit self, server: exec.Child, backlog: Int, level: u8, comm
 fn check_stalls(port: net.Port) {
   server = start_server(port, "stalls")
   var rig = Rig(port)
+  wait_for_start()
   rig.send(datagram(0, 1, rig.sequence - 1, 10))
   _ = tasks.sleep(20ms)
   if rig.ask("mark") != "marked 1\n" { panic("the mark failed") }
@@ -161,6 +165,7 @@ fn main() {
 
   first = start_server(port)
   var rig = Rig(port)
+  wait_for_start()
   for _ in 0..3 { rig.send_frame(200) }
   if rig.ask("mark") != "marked 1\n" { panic("the mark failed") }
   rig.send_until(201, "waiting 1 differs universe 1 channel 1\n")
