@@ -1,8 +1,8 @@
 // These tests run the real main on a simulated network and clock.
 import tasks
 import server/scenarios {
-  checkpoint, close, kill, power_loss, send_sigterm, set_disk_fault, start, udp_connect_to, wait,
-  write_bytes,
+  checkpoint, close, kill, listen_at, power_loss, run_command, send_sigterm, set_disk_fault, start,
+  udp_connect_to, wait, write_bytes,
 }
 import ./wire { datagram }
 
@@ -118,6 +118,15 @@ test "the exposure is kept in the folder that --data names" {
     expect ask("status", "second") == "unmarked\n"
     start(addresses + ["--data", "scene-12"])
     expect ask("status", "third") == "waiting 1 no-sender universe 1\n"
+  })
+}
+
+test "a server whose control port is taken exits with 1, and doesn't say that it's listening" {
+  scenarios.run(main, autostart: false, () => {
+    listen_at("another program", 8090)
+    result = run_command("--sacn 127.0.0.1:5568 --control 127.0.0.1:8090")
+    expect result.exit_code == 1 and result.stdout == ""
+    expect result.stderr.contains("8090")
   })
 }
 
