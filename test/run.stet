@@ -26,7 +26,12 @@ fn datagram(sender: Int, universe: Int, sequence: u8, level: u8) -> List<u8> {
 
 fn hex(digits: Str) -> List<u8> { codec.from_hex(digits) else panic("that isn't hex") }
 
-type Rig { desk: net.Socket, operator: net.Conn, sequence: u8 = 254 }
+type Rig {
+  desk: net.Socket,
+  operator: net.Conn,
+  sequence: u8 = 254,
+  last_universe: Int = universes,
+}
 
 fn Rig.new(port: net.Port) -> Rig {
   :ok(desk) = Udp.connect("127.0.0.1", port) else panic("there's no UDP socket")
@@ -63,7 +68,7 @@ fn Rig.send_junk(self) {
 
 // Every sender sends to every universe, with pauses so that the server's socket doesn't overflow.
 fn Rig.send_frame(edit self, level: u8) {
-  for universe in 1..=universes {
+  for universe in 1..=@last_universe {
     for sender in 0..senders { @send(datagram(sender, universe, @sequence, level)) }
 
     if universe % 4 == 0 { _ = tasks.sleep(1ms) }
@@ -182,5 +187,10 @@ fn main() {
   third = start_server(port)
   rig = Rig(port)
   rig.send_until(200, "ready 2\n")
+  rig.last_universe -= 1
+  rig.send_until(200, "waiting 2 no-sender universe {universes}\n")
+  if rig.ask("mark") != "refused no-sender universe {universes}\n" { panic("it wasn't refused") }
+  if rig.ask("mark anyway") != "marked 3\n" { panic("the universe wasn't struck") }
+  rig.send_until(200, "ready 3\n")
   stop_server(third)
 }
