@@ -50,6 +50,20 @@ It prints `marked 1` and `holding 1`, and two seconds later `ready 1`.
 | `waiting N no-sender universe U` | Its senders have stopped, or been silent for over 2.5 s |
 | `waiting N overloaded` | There are over 1,024 universes, or over 16 senders in one |
 
+## When `ready` or a mark can be wrong
+The server only knows what the packets tell it, and each has a count of just one byte.
+
+| What happens | What goes wrong | For how long |
+|-|-|-|
+| A desk restarts, and its count is under 20 behind where it was | Its packets look late, so its old levels can be called ready or marked | Until its count catches up, which takes up to 20 packets, and at most 2.5 s |
+| It restarts further behind | The same | Until its second packet, which shows that it's out of step, and at most 2.5 s |
+| One stray packet turns up over 128 behind, or after its desk has been silent for 2.5 s | It looks new, so its old levels can be called ready or marked | Until its desk has sent two more packets, or up to 20 if they look only a little late, and at most 2.5 s |
+| The network loses packets, or the server stalls and its queue overflows | The hold doesn't start again, and the last levels that were heard can be called ready or marked | Until that desk's next packet arrives, and at most 2.5 s. After that it counts as gone, so a backup is judged in its place for as long as the loss lasts |
+| Every packet of a flicker is lost | The flicker is never seen, so `ready` can come early | Up to one hold time after the flicker |
+
+A wrong mark stays the exposure until you mark again. So after a desk restarts or the network
+falters, wait 3 s before you mark or shoot.
+
 ## What's proved
 **Reading a datagram** (src/packet.stet), for any bytes:
 - It's accepted exactly when it's a well-formed data packet. All 16 bytes of the sender's id, the
@@ -67,17 +81,17 @@ It prints `marked 1` and `holding 1`, and two seconds later `ready 1`.
 - A sender's levels stop counting 2.5 s after they arrived, or when it says that it's stopping.
 - A repeated packet, or one that's up to 128 behind, changes no live sender's levels, count or
   timeout, and doesn't undo a stop, wherever the count wraps. That holds for 2.5 s after the
-  sender's newest packet. NOTES.md says what one byte can't tell.
+  sender's newest packet. The table above says what one byte can't tell.
 - Any other packet takes effect, and only for its own sender in its own universe. The exception is a
   17th sender or a 1,025th universe, which makes the set overloaded for 2.5 s.
 - Freeing room drops every silent sender and empty universe, and keeps every live sender's levels
   and count.
 - The levels that are taken for a mark are exactly those in control of each universe with a sender.
-  They're refused exactly when there's an overload, a conflict, a sender out of step that may have
-  control, or no sender, with a true reason.
+  They can't be taken exactly when there's an overload, a conflict, a sender out of step that may
+  have control, or no sender at all, and the reason is true.
 - Reading a datagram and applying these rules can't crash.
 
-**The server around them** (src/live.stet, src/saved.stet and src/talk.stet):
+**The server around them** (src/main.stet, src/live.stet, src/saved.stet and src/talk.stet):
 - Every packet that's accepted goes to the rules, which are always given the clock's latest
   reading. An exposure from before a restart starts its hold no earlier than 2.5 s after it's
   loaded.
@@ -87,19 +101,25 @@ It prints `marked 1` and `holding 1`, and two seconds later `ready 1`.
   a ready status is written as `ready`.
 - The reply is `marked` only once the store has taken the levels that were in control. An exposure
   is only ever replaced by the one with the next number, which is also checked at each save.
+- Only the line `mark anyway` makes an exposure that lacks a universe of the one before it, even
+  when operators mark at once. That rule refuses only a plain `mark`, and names a saved universe
+  that had no sender.
+- No levels are taken for a mark, and so none are saved, until 2.5 s after the sACN socket was
+  opened. By then a sender that has sent nothing to it has timed out.
 
 The proofs stop there. The packet layout is E1.31 as we know it, and hasn't been tried with a real
-desk. A change in a datagram that the network or the kernel drops isn't seen until the next one, and
-a flicker may never be. The proofs about saving assume that Stet's store does what its authors say.
+desk. The proofs about saving assume that Stet's store does what its authors say.
 
 ## What's only tested
 - That ready comes as soon as it should over a whole run, which is compared with a slow model.
 - That the server keeps reading the socket whatever arrives, takes datagrams of up to 1,500 bytes,
   reads the clock afresh each time, and frees room and checks the status every 20 ms.
 - That `status` and `mark` take in every packet that's queued, even after the server has stalled.
-- The options and their defaults.
-- The rest of the operator's protocol: reading commands, the other words and the numbers in a reply,
-  the time limits, and that watchers are told of each change.
+- The options and their defaults, and that the server exits with 1 if its control port is taken.
+- That a mark is taken whenever there's no reason to refuse it, that `refused starting` comes
+  first, and that a refused mark leaves the exposure and the running hold alone.
+- The rest of the operator's protocol: reading the other commands, the other words and the numbers
+  in a reply, the time limits, and that watchers are told of each change.
 - That a confirmed mark survives a crash or a power loss, and is loaded at the next start.
 
 When measured, 1,024 full universes at 44 frames a second took a fifth of one core and 10 MB. With
