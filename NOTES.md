@@ -4,22 +4,31 @@
 None.
 
 ## Rules that must always hold
-1. I'm told "ready" when, and only when, the lights have matched my last exposure for the whole hold
-   time. Even a flicker starts the hold again.
+1. I'm told "ready N" when, and only when, N has been the selected pass's latest exposure, and the
+   lights have matched it, for the whole hold time. Even a flicker starts the hold again, and so does
+   a switch or a cutback that changes the exposure to match and is undone at once.
 2. Only the highest-priority live senders of a universe are judged, and if they disagree, the set
    isn't ready.
 3. A sender that has been silent past the timeout, or has said that it's stopping, has no control.
 4. A saved universe with no sender never matches, even if it was saved dark.
 5. A late or repeated packet never overwrites newer levels, even when its number wraps to zero.
-6. Once I'm told "marked", those levels are the ones to match until the next mark, even after a crash.
+6. Once I'm told "marked", those levels are the ones to match in that pass, until its next mark or a
+   cutback takes them back. That holds even after a crash, as does a confirmed switch or cutback.
 7. No datagram, however malformed, stops the server.
 8. A desk that has sent two packets since its count jumped back by 20 or more is never judged or
    marked by its old levels.
 9. No status or mark overlooks a packet that is queued on the server's socket, even after a stall.
-10. Only `mark anyway` ever makes an exposure that lacks a universe of the exposure before it, even
-    when operators mark at once.
-11. A refused mark leaves the exposure, its number and the running hold as they were.
+10. Only `mark anyway` ever makes an exposure that lacks a universe of the exposure before it in its
+    pass, even when operators mark at once.
+11. A refused command leaves the exposures, their numbers, the selected pass and the running hold as
+    they were.
 12. No exposure is saved until the server has listened long enough to hear every live sender.
+13. A mark changes only the pass that was selected when its levels were taken, even when operators
+    mark, switch and cut back at once.
+14. An exposure's number always means the very levels that were marked under it, through any
+    switches, cutbacks and crashes.
+15. A cutback returns each pass to its latest exposure that's left, however old. Yet memory and disk
+    use don't keep growing over a long shoot.
 
 ## Other rules
 - A sender is known by its CID in each universe, and not by its address.
@@ -37,15 +46,23 @@ None.
 - A packet's levels apply at once, even if it names a synchronization universe.
 - Malformed packets, priorities over 200, universes outside 1 to 63,999 and datagrams over 1,500
   bytes are dropped silently. Padding after a packet is ignored.
-- The hold starts no earlier than the mark. For an exposure from before a restart, it starts no
-  earlier than 2.5 s after the server begins to listen, so that every live sender has been heard.
-- While a mark is being saved, another `mark` has to cover both that exposure and the one before it.
+- The hold starts no earlier than the mark, switch or cutback that made its exposure the one to
+  match. Nor does it start until 2.5 s after the server begins to listen, so that every live sender
+  has been heard. Lights that match in that time are `holding`.
+- A switch takes effect once it's on disk. A mark whose levels are taken before then goes into the
+  pass that's being left.
+- While a mark or a cutback is being saved, a `mark` has to cover its pass's latest exposure both
+  before and after that change.
+- An exposure can't be cut back to until it's on disk.
+- After `error maybe-saved`, even a switch or a cutback that would change nothing gets an error, since
+  a restart may find something else. Refusals and `pass` alone are still answered.
 - The set counts as overloaded for 2.5 s after a packet that there was no room for, since its sender
   may have control. The hold starts again after that.
 - Senders of previews and stops count toward the limits on universes and senders too.
 - If several things are wrong, a status or a refusal names one of them.
 - A watcher that falls behind skips to the latest status. With a hold of under 20 ms, it can miss a
   flicker. A client that closes its sending side gets its replies, and then its watch ends.
+- White space before and after a command is ignored, even after the number of `pass` or `cutback`.
 - A line that isn't a command gets `error unknown-command`, and closes the connection. A client may
   stay silent for as long as it likes once it has sent a command, and for 60 s before that or
   partway through a line.
