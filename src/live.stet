@@ -5,7 +5,6 @@ import server/saved_state
 import ./packet
 import ./saved { database }
 import ./stage { Look, Obstacle, Scope, Stage, Status }
-import ./universe
 
 const max_datagram_size = 1500  // A data packet has at most 638 bytes, but may be padded.
 const tick = 20ms               // about one DMX frame
@@ -56,27 +55,19 @@ pub fn Notice.post(edit self, status: Status) {
   status_changed.wake_all()
 }
 
-// Returns a Stage that's listening from now on, with the exposure from the last run. Its hold
-// doesn't start until every live sender has had time to be heard, since the first one may not be
-// the one in control.
+// Returns a Stage that's listening from now on, with the exposure from the last run.
 pub fn restore(hold: Duration, tolerance: u8) -> Stage {
-  claim before Stage.adopt(_, _, from) {
-    last Clock.monotonic returned now and from == now + 2500ms
-  }
+  claim before Stage.adopt(_, _, from) { last Clock.monotonic returned now and from == now }
 
   claim last Clock.monotonic returned now
     and every at: MonotonicTime { result.is_starting(at) == (at - now < 2500ms) }
 
-  // Otherwise the first check would adopt the exposure, and start its hold at once.
   claim last saved_state.Database<saved.State>.state returned state
     and result.exposure_number() == state.exposure?.number
 
   started_at = Clock.monotonic()
   var stage = Stage(hold, tolerance, started_at)
-  if database.state().exposure is some(exposure) {
-    stage.adopt(exposure, started_at + universe.timeout)
-  }
-
+  stage.adopt(database.state().exposure, started_at)
   stage
 }
 

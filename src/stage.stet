@@ -339,17 +339,20 @@ pub fn Stage.exposure_number(self) -> Int? {
   @exposure?.number
 }
 
-// Makes `exposure` the one to match, with a hold that starts no earlier than `from`.
-pub fn Stage.adopt(edit self, exposure: Exposure, from: MonotonicTime) {
-  claim identical(self, Stage { ..old self, exposure, disturbed_at: from })
+// Makes `exposure` the one to match, with a hold that starts no earlier than `from`. Nor does it
+// start until every live sender has had time to be heard, since the first one may not be the one in
+// control.
+pub fn Stage.adopt(edit self, exposure: Exposure?, from: MonotonicTime) {
+  spec heard_all_at = (old @listening_since) + 2500ms
+  claim identical(self, Stage { ..old self, exposure, disturbed_at: max(from, heard_all_at) })
 
-  // Nobody is told to shoot on the strength of a hold from before the mark.
+  // Nobody is told to shoot on the strength of a hold from before this, or from the start.
   claim every at: MonotonicTime {
-    if @status(at) is :ready(_) { at - from >= old @hold }
+    if @status(at) is :ready(_) { at - from >= old @hold and at - heard_all_at >= old @hold }
   }
 
   @exposure = exposure
-  @disturbed_at = from
+  @disturbed_at = max(from, @listening_since + timeout)
 }
 
 // Whether `obstacle` really keeps the lights from matching `look`.

@@ -85,6 +85,20 @@ test "the hold starts at the mark" {
   expect stage.status(at(2199)) == :holding(2) and stage.status(at(2200)) == :ready(2)
 }
 
+test "no hold starts until the start is over" {
+  var stage = Stage(1s, 0, at(0))
+  stage.receive(sends(0, 10), at(0))
+  stage.adopt(Exposure { number: 1, look: stage.look(at(0)) }, at(each(0, 500, 2500)))
+  stage.receive(sends(1, 10), at(2500))
+  expect stage.status(at(3499)) == :holding(1) and stage.status(at(3500)) == :ready(1)
+}
+
+test "a set that's left with no exposure to match is unmarked" {
+  var stage = marked_after([sends(0, 10)])
+  stage.adopt(none, at(1000))
+  expect stage.status(at(2000)) == :unmarked
+}
+
 test "a flicker that takes no time starts the hold again" {
   var stage = marked_after([sends(0, 10)])
   stage.receive(each(sends(1, 11), stops(1)), at(900))
