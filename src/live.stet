@@ -63,11 +63,11 @@ pub fn restore(hold: Duration, tolerance: u8) -> Stage {
     and every at: MonotonicTime { result.is_starting(at) == (at - now < 2500ms) }
 
   claim last saved_state.Database<saved.State>.state returned state
-    and result.exposure_number() == state.exposure?.number
+    and result.exposure_number() == state.shoot().target()
 
   started_at = Clock.monotonic()
   var stage = Stage(hold, tolerance, started_at)
-  stage.adopt(database.state().exposure, started_at)
+  stage.adopt(database.state().target(), started_at)
   stage
 }
 
@@ -89,10 +89,8 @@ fn check_status(socket: net.Socket) {
   // The status is about the exposure that's on disk.
   claim before Live.status(_) {
     last saved_state.Database<saved.State>.state returned state
-      and if state.exposure is some(latest) {
-        (last Live.exposure_number returned number and number == latest.number)
-          or last Live.adopt(adopted, _) returned _ and identical(adopted, latest)
-      }
+      and ((last Live.exposure_number returned number and number == state.shoot().target())
+        or last Live.adopt(adopted, _) returned _ and identical(adopted, state.target()))
   }
 
   checked_at = receive_backlog(socket)
@@ -100,9 +98,8 @@ fn check_status(socket: net.Socket) {
 
   // The store decides which exposure is the latest, since a mark can be saved even though its own
   // task failed or was stopped.
-  if database.state().exposure is some(exposure) and exposure.number != Live.exposure_number() {
-    Live.adopt(exposure, checked_at)
-  }
+  state = database.state()
+  if state.shoot().target() != Live.exposure_number() { Live.adopt(state.target(), checked_at) }
 
   Posted.post(Live.status(checked_at))
 }
@@ -137,10 +134,10 @@ fn current_look() -> Look {
   Live.look(Clock.monotonic())
 }
 
-// Saves the current levels as the next exposure, and returns its number.
+// Saves the current levels as the selected pass's next exposure, and returns its number.
 pub fn mark(scope: Scope) -> Int {
   // Nobody is told "marked" until the store has taken those very levels.
-  claim before saved.save_exposure(look, given) {
+  claim before saved.save_exposure(_, look, given) {
     last current_look returned taken and identical(look, taken) and given == scope
   }
 
@@ -148,9 +145,11 @@ pub fn mark(scope: Scope) -> Int {
     last saved.save_exposure returned saved_as and result == saved_as
   }
 
-  claim after saved.save_exposure(_, _) returned _ { wait_for_check called }
+  claim after saved.save_exposure(_, _, _) returned _ { wait_for_check called }
 
-  number = saved.save_exposure(current_look(), scope)
+  // The pass is read along with the levels, since a switch may be saved ahead of this mark.
+  look = current_look()
+  number = saved.save_exposure(database.state().shoot().selected, look, scope)
   _ = wait_for_check()  // so that no watcher hears about the old exposure after the reply
   number
 }

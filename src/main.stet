@@ -18,7 +18,7 @@ data Options is cli.Cli {
   control: net.Address,  // where the operator connects, over TCP
   hold: Duration = 1s,   // how long the lights have to match
   tolerance: u8 = 0,     // how far a channel may be from its saved level, out of 255
-  data: cli.File?,       // the folder that keeps the latest exposure (data by default)
+  data: cli.File?,       // the folder that keeps the exposures (data by default)
 }
 
 fn serve(socket: net.Socket, sacn: net.Address, control: net.Address) {

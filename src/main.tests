@@ -8,10 +8,15 @@ import ./wire { datagram }
 
 with scenarios
 
-fn from_startup(options: [Str], scenario: fn()) {
+// The server from before there were passes left this, with exposure 7 at level 200.
+const old_data = embed "../test/old-data/"
+
+fn from_startup(options: [Str], scenario: fn()) { from_files([], options, scenario) }
+
+fn from_files(files: [(Str, [u8])], options: [Str], scenario: fn()) {
   var settings: List<Str> = ["--sacn", "127.0.0.1:5568", "--control", "127.0.0.1:8090"]
   settings.extend(options)
-  scenarios.run(main, settings: settings, () => {
+  scenarios.run(main, settings: settings, files: files, () => {
     udp_connect_to("desk", 5568)
     scenario()
   })
@@ -118,6 +123,27 @@ test "the exposure is kept in the folder that --data names" {
     expect ask("status", "second") == "unmarked\n"
     start(addresses + ["--data", "scene-12"])
     expect ask("status", "third") == "waiting 1 no-sender universe 1\n"
+  })
+}
+
+// Begins 3 s after startup on the old server's data folder, with the desk at level 200.
+fn with_old_data(scenario: fn()) {
+  paths = old_data.map(((name, _)) => "data/{name}")
+  from_files(List.filled_by(paths.size, i => (paths[i][..], old_data[i].1)), [], () => {
+    play([Desk {}], 3s)
+    scenario()
+  })
+}
+
+test "a data folder from before there were passes opens, and its numbers go on" {
+  with_old_data(() => {
+    expect ask("status") == "holding 7\n"
+    Desk { level: 90 }.send()
+    expect ask("mark") == "marked 8\n"
+    power_loss()
+    start([])
+    Desk { level: 90 }.send()
+    expect ask("status", "later") == "holding 8\n"
   })
 }
 

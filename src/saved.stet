@@ -1,55 +1,99 @@
-// The latest exposure, which is kept on disk so that a shoot can go on after a restart.
+// The exposures and their passes, which are kept on disk so that a shoot can go on after a restart.
 import server/rules
 import server/saved_state
 import server/store
+import ./shoot { Pass, Shoot }
 import ./stage { Exposure, Look, Scope }
 
-pub type State { pub readonly exposure: Exposure? = none }
-pub State is store.Tables
+pub type State {
+  saved_shoot: Shoot? = none,                     // none until the first change
+  looks: store.Table<Int, Look> = store.Table(),  // the levels of the shoot's exposures, by number
+
+  // The exposure of a data folder from before there were passes. It's read where it is, so that
+  // opening such a folder needs no write.
+  inherited: Exposure? = none,
+}
+
+pub State is store.Tables { inherited as "exposure" }
 
 pub State is saved_state.Stored {
   fn rules(before: State, after: State, edit tx: saved_state.Tx) {
-    kept = tx.keeps_rule("an exposure is only replaced by the next", may_follow(before, after))
+    kept = tx.keeps_rule("a number always means the same levels", may_follow(before, after))
     proved require kept
   }
 }
 
-// The running Stage knows an exposure by its number, so other levels can't be saved under it.
+// Levels are only ever saved under the next number, which is then used up for good.
 fn may_follow(before: State, after: State) -> Bool {
-  after.exposure == before.exposure
-    or after.exposure?.number == (before.exposure?.number else 0) + 1
+  (was, now) = (before.shoot().highest, after.shoot().highest)
+  (now == was or now == was + 1)
+    and (after.inherited is none or after.inherited == before.inherited)
+    and after.looks.all_changes(
+      before.looks,
+      (number, _, look) => look is none or (number == now and now > was),
+    )
+}
+
+pub fn State.shoot(self) -> Shoot { @saved_shoot else Shoot(@inherited?.number) }
+
+fn State.look(self, number: Int) -> Look? {
+  if @inherited is some(exposure) and exposure.number == number { return exposure.look }
+  @looks.get(number)
+}
+
+pub fn State.latest(self, pass: Pass) -> Exposure? {
+  number = try @shoot().latest(pass)
+  Exposure { number, look: @look(number) else panic("each exposure that's kept has its levels") }
+}
+
+// The exposure that the lights have to match.
+pub fn State.target(self) -> Exposure? { @latest(@shoot().selected) }
+
+// Saves `shoot`, and frees the levels of the exposures that it no longer has.
+fn State.keep(edit self, take shoot: Shoot) {
+  for number in @looks.all().keys() {
+    if not shoot.passes.has(number) { @looks.remove(number) }
+  }
+
+  if @inherited is some(exposure) and not shoot.passes.has(exposure.number) { @inherited = none }
+  @saved_shoot = shoot
 }
 
 // A mark is judged here, inside the change, since the Stage doesn't know of an exposure that's
 // still being saved.
-fn State.record(edit self, look: Look, scope: Scope) -> Int {
+fn State.record(edit self, pass: Pass, look: Look, scope: Scope) -> Int {
   claim if succeeds {
-    @exposure is some(exposure) and exposure.number == result and exposure.look == look
+    @latest(pass) is some(exposure) and exposure.number == result and exposure.look == look
   } else {
     identical(self, old self)
   }
 
-  // No universe drops out of the exposure unless the operator said so.
-  claim if scope is not :anyway and old @exposure is some(before) {
-    @exposure is some(after) and every id, _ in before.look { after.look.has(id) }
+  // No universe drops out of a pass unless the operator said so.
+  claim if scope is not :anyway and (old self).latest(pass) is some(before) {
+    @latest(pass) is some(after) and every id, _ in before.look { after.look.has(id) }
   }
 
-  stage.check_scope(@exposure, look, scope)
-  number = (@exposure?.number else 0) + 1
-  @exposure = Exposure { number, look }
+  stage.check_scope(@latest(pass), look, scope)
+  var shoot = @shoot()
+  number = shoot.mark(pass)
+  @looks.put(number, look)
+  @keep(shoot)
   number
 }
 
 pub const database = saved_state.Database<State>.new()
 
 // Returns the new exposure's number, once it's on disk.
-pub fn save_exposure(look: Look, scope: Scope) -> Int {
-  claim before State.record(_, recorded, given) { identical(recorded, look) and given == scope }
+pub fn save_exposure(pass: Pass, look: Look, scope: Scope) -> Int {
+  claim before State.record(_, into, recorded, given) {
+    into == pass and identical(recorded, look) and given == scope
+  }
+
   claim if succeeds {
-    any State.record(_, _, _) returned number { result == number }
+    any State.record(_, _, _, _) returned number { result == number }
   }
 
   // The change isn't run while the disk is failing, and a dead universe still has to be named.
-  stage.check_scope(database.state().exposure, look, scope)
-  database.change(rules.no_caller(), (state, _) => state.record(look, scope))
+  stage.check_scope(database.state().latest(pass), look, scope)
+  database.change(rules.no_caller(), (state, _) => state.record(pass, look, scope))
 }
