@@ -53,7 +53,7 @@ test "once a desk has sent two packets, its old levels are never called ready or
   pace: Pace,
 ) {
   var stage = Stage(200ms, 0, at(-2500))
-  stage.adopt(Exposure { number: 1, look: Map.of_pairs([(1, lit(saved_level))]) }, at(0))
+  stage.adopt(Exposure { number: 1, look: Map.of_pairs([(1, lit(saved_level))]) }, 0, at(0))
   stage.receive(packet_for(before, 1, count), at(0))
 
   level = level_in_control([after, backup].filter_map(cue => cue))

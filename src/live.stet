@@ -4,6 +4,7 @@ import tasks
 import server/saved_state
 import ./packet
 import ./saved { database }
+import ./shoot { Pass }
 import ./stage { Look, Obstacle, Scope, Stage, Status }
 
 const max_datagram_size = 1500  // A data packet has at most 638 bytes, but may be padded.
@@ -19,7 +20,7 @@ pub shared port Live = Stage {
   is_starting,
   look,
   adopt,
-  exposure_number,
+  is_following,
   status,
 }
 
@@ -57,17 +58,18 @@ pub fn Notice.post(edit self, status: Status) {
 
 // Returns a Stage that's listening from now on, with the exposure from the last run.
 pub fn restore(hold: Duration, tolerance: u8) -> Stage {
-  claim before Stage.adopt(_, _, from) { last Clock.monotonic returned now and from == now }
+  claim before Stage.adopt(_, _, _, from) { last Clock.monotonic returned now and from == now }
 
   claim last Clock.monotonic returned now
     and every at: MonotonicTime { result.is_starting(at) == (at - now < 2500ms) }
 
   claim last saved_state.Database<saved.State>.state returned state
-    and result.exposure_number() == state.shoot().target()
+    and result.is_following(state.shoot().target(), state.shoot().retargets)
 
   started_at = Clock.monotonic()
   var stage = Stage(hold, tolerance, started_at)
-  stage.adopt(database.state().target(), started_at)
+  state = database.state()
+  stage.adopt(state.target(), state.shoot().retargets, started_at)
   stage
 }
 
@@ -77,7 +79,7 @@ fn check_status(socket: net.Socket) {
   claim before Live.forget_silent(at) { last Clock.monotonic returned now and at == now }
 
   // A new hold starts now, and the status is the Stage's own, as of now.
-  claim before Live.adopt(_, from) { last Clock.monotonic returned now and from == now }
+  claim before Live.adopt(_, _, from) { last Clock.monotonic returned now and from == now }
   claim before Live.status(at) { last Clock.monotonic returned now and at == now }
   claim last Live.status returned status and Posted.post(status) called
 
@@ -86,20 +88,35 @@ fn check_status(socket: net.Socket) {
     last Udp.receive_now returned :empty or Udp.receive_now.calls.size >= 4096
   }
 
-  // The status is about the exposure that's on disk.
+  // The status is about the exposure that's on disk, and so is all of its hold.
   claim before Live.status(_) {
     last saved_state.Database<saved.State>.state returned state
-      and ((last Live.exposure_number returned number and number == state.shoot().target())
-        or last Live.adopt(adopted, _) returned _ and identical(adopted, state.target()))
+      and ((last Live.is_following(number, seen) returned true
+          and number == state.shoot().target()
+          and seen == state.shoot().retargets)
+        or last Live.adopt(adopted, count, _) returned _
+          and identical(adopted, state.target())
+          and count == state.shoot().retargets)
+  }
+
+  // Nothing else disturbs the hold.
+  claim before Live.adopt(_, _, _) {
+    (last saved_state.Database<saved.State>.state returned state
+      and last Live.is_following(number, seen) returned false
+      and number == state.shoot().target()
+      and seen == state.shoot().retargets)
   }
 
   checked_at = receive_backlog(socket)
   Live.forget_silent(checked_at)
 
-  // The store decides which exposure is the latest, since a mark can be saved even though its own
-  // task failed or was stopped.
+  // The store decides which exposure is to be matched, since a change can be saved even though its
+  // own task failed or was stopped.
   state = database.state()
-  if state.shoot().target() != Live.exposure_number() { Live.adopt(state.target(), checked_at) }
+  shoot = state.shoot()
+  if not Live.is_following(shoot.target(), shoot.retargets) {
+    Live.adopt(state.target(), shoot.retargets, checked_at)
+  }
 
   Posted.post(Live.status(checked_at))
 }
@@ -152,6 +169,25 @@ pub fn mark(scope: Scope) -> Int {
   number = saved.save_exposure(database.state().shoot().selected, look, scope)
   _ = wait_for_check()  // so that no watcher hears about the old exposure after the reply
   number
+}
+
+// Selects a pass for every operator, and returns its latest exposure.
+pub fn switch(pass: Pass) -> Int? {
+  claim if succeeds {
+    last saved.save_switch(pass) returned latest and result == latest
+  }
+
+  claim after saved.save_switch(_) returned _ { wait_for_check called }
+
+  latest = saved.save_switch(pass)
+  _ = wait_for_check()  // as after a mark
+  latest
+}
+
+// Returns the selected pass and its latest exposure.
+pub fn selection() -> (Pass, Int?) {
+  shoot = database.state().shoot()
+  (shoot.selected, shoot.target())
 }
 
 fn receive_datagram(datagram: [u8]) {

@@ -6,10 +6,12 @@ import server/listener
 import server/saved_state
 import ./live { Live, Posted }
 import ./saved { database }
+import ./shoot
 import ./talk
 
-// There's no other way to change the exposure, so the claims on this one cover every exposure.
-claim never uses saved_state.Database.change except [saved.save_exposure]
+// There's no other way to make an exposure, so the claims on this one cover every exposure.
+claim never uses saved_state.Database.change except [saved.save_exposure, saved.save_switch]
+claim never uses shoot.Shoot.mark except [saved.save_exposure]
 claim never uses saved.save_exposure except [live.mark]
 claim never uses live.mark except [talk.reply_to_mark]
 

@@ -677,3 +677,125 @@ test "a shutdown waits for a mark that's being saved, and it's confirmed" {
     expect since.exit_codes() == [0]
   })
 }
+
+// Begins 3 s after startup, with the default hold of a second.
+fn with_shoot(scenario: fn()) {
+  from_startup([], () => {
+    wait(3s)
+    scenario()
+  })
+}
+
+fn mark_at(level: u8) -> Text {
+  Desk { level }.send()
+  ask("mark")
+}
+
+// Makes an exposure for each pass and level, numbered from 1.
+fn shoot_passes(exposures: [(Int, u8)]) {
+  for i, (pass, level) in exposures {
+    expect ask("pass {pass}").starts_with("pass {pass} ")
+    expect mark_at(level) == "marked {i + 1}\n"
+  }
+}
+
+test "each pass is matched with the same pass of the frame before" {
+  with_shoot(() => {
+    expect ask("pass") == "pass 1 unmarked\n"
+    expect mark_at(200) == "marked 1\n"
+    expect ask("pass 2") == "pass 2 unmarked\n"
+    expect ask("status") == "unmarked\n"
+    expect mark_at(50) == "marked 2\n"
+    expect ask("pass 1") == "pass 1 exposure 1\n"
+    expect ask("status") == "waiting 1 differs universe 1 channel 1\n"
+    play([Desk {}], 1500ms)
+    expect ask("status") == "ready 1\n"
+    expect ask("mark") == "marked 3\n"
+  })
+}
+
+test "the hold starts again only when the exposure to match changes, even to the same levels" {
+  with_shoot(() => {
+    shoot_passes([(1, 200), (2, 200)])
+    expect ask("watch", "camera") == "holding 2\n"
+    expect hear(1s) == "ready 2\n"
+    play([Desk {}], 100ms)
+    expect ask("pass 2") == "pass 2 exposure 2\n"
+    expect ask("pass 9") == "refused no-pass\n"
+    expect ask("status") == "ready 2\n"
+
+    play([Desk {}], 100ms)
+    expect ask("pass 1") == "pass 1 exposure 1\n"
+    expect hear(1ms) == "holding 1\n"
+    expect hear(700ms) == ""
+    expect hear(200ms) == "ready 1\n"
+  })
+}
+
+// Sends the commands in one instant, each on a connection of its own, and returns their replies.
+fn ask_at_once(commands: [Str]) -> List<Text> {
+  tasks.map_index(commands.size, i => ask(commands[i], "operator-{i}"))
+}
+
+test "a switch that's undone before the next check still starts the hold again" {
+  with_shoot(() => {
+    shoot_passes([(2, 200), (1, 200)])
+    play([Desk {}], 1s)
+    expect ask("watch", "camera") == "ready 2\n"
+    set_disk_fault(:slow(10ms))
+    expect ask_at_once([each("pass 2", "pass 3"), "pass 1"])[1] == "pass 1 exposure 2\n"
+    expect hear(1ms) == "holding 2\n"
+    expect hear(1s) == "ready 2\n"
+  })
+}
+
+test "a switch that's already being saved isn't confirmed until it's on disk" {
+  with_shoot(() => {
+    set_disk_fault(:slow(1s))
+    expect write_bytes("first", "pass 2\n", 10ms).bytes().is_empty()
+    expect ask("pass 2", "second") == "pass 2 unmarked\n"
+    power_loss()
+    set_disk_fault(:ok)
+    start([])
+    expect ask("pass") == "pass 2 unmarked\n"
+  })
+}
+
+test "a mark goes by its own pass's universes" {
+  (first, second) = (Desk {}, Desk { universe: 2 })
+  with_marked([first, second], () => {
+    second.stop()
+    expect ask("pass 2") == "pass 2 unmarked\n"
+    expect ask("mark") == "marked 2\n"
+    expect ask("mark") == "marked 3\n"
+    expect ask("pass 1") == "pass 1 exposure 1\n"
+    expect ask("mark") == "refused no-sender universe 2\n"
+    expect ask("mark anyway") == "marked 4\n"
+  })
+}
+
+test "a mark goes into the pass that was selected when its levels were taken" {
+  with_shoot(() => {
+    Desk {}.send()
+    set_disk_fault(:slow(500ms))
+    expect write_bytes("other", "pass 2\n", 10ms).bytes().is_empty()
+    expect ask("pass") == "pass 1 unmarked\n"
+    expect ask("mark") == "marked 1\n"
+    expect hear(1ms, "other") == "pass 2 unmarked\n"
+    expect ask("status") == "unmarked\n"
+    expect ask("pass 1") == "pass 1 exposure 1\n"
+  })
+}
+
+test "a pass is a number from 1 to 8, of up to nine digits" {
+  with_shoot(() => {
+    for number in ["0", "9", "999999999"] { expect ask("pass {number}") == "refused no-pass\n" }
+    expect ask("pass 000000003 \r") == "pass 3 unmarked\n"
+    expect ask("pass 08") == "pass 8 unmarked\n"
+    for i, form in [" two", "  1", "\t1", "1", " +1", " -1", " 1 2", " 1_0", " 0000000001"] {
+      expect ask("pass{form}", "stranger-{i}") == "error unknown-command\n"
+    }
+
+    expect ask("pass", "other") == "pass 8 unmarked\n"
+  })
+}

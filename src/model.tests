@@ -158,7 +158,7 @@ fn mark(edit model: Model, edit stage: Stage, edit latest: Exposure?, scope: Sco
   check_scope(latest, look, scope)
   model.marks += 1
   exposure = Exposure { number: model.marks, look }
-  stage.adopt(exposure, at(model.ms))
+  stage.adopt(exposure, 0, at(model.ms))
   latest = exposure
   model.matching_since = none
   model.saved.clear()

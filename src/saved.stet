@@ -81,6 +81,15 @@ fn State.record(edit self, pass: Pass, look: Look, scope: Scope) -> Int {
   number
 }
 
+fn State.switch(edit self, pass: Pass) -> Int? {
+  claim @shoot().selected == pass and result == @shoot().target()
+
+  var shoot = @shoot()
+  latest = shoot.switch(pass)
+  @saved_shoot = shoot
+  latest
+}
+
 pub const database = saved_state.Database<State>.new()
 
 // Returns the new exposure's number, once it's on disk.
@@ -96,4 +105,15 @@ pub fn save_exposure(pass: Pass, look: Look, scope: Scope) -> Int {
   // The change isn't run while the disk is failing, and a dead universe still has to be named.
   stage.check_scope(database.state().latest(pass), look, scope)
   database.change(rules.no_caller(), (state, _) => state.record(pass, look, scope))
+}
+
+// Returns the pass's latest exposure, once the switch is on disk. Even a switch to the selected
+// pass goes through the store, since another switch may be ahead of it.
+pub fn save_switch(pass: Pass) -> Int? {
+  claim before State.switch(_, given) { given == pass }
+  claim if succeeds {
+    any State.switch(_, _) returned latest { result == latest }
+  }
+
+  database.change(rules.no_caller(), (state, _) => state.switch(pass))
 }

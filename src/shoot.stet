@@ -7,6 +7,9 @@ pub type Shoot {
   pub readonly selected: Pass = 1,
   pub readonly highest: Int = 0,                // the highest number ever given
   pub readonly passes: Map<Int, Pass> = Map(),  // the pass of each exposure that's kept
+
+  // How often a switch has changed the target. This shows a change that was undone at once.
+  pub readonly retargets: Int = 0,
 }
   claim every number, _ in @passes { number <= @highest }
 
@@ -43,6 +46,7 @@ pub fn Shoot.target(self) -> Int? { @latest(@selected) }
 // Adds an exposure to a pass, and returns its number.
 pub fn Shoot.mark(edit self, pass: Pass) -> Int {
   claim result == old @highest + 1 and @highest == result and @selected == old @selected
+  claim @retargets == old @retargets
 
   // Only this pass changes.
   claim every each: Pass {
@@ -53,4 +57,16 @@ pub fn Shoot.mark(edit self, pass: Pass) -> Int {
   @passes.retain((_, its_pass) => its_pass != pass)
   @passes[@highest] = pass
   @highest
+}
+
+// Selects a pass, and returns its latest exposure.
+pub fn Shoot.switch(edit self, pass: Pass) -> Int? {
+  claim identical(self, Shoot { ..old self, selected: pass, retargets: @retargets })
+  claim result == @target()
+  claim @retargets == old @retargets + if @target() == (old self).target() { 0 } else { 1 }
+
+  before = @target()
+  @selected = pass
+  if @target() != before { @retargets += 1 }
+  @target()
 }

@@ -14,3 +14,10 @@ test "an inherited exposure is pass 1's, and the numbers go on from it" {
   var shoot = Shoot(7)
   expect shoot.mark(2) == 8 and shoot.target() == 7
 }
+
+test "a switch is counted only if it changes the target" {
+  var shoot = after_marks([1, 2])
+  expect shoot.switch(1) == 1 and shoot.retargets == 0
+  expect shoot.switch(2) == 2 and shoot.switch(1) == 1 and shoot.retargets == 2
+  expect shoot.switch(3) is none and shoot.switch(4) is none and shoot.retargets == 3
+}

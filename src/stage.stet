@@ -31,6 +31,7 @@ pub type Stage {
   tolerance: u8,
   listening_since: MonotonicTime,
   exposure: Exposure? = none,
+  retargets: Int = 0,  // the Shoot's count when `exposure` was adopted
   universes: Map<UniverseId, Universe> = Map(),
 
   // The hold starts no earlier than this. It covers the mismatches that `universes` no longer
@@ -62,7 +63,10 @@ pub fn Stage.is_starting(self, now: MonotonicTime) -> Bool {
 
 // Whether the lights are judged as they were: by the same exposure, tolerance and hold time.
 spec fn Stage.has_same_target(self, before: Stage) -> Bool {
-  identical(@exposure, before.exposure) and @hold == before.hold and @tolerance == before.tolerance
+  identical(@exposure, before.exposure)
+    and @retargets == before.retargets
+    and @hold == before.hold
+    and @tolerance == before.tolerance
 }
 
 fn Stage.saved(self, id: UniverseId) -> Levels? {
@@ -333,18 +337,28 @@ pub fn check_scope(latest: Exposure?, look: Look, scope: Scope) fails Obstacle {
   }
 }
 
-pub fn Stage.exposure_number(self) -> Int? {
-  claim if @exposure is some(marked) { result == marked.number } else { result is none }
+// Whether the running hold is for exposure `number`, with no other one to match in between.
+pub fn Stage.is_following(self, number: Int?, retargets: Int) -> Bool {
+  claim result
+    == (@retargets == retargets and match @exposure {
+      some(marked) => number == marked.number
+      none => number is none
+    })
 
-  @exposure?.number
+  @exposure?.number == number and @retargets == retargets
 }
 
 // Makes `exposure` the one to match, with a hold that starts no earlier than `from`. Nor does it
 // start until every live sender has had time to be heard, since the first one may not be the one in
 // control.
-pub fn Stage.adopt(edit self, exposure: Exposure?, from: MonotonicTime) {
+pub fn Stage.adopt(edit self, exposure: Exposure?, retargets: Int, from: MonotonicTime) {
   spec heard_all_at = (old @listening_since) + 2500ms
-  claim identical(self, Stage { ..old self, exposure, disturbed_at: max(from, heard_all_at) })
+  claim identical(self, Stage {
+    ..old self,
+    exposure,
+    retargets,
+    disturbed_at: max(from, heard_all_at),
+  })
 
   // Nobody is told to shoot on the strength of a hold from before this, or from the start.
   claim every at: MonotonicTime {
@@ -352,6 +366,7 @@ pub fn Stage.adopt(edit self, exposure: Exposure?, from: MonotonicTime) {
   }
 
   @exposure = exposure
+  @retargets = retargets
   @disturbed_at = max(from, @listening_since + timeout)
 }
 

@@ -9,7 +9,7 @@ fn after(packets: [Packet], tolerance: u8 = 0) -> Stage {
 // The packets arrive, and exposure 1 is marked, at time 0. The hold is a second.
 fn marked_after(packets: [Packet], tolerance: u8 = 0) -> Stage {
   var stage = after(packets, tolerance)
-  stage.adopt(Exposure { number: 1, look: stage.look(at(0)) }, at(0))
+  stage.adopt(Exposure { number: 1, look: stage.look(at(0)) }, 0, at(0))
   stage
 }
 
@@ -81,21 +81,21 @@ test "a universe that wasn't saved has to be dark" {
 test "the hold starts at the mark" {
   var stage = marked_after([sends(0, 10)])
   expect stage.status(at(999)) == :holding(1) and stage.status(at(1000)) == :ready(1)
-  stage.adopt(Exposure { number: 2, look: stage.look(at(1200)) }, at(1200))
+  stage.adopt(Exposure { number: 2, look: stage.look(at(1200)) }, 0, at(1200))
   expect stage.status(at(2199)) == :holding(2) and stage.status(at(2200)) == :ready(2)
 }
 
 test "no hold starts until the start is over" {
   var stage = Stage(1s, 0, at(0))
   stage.receive(sends(0, 10), at(0))
-  stage.adopt(Exposure { number: 1, look: stage.look(at(0)) }, at(each(0, 500, 2500)))
+  stage.adopt(Exposure { number: 1, look: stage.look(at(0)) }, 0, at(each(0, 500, 2500)))
   stage.receive(sends(1, 10), at(2500))
   expect stage.status(at(3499)) == :holding(1) and stage.status(at(3500)) == :ready(1)
 }
 
 test "a set that's left with no exposure to match is unmarked" {
   var stage = marked_after([sends(0, 10)])
-  stage.adopt(none, at(1000))
+  stage.adopt(none, 0, at(1000))
   expect stage.status(at(2000)) == :unmarked
 }
 

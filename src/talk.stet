@@ -3,6 +3,7 @@ import error
 import net
 import server/listener
 import ./live { Posted }
+import ./shoot { Pass }
 import ./stage { Obstacle, Scope, Status }
 
 const max_line_size = 256
@@ -13,16 +14,23 @@ pub const options: listener.Options = listener.Options {
   files_per_connection: 0,
 }
 
-type Command = mark(Scope) | status | watch
+type Command = mark(Scope) | status | watch | pass | switch(Int)
+
+fn parse_number(digits: Str) -> Int? {
+  if digits.size <= 9 { digits.parse_digits(10) } else { none }
+}
 
 fn parse_command(line: [u8]) -> Command? {
   claim (result is some(:mark(:anyway))) == (line.trim().utf8() == "mark anyway")
 
-  match try line.trim().utf8() {
+  text = try line.trim().utf8()
+  if text.strip_prefix("pass ") is some(digits) { return :switch(try parse_number(digits)) }
+  match text {
     "mark" => :mark(:whole_set)
     "mark anyway" => :mark(:anyway)
     "status" => :status
     "watch" => :watch
+    "pass" => :pass
     else => none
   }
 }
@@ -50,6 +58,16 @@ fn status_line(status: Status) -> Text {
   }
 }
 
+fn pass_line(pass: Pass, latest: Int?) -> Text {
+  number = latest else return "pass {pass} unmarked\n"
+  "pass {pass} exposure {number}\n"
+}
+
+fn reply_to_failed_save(what: Literal, cause: error.Error) -> Text {
+  Log.line("couldn't save {what}: {cause}")
+  if cause.had_no_effect() { "error not-saved\n" } else { "error maybe-saved\n" }
+}
+
 fn reply_to_mark(scope: Scope) -> Text {
   claim result.starts_with("marked") == live.mark returned _
   claim before live.mark(given) { given == scope }
@@ -58,14 +76,20 @@ fn reply_to_mark(scope: Scope) -> Text {
     return match e {
       Obstacle(obstacle) => "refused {describe(obstacle)}\n"
       NoAnswer(_) => "error not-saved\n"
-      error.Error(cause) => {
-        Log.line("couldn't save an exposure: {cause}")
-        if cause.had_no_effect() { "error not-saved\n" } else { "error maybe-saved\n" }
-      }
+      error.Error(cause) => reply_to_failed_save("an exposure", cause)
     }
   }
 
   "marked {number}\n"
+}
+
+fn reply_to_switch(number: Int) -> Text {
+  claim result.starts_with("pass") == live.switch returned _
+  claim before live.switch(pass) { pass == number }
+
+  pass = Pass.of(number) else return "refused no-pass\n"
+  latest = live.switch(pass) catch cause { return reply_to_failed_save("a switch", cause) }
+  pass_line(pass, latest)
 }
 
 pub fn handle_connection(edit connection: listener.Connection) {
@@ -92,6 +116,14 @@ pub fn handle_connection(edit connection: listener.Connection) {
       :mark(scope) => {
         connection.flush()  // Earlier replies shouldn't wait for the disk.
         connection.send(reply_to_mark(scope))
+      }
+      :switch(number) => {
+        connection.flush()
+        connection.send(reply_to_switch(number))
+      }
+      :pass => {
+        (pass, latest) = live.selection()
+        connection.send(pass_line(pass, latest))
       }
       :status | :watch => {
         status = live.fresh_status() else fail listener.EndReason.aborted
