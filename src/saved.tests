@@ -42,6 +42,8 @@ test "a mark has to cover its own pass's latest exposure, and no other" {
 
 test "the levels of an exposure that's no longer kept are freed" {
   var state = inheriting(7, 10)
+  for _ in 0..100 { _ = state.record(1, look_at(20), :whole_set) }
+  expect state.look(7) == look_at(10)
   for _ in 0..3 { _ = state.record(1, look_at(20), :whole_set) }
-  expect state.inherited is none and state.looks.all().keys() == [10]
+  expect state.inherited is none and state.looks.all().keys() == List.filled_by(101, i => 10 + i)
 }

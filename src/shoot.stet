@@ -3,15 +3,27 @@ import server/store
 
 pub type Pass = Int where 1 <= it <= 8
 
+// How far below the highest number a cutback may go.
+const reach = 100
+
+pub type CutbackRefusal = too_far | no_exposure
+
 pub type Shoot {
   pub readonly selected: Pass = 1,
   pub readonly highest: Int = 0,                // the highest number ever given
   pub readonly passes: Map<Int, Pass> = Map(),  // the pass of each exposure that's kept
 
-  // How often a switch has changed the target. This shows a change that was undone at once.
+  // How often a switch or a cutback has changed the target. This shows a change that was undone at
+  // once.
   pub readonly retargets: Int = 0,
 }
   claim every number, _ in @passes { number <= @highest }
+
+  // Of a pass's exposures that no cutback can take back, only the latest is kept.
+  // allow(slow-guard): this very claim keeps the map to 108 entries
+  claim every a, a_pass in @passes {
+    every b, b_pass in @passes { a == b or a_pass != b_pass or max(a, b) > @highest - 100 }
+  }
 
 pub Shoot is store.Row
 
@@ -53,9 +65,24 @@ pub fn Shoot.mark(edit self, pass: Pass) -> Int {
     @latest(each) == if each == pass { some(result) } else { (old self).latest(each) }
   }
 
+  // An exposure is only forgotten if no cutback could name it or return its pass to it.
+  claim every number, its_pass in old @passes {
+    @passes.has(number) or (number < result - 100 and @passes.get(result - 100) == its_pass)
+  }
+
+  claim every number, its_pass in @passes {
+    if number == result { its_pass == pass } else { (old @passes).get(number) == its_pass }
+  }
+
   @highest += 1
-  @passes.retain((_, its_pass) => its_pass != pass)
   @passes[@highest] = pass
+
+  // This exposure can no longer be taken back, so its pass will never return to an earlier one.
+  settled = @highest - reach
+  if @passes.get(settled) is some(settled_pass) {
+    @passes.retain((number, its_pass) => its_pass != settled_pass or number >= settled)
+  }
+
   @highest
 }
 
@@ -69,4 +96,31 @@ pub fn Shoot.switch(edit self, pass: Pass) -> Int? {
   @selected = pass
   if @target() != before { @retargets += 1 }
   @target()
+}
+
+pub fn Shoot.check_cutback(self, last: Int) fails CutbackRefusal {
+  claim (fails CutbackRefusal(:too_far)) == (@highest - last > 100)
+  claim succeeds == (@highest - last <= 100 and @passes.has(last))
+
+  if last < @highest - reach { fail :too_far }
+  if not @passes.has(last) { fail :no_exposure }
+}
+
+// Takes back every exposure that's numbered above `last`.
+pub fn Shoot.cut_back(edit self, last: Int) fails CutbackRefusal {
+  claim succeeds == (old @highest - last <= 100 and (old @passes).has(last))
+  claim if fails { identical(self, old self) }
+  claim @selected == old @selected and @highest == old @highest
+  claim if succeeds {
+    every number: Int {
+      @passes.get(number) == if number <= last { (old @passes).get(number) } else { none }
+    }
+  }
+
+  claim @retargets == old @retargets + if @target() == (old self).target() { 0 } else { 1 }
+
+  @check_cutback(last)
+  before = @target()
+  @passes.retain((number, _) => number <= last)
+  if @target() != before { @retargets += 1 }
 }
