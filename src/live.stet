@@ -184,6 +184,15 @@ pub fn switch(pass: Pass) -> Int? {
   latest
 }
 
+// Takes back every exposure that's numbered above `last`.
+pub fn cut_back(last: Int) {
+  claim if succeeds { saved.save_cutback(last) returned _ }
+  claim after saved.save_cutback(_) returned _ { wait_for_check called }
+
+  saved.save_cutback(last)
+  _ = wait_for_check()  // as after a mark
+}
+
 // Returns the selected pass and its latest exposure.
 pub fn selection() -> (Pass, Int?) {
   shoot = database.state().shoot()

@@ -10,7 +10,12 @@ import ./shoot
 import ./talk
 
 // There's no other way to make an exposure, so the claims on this one cover every exposure.
-claim never uses saved_state.Database.change except [saved.save_exposure, saved.save_switch]
+claim never uses saved_state.Database.change except [
+  saved.save_exposure,
+  saved.save_switch,
+  saved.save_cutback,
+]
+
 claim never uses shoot.Shoot.mark except [saved.save_exposure]
 claim never uses saved.save_exposure except [live.mark]
 claim never uses live.mark except [talk.reply_to_mark]

@@ -721,7 +721,9 @@ test "the hold starts again only when the exposure to match changes, even to the
     expect hear(1s) == "ready 2\n"
     play([Desk {}], 100ms)
     expect ask("pass 2") == "pass 2 exposure 2\n"
+    expect ask("cutback 2") == "back-to 2\n"
     expect ask("pass 9") == "refused no-pass\n"
+    expect ask("cutback 3") == "refused no-exposure\n"
     expect ask("status") == "ready 2\n"
 
     play([Desk {}], 100ms)
@@ -729,6 +731,8 @@ test "the hold starts again only when the exposure to match changes, even to the
     expect hear(1ms) == "holding 1\n"
     expect hear(700ms) == ""
     expect hear(200ms) == "ready 1\n"
+    expect ask("cutback 1") == "back-to 1\n"
+    expect ask("status") == "ready 1\n"
   })
 }
 
@@ -771,6 +775,9 @@ test "a mark goes by its own pass's universes" {
     expect ask("pass 1") == "pass 1 exposure 1\n"
     expect ask("mark") == "refused no-sender universe 2\n"
     expect ask("mark anyway") == "marked 4\n"
+    expect ask("cutback 3") == "back-to 3\n"
+    expect ask("status") == "waiting 1 no-sender universe 2\n"
+    expect ask("mark") == "refused no-sender universe 2\n"
   })
 }
 
@@ -787,15 +794,105 @@ test "a mark goes into the pass that was selected when its levels were taken" {
   })
 }
 
-test "a pass is a number from 1 to 8, of up to nine digits" {
+test "a pass is from 1 to 8, and a command's number has one to nine digits" {
   with_shoot(() => {
     for number in ["0", "9", "999999999"] { expect ask("pass {number}") == "refused no-pass\n" }
     expect ask("pass 000000003 \r") == "pass 3 unmarked\n"
     expect ask("pass 08") == "pass 8 unmarked\n"
-    for i, form in [" two", "  1", "\t1", "1", " +1", " -1", " 1 2", " 1_0", " 0000000001"] {
-      expect ask("pass{form}", "stranger-{i}") == "error unknown-command\n"
+    expect ask("cutback 999999999") == "refused no-exposure\n"
+    expect ask("cutback", "stranger") == "error unknown-command\n"
+    forms = [" two", "  1", "\t1", "1", " +1", " -1", " 1 2", " 1_0", " 0000000001", " 1234567890"]
+    for command in ["pass", "cutback"] {
+      for i, form in forms {
+        expect ask("{command}{form}", "{command}-{i}") == "error unknown-command\n"
+      }
     }
 
     expect ask("pass", "other") == "pass 8 unmarked\n"
+  })
+}
+
+const five_exposures: [(Int, u8)] = [(1, 200), (2, 50), (1, 190), (2, 40), (3, 10)]
+
+test "a cutback returns every pass to its latest exposure that's left, and no number is used again" {
+  with_shoot(() => {
+    shoot_passes(five_exposures)
+    expect ask("cutback 2") == "back-to 2\n"
+    expect ask("pass") == "pass 3 unmarked\n"
+    expect ask("status") == "unmarked\n"
+    expect ask("pass 2") == "pass 2 exposure 2\n"
+    expect ask("pass 1") == "pass 1 exposure 1\n"
+    play([Desk {}], 1500ms)
+    expect ask("status") == "ready 1\n"
+    expect ask("mark") == "marked 6\n"
+    for number in [4, 7, 0] { expect ask("cutback {number}") == "refused no-exposure\n" }
+    expect ask("cutback 006") == "back-to 6\n"
+  })
+}
+
+test "a cutback goes at most 100 below the highest number, but a pass may return to further back" {
+  with_shoot(() => {
+    shoot_passes([(2, 50)])
+    expect ask("pass 1") == "pass 1 unmarked\n"
+    for number in 2..=149 { expect mark_at(200) == "marked {number}\n" }
+    expect ask("pass 2") == "pass 2 exposure 1\n"
+    expect mark_at(60) == "marked 150\n"
+    expect ask("cutback 49") == "refused too-far\n"
+    expect ask("cutback 50") == "back-to 50\n"
+    for number in [49, 1, 0] { expect ask("cutback {number}") == "refused too-far\n" }
+    expect ask("pass") == "pass 2 exposure 1\n"
+    play([Desk { level: 50 }], 1500ms)
+    expect ask("status") == "ready 1\n"
+  })
+}
+
+test "a switch and a cutback survive a crash, and work during the start, though no hold does" {
+  with_shoot(() => {
+    shoot_passes(five_exposures)
+    expect ask("cutback 4") == "back-to 4\n"
+    expect ask("pass 2") == "pass 2 exposure 4\n"
+    if each(true, false) { kill() } else { power_loss() }
+    start([])
+    started = checkpoint().at
+    close("operator")
+
+    play([Desk {}], 500ms)
+    expect ask("pass") == "pass 2 exposure 4\n"
+    expect ask("cutback 2") == "back-to 2\n"
+    expect ask("pass 1") == "pass 1 exposure 1\n"
+    play([Desk {}], Duration.from_ms(started + 3000 - checkpoint().at))
+    expect ask("status") == "holding 1\n"
+    play([Desk {}], Duration.from_ms(started + 4000 - checkpoint().at))
+    expect ask("status") == "ready 1\n"
+    expect ask("mark") == "marked 6\n"
+  })
+}
+
+test "an old data folder's exposure is pass 1's, and can be cut back to" {
+  with_old_data(() => {
+    expect ask("pass") == "pass 1 exposure 7\n"
+    expect mark_at(90) == "marked 8\n"
+    if each(false, true) {
+      power_loss()
+      start([])
+      close("operator")
+      wait(3s)
+    }
+
+    expect ask("cutback 6") == "refused no-exposure\n"
+    expect ask("cutback 7") == "back-to 7\n"
+    play([Desk {}], 1500ms)
+    expect ask("status") == "ready 7\n"
+  })
+}
+
+test "a cutback to the same levels starts the hold again" {
+  with_shoot(() => {
+    shoot_passes([(1, 200), (1, 200)])
+    play([Desk {}], 1s)
+    expect ask("watch") == "ready 2\n"
+    expect ask("cutback 1") == "back-to 1\nholding 1\n"
+    expect hear(700ms, "operator") == ""
+    expect hear(200ms, "operator") == "ready 1\n"
   })
 }

@@ -90,6 +90,18 @@ fn State.switch(edit self, pass: Pass) -> Int? {
   latest
 }
 
+fn State.cut_back(edit self, last: Int) {
+  claim if succeeds {
+    every number, _ in @shoot().passes { number <= last }
+  } else {
+    identical(self, old self)
+  }
+
+  var shoot = @shoot()
+  shoot.cut_back(last)
+  @keep(shoot)
+}
+
 pub const database = saved_state.Database<State>.new()
 
 // Returns the new exposure's number, once it's on disk.
@@ -116,4 +128,14 @@ pub fn save_switch(pass: Pass) -> Int? {
   }
 
   database.change(rules.no_caller(), (state, _) => state.switch(pass))
+}
+
+// Returns once the cutback is on disk.
+pub fn save_cutback(last: Int) {
+  claim before State.cut_back(_, given) { given == last }
+  claim if succeeds { State.cut_back returned _ }
+
+  // As for a mark, a refusal comes ahead of a failing disk.
+  database.state().shoot().check_cutback(last)
+  database.change(rules.no_caller(), (state, _) => state.cut_back(last))
 }

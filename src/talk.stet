@@ -3,7 +3,7 @@ import error
 import net
 import server/listener
 import ./live { Posted }
-import ./shoot { Pass }
+import ./shoot { CutbackRefusal, Pass }
 import ./stage { Obstacle, Scope, Status }
 
 const max_line_size = 256
@@ -14,7 +14,7 @@ pub const options: listener.Options = listener.Options {
   files_per_connection: 0,
 }
 
-type Command = mark(Scope) | status | watch | pass | switch(Int)
+type Command = mark(Scope) | status | watch | pass | switch(Int) | cut_back(Int)
 
 fn parse_number(digits: Str) -> Int? {
   if digits.size <= 9 { digits.parse_digits(10) } else { none }
@@ -25,6 +25,7 @@ fn parse_command(line: [u8]) -> Command? {
 
   text = try line.trim().utf8()
   if text.strip_prefix("pass ") is some(digits) { return :switch(try parse_number(digits)) }
+  if text.strip_prefix("cutback ") is some(digits) { return :cut_back(try parse_number(digits)) }
   match text {
     "mark" => :mark(:whole_set)
     "mark anyway" => :mark(:anyway)
@@ -92,6 +93,21 @@ fn reply_to_switch(number: Int) -> Text {
   pass_line(pass, latest)
 }
 
+fn reply_to_cutback(last: Int) -> Text {
+  claim result.starts_with("back-to") == live.cut_back returned _
+  claim before live.cut_back(given) { given == last }
+
+  live.cut_back(last) catch e {
+    return match e {
+      CutbackRefusal(:too_far) => "refused too-far\n"
+      CutbackRefusal(:no_exposure) => "refused no-exposure\n"
+      error.Error(cause) => reply_to_failed_save("a cutback", cause)
+    }
+  }
+
+  "back-to {last}\n"
+}
+
 pub fn handle_connection(edit connection: listener.Connection) {
   claim before reply_to_mark(scope) {
     last parse_command returned some(:mark(asked)) and scope == asked
@@ -120,6 +136,10 @@ pub fn handle_connection(edit connection: listener.Connection) {
       :switch(number) => {
         connection.flush()
         connection.send(reply_to_switch(number))
+      }
+      :cut_back(last) => {
+        connection.flush()
+        connection.send(reply_to_cutback(last))
       }
       :pass => {
         (pass, latest) = live.selection()
