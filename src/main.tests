@@ -896,3 +896,107 @@ test "a cutback to the same levels starts the hold again" {
     expect hear(200ms, "operator") == "ready 1\n"
   })
 }
+
+test "a switch or a cutback that the disk fails isn't confirmed, and refusals still come first" {
+  with_shoot(() => {
+    shoot_passes([(1, 200), (1, 200)])
+    play([Desk {}], 1s)
+    is_full = each(true, false)
+    set_disk_fault(if is_full { :full } else { :error })
+    reply = ask(each("pass 2", "cutback 1"))
+    expect reply == if is_full { "error not-saved\n" } else { "error maybe-saved\n" }
+    expect ask("status") == "ready 2\n"
+    expect ask("pass") == "pass 1 exposure 2\n"
+    expect ask("pass 9") == "refused no-pass\n"
+    expect ask("cutback 3") == "refused no-exposure\n"
+
+    // These would change nothing, but after `maybe-saved` a restart may find otherwise.
+    expect ask("pass 1") == if is_full { "pass 1 exposure 2\n" } else { "error not-saved\n" }
+    expect ask("cutback 2") == if is_full { "back-to 2\n" } else { "error not-saved\n" }
+  })
+}
+
+test "whatever fails, a confirmed switch or cutback is kept, and each number keeps its levels" {
+  with_shoot(() => {
+    shoot_passes([(2, 50), (1, 200), (1, 190)])
+    (command, confirmation, outcome, level) = each(
+      ("pass 2", "pass 2 exposure 1\n", "pass 2 exposure 1\n", u8(50)),
+      ("cutback 2", "back-to 2\n", "pass 1 exposure 2\n", u8(200)),
+    )
+    reply = simulate(() => ask(command))
+
+    power_loss()
+    start([])
+    close("operator")
+    wait(2500ms)
+    selected = ask("pass")
+    if selected == outcome {
+      expect reply != "error not-saved\n"
+      Desk { level }.send()
+    } else {
+      expect selected == "pass 1 exposure 3\n" and reply != confirmation
+      Desk { level: 190 }.send()
+    }
+
+    expect ask("status") == "holding {selected.words().last() else panic("it has a number")}\n"
+    expect ask("mark") == "marked 4\n"
+  })
+}
+
+// The replies of a server that takes these commands one at a time, after exposures 1 and 2 in pass
+// 1.
+fn replies_in_turn(commands: [Str]) -> List<Text> {
+  var history: List<Int?> = [1, 1], selected = 1, replies = List<Text>()
+  for command in commands {
+    number = command.words().get(1)?.to_int()
+    if command == "mark" {
+      history.push(selected)
+      replies.push("marked {history.size}\n")
+    } else if command.starts_with("pass") {
+      selected = number else selected
+      replies.push(match history.find_last_where(pass => pass == selected) {
+        some(i) => "pass {selected} exposure {i + 1}\n"
+        none => "pass {selected} unmarked\n"
+      })
+    } else if number is some(last) and history.get(last - 1) is some(some(_)) {
+      for i in last..history.size { history[i] = none }
+      replies.push("back-to {last}\n")
+    } else {
+      replies.push("refused no-exposure\n")
+    }
+  }
+
+  replies
+}
+
+// Every order of the numbers below `count`.
+fn orders(count: Int) -> List<List<Int>> {
+  if count == 0 { return [[]] }
+  orders(count - 1)
+    .flat_map(rest => List.filled_by(count, at => rest[..at] + [count - 1] + rest[at..]))
+}
+
+test "operators who mark, switch and cut back at once get what they would have got in some order" {
+  with_shoot(() => {
+    shoot_passes([(1, 200), (1, 200)])
+    commands: [Str] = ["mark", "pass 2", "cutback 1", each("mark", "cutback 2", "pass 3")]
+    questions: [Str] = ["pass", "pass 1", "pass 2", "pass 3"]
+    replies = simulate(only: [], () => ask_at_once(commands))
+    answers = questions.map(question => ask(question))
+    expect orders(commands.size).any(order => {
+      replies_in_turn(order.map(i => commands[i]) + questions)
+        == order.map(i => replies[i]) + answers
+    })
+  })
+}
+
+test "a mark is judged by the exposure that a cutback returns to, even if that's still being saved" {
+  (first, second) = (Desk {}, Desk { universe: 2 })
+  with_marked([first, second], () => {
+    second.stop()
+    expect ask("mark anyway") == "marked 2\n"
+    set_disk_fault(:slow(500ms))
+    expect write_bytes("other", "cutback 1\n", 10ms).bytes().is_empty()
+    expect ask("mark") == "refused no-sender universe 2\n"
+  })
+}
