@@ -158,6 +158,10 @@ pub fn mark(scope: Scope) -> Int {
     last current_look returned taken and identical(look, taken) and given == scope
   }
 
+  claim before saved.save_exposure(pass, _, _) {
+    last saved_state.Database<saved.State>.state returned state and pass == state.shoot().selected
+  }
+
   claim if succeeds {
     last saved.save_exposure returned saved_as and result == saved_as
   }

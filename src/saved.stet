@@ -20,6 +20,11 @@ pub State is saved_state.Stored {
   fn rules(before: State, after: State, edit tx: saved_state.Tx) {
     kept = tx.keeps_rule("a number always means the same levels", may_follow(before, after))
     proved require kept
+
+    if not tx.skips_proof {
+      proved require after.keeps_levels(before)
+      proved require if before.has_every_look() { after.has_every_look() }
+    }
   }
 }
 
@@ -34,11 +39,35 @@ fn may_follow(before: State, after: State) -> Bool {
     )
 }
 
+spec fn State.levels_of(self, number: Int) -> Look? {
+  @looks.row(number) else if @inherited?.number == number { @inherited?.look } else { none }
+}
+
+// Whether each exposure is new, or has the pass and the levels that it had. So one that was taken
+// back never returns.
+spec fn State.keeps_levels(self, before: State) -> Bool {
+  every number, pass in @shoot().passes {
+    number > before.shoot().highest
+      or (before.shoot().passes.get(number) == pass
+        and identical(@levels_of(number), before.levels_of(number)))
+  }
+}
+
+spec fn State.has_every_look(self) -> Bool {
+  every number, _ in @shoot().passes { @levels_of(number) is not none }
+}
+
+pub proof fn new_and_old_folders_have_every_look(inherited: Exposure?) {
+  claim State { inherited }.has_every_look()
+}
+
 pub fn State.shoot(self) -> Shoot { @saved_shoot else Shoot(@inherited?.number) }
 
 fn State.look(self, number: Int) -> Look? {
-  if @inherited is some(exposure) and exposure.number == number { return exposure.look }
-  @looks.get(number)
+  claim identical(result, @levels_of(number))
+
+  if @looks.get(number) is some(look) { return look }
+  if @inherited is some(exposure) and exposure.number == number { exposure.look } else { none }
 }
 
 pub fn State.latest(self, pass: Pass) -> Exposure? {
@@ -51,7 +80,36 @@ pub fn State.target(self) -> Exposure? { @latest(@shoot().selected) }
 
 // Saves `shoot`, and frees the levels of the exposures that it no longer has.
 fn State.keep(edit self, take shoot: Shoot) {
-  for number in @looks.all().keys() {
+  claim identical(@saved_shoot, some(old shoot))
+  claim every number: Int {
+    identical(
+      @looks.row(number),
+      if (old shoot).passes.has(number) { (old @looks).row(number) } else { none },
+    )
+  }
+
+  claim identical(
+    @inherited,
+    if old @inherited is some(exposure) and (old shoot).passes.has(exposure.number) {
+      old @inherited
+    } else {
+      none
+    },
+  )
+
+  numbers = @looks.all().keys()
+  for done, number in numbers {
+    invariant every each: Int {
+      identical(
+        @looks.row(each),
+        if shoot.passes.has(each) or not numbers[..done].has(each) {
+          (old @looks).row(each)
+        } else {
+          none
+        },
+      )
+    }
+
     if not shoot.passes.has(number) { @looks.remove(number) }
   }
 
@@ -73,6 +131,15 @@ fn State.record(edit self, pass: Pass, look: Look, scope: Scope) -> Int {
     @latest(pass) is some(after) and every id, _ in before.look { after.look.has(id) }
   }
 
+  // No other pass changes, and no other number gets new levels.
+  claim @shoot().selected == (old self).shoot().selected
+  claim @shoot().retargets == (old self).shoot().retargets
+  claim every other: Pass {
+    other == pass or @shoot().latest(other) == (old self).shoot().latest(other)
+  }
+
+  claim if succeeds { result == (old self).shoot().highest + 1 }
+
   stage.check_scope(@latest(pass), look, scope)
   var shoot = @shoot()
   number = shoot.mark(pass)
@@ -81,8 +148,16 @@ fn State.record(edit self, pass: Pass, look: Look, scope: Scope) -> Int {
   number
 }
 
+// Whether the count that starts the hold again has moved exactly if the target has.
+spec fn State.counts_retarget(self, before: State) -> Bool {
+  (was, now) = (before.shoot(), @shoot())
+  now.retargets == was.retargets + if now.target() == was.target() { 0 } else { 1 }
+}
+
 fn State.switch(edit self, pass: Pass) -> Int? {
   claim @shoot().selected == pass and result == @shoot().target()
+  claim identical(@shoot().passes, (old self).shoot().passes)
+  claim @counts_retarget(old self)
 
   var shoot = @shoot()
   latest = shoot.switch(pass)
@@ -96,6 +171,14 @@ fn State.cut_back(edit self, last: Int) {
   } else {
     identical(self, old self)
   }
+
+  claim if succeeds {
+    every number, pass in (old self).shoot().passes {
+      number > last or @shoot().passes.get(number) == pass
+    }
+  }
+
+  claim @shoot().selected == (old self).shoot().selected and @counts_retarget(old self)
 
   var shoot = @shoot()
   shoot.cut_back(last)

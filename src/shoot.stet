@@ -25,6 +25,15 @@ pub type Shoot {
     every b, b_pass in @passes { a == b or a_pass != b_pass or max(a, b) > @highest - 100 }
   }
 
+  // A new target is counted, or is a new exposure. So if the count and the target are both as they
+  // were some changes ago, there has been no other target in between.
+  claim every method {
+    @retargets > old @retargets
+      or (@retargets == old @retargets
+        and (@target() == (old self).target()
+          or (@target() is some(number) and number > old @highest)))
+  }
+
 pub Shoot is store.Row
 
 // A shoot from before there were passes has one exposure, or none.
@@ -84,6 +93,21 @@ pub fn Shoot.mark(edit self, pass: Pass) -> Int {
   }
 
   @highest
+}
+
+pub proof fn stays_small(shoot: Shoot) {
+  claim shoot.passes.size <= 108
+
+  pigeonhole_in_range(
+    shoot.passes.keys(),
+    number => if number > shoot.highest - 100 {
+      shoot.highest - number
+    } else {
+      99 + (shoot.passes.get(number) else 1)
+    },
+    0,
+    108,
+  )
 }
 
 // Selects a pass, and returns its latest exposure.

@@ -113,6 +113,14 @@ pub fn handle_connection(edit connection: listener.Connection) {
     last parse_command returned some(:mark(asked)) and scope == asked
   }
 
+  claim before reply_to_switch(number) {
+    last parse_command returned some(:switch(asked)) and number == asked
+  }
+
+  claim before reply_to_cutback(number) {
+    last parse_command returned some(:cut_back(asked)) and number == asked
+  }
+
   var watched: Status? = none  // For a client that's watching, the last status that it was sent.
   loop {
     if is_outdated(watched) {
