@@ -1,5 +1,5 @@
 // Runs the built server on real sockets, with as many universes and senders as it has room for,
-// with datagrams from the shortest to the longest, and with stalls.
+// with datagrams from the shortest to the longest, with stalls, and with the longest cutback.
 import codec
 import exec
 import net
@@ -31,6 +31,7 @@ type Rig {
   operator: net.Conn,
   sequence: u8 = 254,
   last_universe: Int = universes,
+  sender_count: Int = senders,
 }
 
 fn Rig.new(port: net.Port) -> Rig {
@@ -69,9 +70,9 @@ fn Rig.send_junk(self) {
 // Every sender sends to every universe, with pauses so that the server's socket doesn't overflow.
 fn Rig.send_frame(edit self, level: u8) {
   for universe in 1..=@last_universe {
-    for sender in 0..senders { @send(datagram(sender, universe, @sequence, level)) }
+    for sender in 0..@sender_count { @send(datagram(sender, universe, @sequence, level)) }
 
-    if universe % 4 == 0 { _ = tasks.sleep(1ms) }
+    if (universe * @sender_count) % 64 == 0 { _ = tasks.sleep(1ms) }
   }
 
   @sequence +%= 1
@@ -107,7 +108,7 @@ fn start_server(port: net.Port, folder: Str = "data") -> exec.Child {
   server
 }
 
-// A new server takes no marks until it has had time to hear every sender.
+// A new server takes no marks, and starts no hold, until it has had time to hear every sender.
 fn wait_for_start() { _ = tasks.sleep(2500ms) }
 
 fn stop_server(take server: exec.Child) {
@@ -164,9 +165,56 @@ fn check_stalls(port: net.Port) {
   stop_server(server)
 }
 
+fn Rig.expect_reply(self, command: Str, expected: Str) {
+  reply = @ask(command)
+  if reply != "{expected}\n" {
+    Log.line("expected {expected} for {command}, but got {reply}")
+    panic("a reply was wrong")
+  }
+}
+
+// Fills the server with all the exposures that it keeps, each of every universe, and then cuts back
+// as far as it can.
+fn check_longest_cutback(port: net.Port) {
+  first = start_server(port, "passes")
+  var rig = Rig(port)
+  rig.sender_count = 1
+  wait_for_start()
+  for _ in 0..3 { rig.send_frame(50) }
+  for pass in 1..=8 {
+    rig.expect_reply("pass {pass}", "pass {pass} unmarked")
+    rig.send_frame(50)
+    rig.expect_reply("mark", "marked {pass}")
+  }
+
+  rig.send_until(60, "waiting 8 differs universe 1 channel 1\n")
+  for _ in 0..3 { rig.send_frame(60) }
+  for number in 9..=120 {
+    rig.send_frame(60)
+    if number == 120 { rig.expect_reply("pass 1", "pass 1 exposure 1") }
+    rig.expect_reply("mark", "marked {number}")
+  }
+
+  if exec.stop(first, :kill, 10s) is not :killed(_) { panic("the server wasn't killed") }
+
+  second = start_server(port, "passes")
+  rig = Rig(port)
+  rig.sender_count = 1
+  rig.expect_reply("pass", "pass 1 exposure 120")
+  rig.expect_reply("cutback 19", "refused too-far")
+  rig.expect_reply("cutback 20", "back-to 20")
+  wait_for_start()
+  rig.send_until(50, "ready 1\n")
+  rig.expect_reply("pass 8", "pass 8 exposure 20")
+  rig.send_until(60, "ready 20\n")
+  rig.expect_reply("mark", "marked 121")
+  stop_server(second)
+}
+
 fn main() {
   port = settings.port("PORT") else panic("PORT isn't set")
   check_stalls(port)
+  check_longest_cutback(port)
 
   first = start_server(port)
   var rig = Rig(port)
