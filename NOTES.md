@@ -54,8 +54,9 @@ None.
 - While a mark or a cutback is being saved, a `mark` has to cover its pass's latest exposure both
   before and after that change.
 - An exposure can't be cut back to until it's on disk.
-- After `error maybe-saved`, even a switch or a cutback that would change nothing gets an error, since
-  a restart may find something else. Refusals and `pass` alone are still answered.
+- While the disk is failing after `error maybe-saved`, even a switch or a cutback that would change
+  nothing gets an error, since a restart may find something else. Refusals and `pass` alone are still
+  answered.
 - The set counts as overloaded for 2.5 s after a packet that there was no room for, since its sender
   may have control. The hold starts again after that.
 - Senders of previews and stops count toward the limits on universes and senders too.

@@ -8,10 +8,10 @@ lights match the previous exposure.
 | Option | Meaning |
 |-|-|
 | `--sacn HOST:PORT` | Where the desk sends unicast sACN. For a desk on another machine, use this one's address on the lighting network |
-| `--control HOST:PORT` | Where the operator connects, over TCP. There's no sign-in, so anyone who can reach it can mark |
+| `--control HOST:PORT` | Where the operator connects, over TCP. There's no sign-in, so anyone who can reach it can mark and cut back |
 | `--hold TIME` | How long the lights have to match (1s by default) |
 | `--tolerance N` | How far each channel may be from its saved level, out of 255 (0 by default) |
-| `--data FOLDER` | Where the latest exposure is kept across restarts (data by default) |
+| `--data FOLDER` | Where the exposures and the selected pass are kept across restarts (data by default) |
 
 ## Marking and watching
 The operator sends a line for each command. With the desk running, try this in bash:
@@ -23,8 +23,8 @@ The operator sends a line for each command. With the desk running, try this in b
 
 It prints `marked 1` and `holding 1`, and two seconds later `ready 1`.
 
-- `mark` saves the current levels as exposure N, and replies `marked N`. Or it replies `refused`
-  with one of the reasons below, and changes nothing. If the disk fails, it replies
+- `mark` saves the current levels as exposure N of the selected pass, and replies `marked N`. Or it
+  replies `refused` with one of the reasons below, and changes nothing. If the disk fails, it replies
   `error not-saved` or `error maybe-saved`.
 - `mark anyway` is for a universe that you've struck on purpose. It leaves out the universes that
   have no sender, and has the same replies.
@@ -36,12 +36,12 @@ It prints `marked 1` and `holding 1`, and two seconds later `ready 1`.
 |-|-|
 | `starting` | The server has listened for under 2.5 s, so a live desk may not have been heard. This comes ahead of any other reason |
 | `no-senders` | No universe has a sender |
-| `no-sender universe U` | That universe is in the latest exposure, lit or dark, and has no sender. `mark anyway` never gives this |
+| `no-sender universe U` | That universe is in the selected pass's latest exposure, lit or dark, and has no sender. `mark anyway` never gives this |
 | `conflict universe U`, `out-of-step universe U`, `overloaded` | As for a status |
 
 | Status | Meaning |
 |-|-|
-| `unmarked` | There's no exposure yet |
+| `unmarked` | The selected pass has no exposure |
 | `ready N` | The lights have matched exposure N for the hold time |
 | `holding N` | They match, but haven't for long enough |
 | `waiting N differs universe U channel C` | That channel is outside the tolerance |
@@ -49,6 +49,42 @@ It prints `marked 1` and `holding 1`, and two seconds later `ready 1`.
 | `waiting N out-of-step universe U` | A sender's count has jumped back, as at a restart, so its levels aren't known. It's heard again within 2.5 s |
 | `waiting N no-sender universe U` | Its senders have stopped, or been silent for over 2.5 s |
 | `waiting N overloaded` | There are over 1,024 universes, or over 16 senders in one |
+
+## Passes and cutting back
+A frame can be shot in up to eight passes, and the lights are judged by the selected pass's latest
+exposure. One pass is selected for all operators, and at first it's pass 1. Exposure numbers run on
+across the passes, and are never used twice. Here the first frame has a beauty pass and a matte, and
+the second frame's beauty pass is marked and then taken back:
+
+| The lights | You send | The reply |
+|-|-|-|
+| Beauty | `mark` | `marked 1` |
+| Beauty | `pass 2` | `pass 2 unmarked` |
+| Matte | `mark` | `marked 2` |
+| Matte | `pass 1` | `pass 1 exposure 1` |
+| Beauty, for the hold time | `status` | `ready 1` |
+| Beauty | `mark` | `marked 3` |
+| Beauty | `cutback 2` | `back-to 2` |
+| Beauty | `pass` | `pass 1 exposure 1` |
+| Beauty | `mark` | `marked 4` |
+
+- `pass P` selects a pass, and replies `pass P exposure N` with its latest exposure, or
+  `pass P unmarked`. `pass` alone gives that reply for the selected pass.
+- `cutback N` takes back every exposure above N, in every pass, and replies `back-to N`. Each pass
+  returns to its latest exposure that's left, however old, or becomes unmarked. It can't be undone.
+
+| Refusal | Meaning |
+|-|-|
+| `no-pass` | P isn't from 1 to 8 |
+| `too-far` | N is more than 100 below the highest number ever given. This comes first |
+| `no-exposure` | Exposure N was never made, or has been taken back |
+
+P and N have one to nine digits. Both commands work from startup, whatever the desks are doing, and
+are confirmed once they're on disk. If the disk fails, they reply as `mark` does. The hold starts
+again whenever one changes the exposure to match, and no hold starts in the first 2.5 s.
+
+A data folder from before there were passes opens with its exposure in pass 1. Once anything has
+been saved in it, the older server can't open it.
 
 ## When `ready` or a mark can be wrong
 The server only knows what the packets tell it, and each has a count of just one byte.
@@ -61,8 +97,8 @@ The server only knows what the packets tell it, and each has a count of just one
 | The network loses packets, or the server stalls and its queue overflows | The hold doesn't start again, and the last levels that were heard can be called ready or marked | Until that desk's next packet arrives, and at most 2.5 s. After that it counts as gone, so a backup is judged in its place for as long as the loss lasts |
 | Every packet of a flicker is lost | The flicker is never seen, so `ready` can come early | Up to one hold time after the flicker |
 
-A wrong mark stays the exposure until you mark again. So after a desk restarts or the network
-falters, wait 3 s before you mark or shoot.
+A wrong mark stays the exposure until you mark again or cut back. So after a desk restarts or the
+network falters, wait 3 s before you mark or shoot.
 
 ## What's proved
 **Reading a datagram** (src/packet.stet), for any bytes:
@@ -72,8 +108,9 @@ falters, wait 3 s before you mark or shoot.
 
 **The rules** (src/universe.stet and src/stage.stet), for any packets and times that they're given:
 - The status is ready only if every universe matches, and the hold time has passed since the last
-  mismatch, the last overload and the mark. No later packet or timeout makes a mismatch be
-  forgotten, or changes the exposure, the hold time or the tolerance.
+  mismatch, the last overload, the last change of exposure and the end of the first 2.5 s. No later
+  packet or timeout makes a mismatch be forgotten, or changes the exposure, the hold time or the
+  tolerance.
 - A universe is judged by exactly its highest-priority live senders. It doesn't match if they
   disagree, if a channel is outside the tolerance, if it was saved and has no sender, or if a sender
   that's out of step may have control. Noticing that a sender is out of step is only tested.
@@ -91,19 +128,30 @@ falters, wait 3 s before you mark or shoot.
   have control, or no sender at all, and the reason is true.
 - Reading a datagram and applying these rules can't crash.
 
+**Passes and cutbacks** (src/shoot.stet and src/saved.stet), for any order of commands:
+- A mark gets the next number, and changes no other pass's latest exposure, nor the selected pass.
+- A number that's in use keeps its pass and its levels, and one that was taken back never returns.
+  That levels are only saved under the next number is also checked at each save.
+- A cutback takes back exactly the exposures above N, and a switch takes back none. The rule refuses
+  a cutback exactly as the table says, and then changes nothing.
+- A mark only forgets an exposure that no cutback could name or return a pass to. At most 108 are
+  kept, and the levels of the rest are removed from the store.
+
 **The server around them** (src/main.stet, src/live.stet, src/saved.stet and src/talk.stet):
 - Every packet that's accepted goes to the rules, which are always given the clock's latest
-  reading. An exposure from before a restart starts its hold no earlier than 2.5 s after it's
-  loaded.
+  reading.
 - Before each status is worked out, the queue of datagrams is read until it's empty, or for 4,096
   datagrams, which is more than it holds.
-- Each status is worked out for the exposure that the store has at that moment, by its number. Only
-  a ready status is written as `ready`.
-- The reply is `marked` only once the store has taken the levels that were in control. An exposure
-  is only ever replaced by the one with the next number, which is also checked at each save.
-- Only the line `mark anyway` makes an exposure that lacks a universe of the one before it, even
-  when operators mark at once. That rule refuses only a plain `mark`, and names a saved universe
-  that had no sender.
+- Each status is worked out for the selected pass's latest exposure, as the store has it at that
+  moment, by its number. Only a ready status is written as `ready`.
+- A switch or a cutback starts the hold again if it changes that exposure, even if the change is
+  undone at once, and otherwise doesn't.
+- The reply is `marked` only once the store has taken the levels that were in control, into the pass
+  that it last showed as selected. That this is read at the same moment as the levels is only tested.
+- A switch or a cutback is confirmed only once the store has taken it.
+- Only the line `mark anyway` makes an exposure that lacks a universe of the one before it in its
+  pass, even when operators mark and cut back at once. That rule refuses only a plain `mark`, and
+  names a saved universe that had no sender.
 - No levels are taken for a mark, and so none are saved, until 2.5 s after the sACN socket was
   opened. By then a sender that has sent nothing to it has timed out.
 
@@ -120,7 +168,12 @@ desk. The proofs about saving assume that Stet's store does what its authors say
   first, and that a refused mark leaves the exposure and the running hold alone.
 - The rest of the operator's protocol: reading the other commands, the other words and the numbers
   in a reply, the time limits, and that watchers are told of each change.
-- That a confirmed mark survives a crash or a power loss, and is loaded at the next start.
+- That a switch or a cutback is taken whenever there's no reason to refuse it, and that operators who
+  mark, switch and cut back at once get the replies of some order of their commands.
+- That a confirmed mark, switch or cutback survives a crash or a power loss, and is loaded at the
+  next start, and that an older server's data folder opens.
 
 When measured, 1,024 full universes at 44 frames a second took a fifth of one core and 10 MB. With
 16 such senders in every universe, datagrams were lost, though the operator still got replies.
+Over 6,000 marks of 1,024 universes, memory leveled off under 90 MB. The data folder rose and fell as
+the store rewrote its log, and peaked at about 820 MB. With 4 universes, both stayed near 6 MB.
