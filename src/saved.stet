@@ -131,7 +131,7 @@ fn State.record(edit self, pass: Pass, look: Look, scope: Scope) -> Int {
     @latest(pass) is some(after) and every id, _ in before.look { after.look.has(id) }
   }
 
-  // No other pass changes, and no other number gets new levels.
+  // No other pass changes, and the number is a new one.
   claim @shoot().selected == (old self).shoot().selected
   claim @shoot().retargets == (old self).shoot().retargets
   claim every other: Pass {
