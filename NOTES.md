@@ -1,12 +1,16 @@
 # Notes
 
 ## Open questions
-None.
+- Should tied senders that disagree only on an ignored channel hold up the set? The ticket for
+  `--ignore` says that nothing sent on such a channel holds up `ready`. But SPEC.md and rule 2 say
+  that the set isn't ready if tied senders disagree, and a mark would have no one level to save for
+  rule 17. So for now it's a `conflict`, which starts the hold again and refuses a mark.
 
 ## Rules that must always hold
 1. I'm told "ready N" when, and only when, N has been the selected pass's latest exposure, and the
    lights have matched it, for the whole hold time. Even a flicker starts the hold again, and so does
-   a switch or a cutback that changes the exposure to match and is undone at once.
+   a switch or a cutback that changes the exposure to match and is undone at once. The channels that
+   `--ignore` lists are left out of the match.
 2. Only the highest-priority live senders of a universe are judged, and if they disagree, the set
    isn't ready.
 3. A sender that has been silent past the timeout, or has said that it's stopping, has no control.
@@ -29,13 +33,22 @@ None.
     switches, cutbacks and crashes.
 15. A cutback returns each pass to its latest exposure that's left, however old. Yet memory and disk
     use don't keep growing over a long shoot.
+16. Every channel that I haven't listed in `--ignore` is judged as strictly as with no list, down to
+    a flicker.
+17. If I restart without a channel in that list, it's judged by the level that it really had when
+    the exposure was marked.
 
 ## Other rules
 - A sender is known by its CID in each universe, and not by its address.
 - A packet counts only if it's 1 to 127 ahead of its sender's newest, or if that one is over 2.5 s
   old. E1.31 would also take one that's 20 or more behind, but SPEC.md rules that out.
-- A universe that isn't in the exposure has to be dark or have no sender.
-- Tied senders have to agree exactly, whatever the tolerance, and even in an unsaved universe.
+- A universe that isn't in the exposure has to be dark, apart from its ignored channels, or have no
+  sender.
+- Tied senders have to agree exactly, whatever the tolerance, and even in an unsaved universe or on
+  an ignored channel.
+- Ignoring all of a universe's channels doesn't excuse its senders. It can still be `no-sender` or
+  `out-of-step`.
+- If an option is given twice, only its last value is read. That goes for `--ignore` too.
 - The channels that a short packet leaves out count as 0.
 - A preview, or a packet with an alternate start code such as per-channel priority, advances its
   sender's count. It doesn't set levels or keep old ones live.
