@@ -1,5 +1,6 @@
 // Compares Stage with a slow model of SPEC.md. The model keeps every packet, counts without
 // wrapping, and looks at the lights at every moment.
+import ./channels { ChannelSet }
 import ./packet { Packet }
 import ./samples { at, sends, stops }
 import ./stage { Exposure, Scope, Stage, check_scope }
@@ -24,6 +25,7 @@ table Order    | step: Int {
 
 data Send { sender: Few, is_second_universe: Bool, is_high: Bool, level: Few }
 type Step = send(Send) | send_odd(Send, Kind, Order) | wait(Few) | mark(Scope) | forget
+data Ignored { is_second_universe: Bool, is_lit_channel: Bool }  // Only channel 1 is ever lit.
 data Heard { send: Send, kind: Kind, count: Int, ms: Int }
 
 // A packet that was behind, and may belong to a new count. `was_high` is about its sender's levels.
@@ -31,6 +33,7 @@ data Stray { heard: Heard, was_high: Bool, is_out_of_step: Bool }
 
 type Model {
   tolerance: Int,
+  ignored: List<Text>,  // as in "1/2"
   listening_since: Int,
   ms: Int = 0,
   heard: List<Heard> = [],
@@ -42,6 +45,10 @@ type Model {
 
 fn Send.universe(self) -> Int {
   if @is_second_universe { 2 } else { 1 }
+}
+
+fn Ignored.item(self) -> Text {
+  "{if @is_second_universe { 2 } else { 1 }}/{if @is_lit_channel { 1 } else { 2 }}"
 }
 
 fn Model.recent(self, universe: Int, sender: Int) -> List<Heard> {
@@ -97,6 +104,7 @@ fn Model.look(edit self, since: Int) {
   matches = [1, 2].all(universe => match @levels(universe) {
     _ if @is_out_of_step(universe) => false
     [] => not @saved.has(universe)
+    [_] if @ignored.has("{universe}/1") => true
     [level] => (level - (@saved.get(universe) else 0)).abs() <= @tolerance
     else => false
   })
@@ -172,12 +180,20 @@ test "a Stage agrees with the model" (
   hold_beats: Few,
   start_beats: Few,
   is_exact: Bool,
+  ignored: (Ignored?, Ignored?),
 ) {
   hold_ms = beat_ms * Int(hold_beats)
   tolerance: u8 = if is_exact { 0 } else { 1 }
   listening_since = beat_ms * Int(start_beats) - 2500
-  var model = Model { tolerance, listening_since }
-  var stage = Stage(Duration.from_ms(hold_ms), tolerance, at(listening_since))
+  items = [ignored.0, ignored.1].filter_map(channel => channel?.item())
+  listed = if items.is_empty() {
+    ChannelSet()
+  } else {
+    channels.parse(items.join(",")) else panic("the list is good")
+  }
+
+  var model = Model { tolerance, ignored: items, listening_since }
+  var stage = Stage(Duration.from_ms(hold_ms), tolerance, at(listening_since), listed)
   var latest: Exposure? = none
   for step in steps {
     match step {

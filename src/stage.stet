@@ -1,7 +1,9 @@
 // The whole set, and whether it's ready for the next exposure.
 must not panic
 
-import ./levels { Levels }
+import arrays
+import ./channels { ChannelSet }
+import ./levels { Levels, Tolerances }
 import ./packet { Packet, SenderId, UniverseId }
 import ./universe { Mismatch, Output, Recount, Stream, Universe, timeout }
 
@@ -29,6 +31,7 @@ pub type Status =
 pub type Stage {
   hold: Duration,
   tolerance: u8,
+  ignored: ChannelSet,  // left out of the match, but not out of a mark
   listening_since: MonotonicTime,
   exposure: Exposure? = none,
   retargets: Int = 0,  // the Shoot's count when `exposure` was adopted
@@ -43,12 +46,17 @@ pub type Stage {
 }
   claim every method { @listening_since == old @listening_since }
 
-pub fn Stage.new(hold: Duration, tolerance: u8, listening_since: MonotonicTime) -> Stage {
-  claim result.hold == hold and result.tolerance == tolerance
+pub fn Stage.new(
+  hold: Duration,
+  tolerance: u8,
+  listening_since: MonotonicTime,
+  take ignored: ChannelSet = ChannelSet(),
+) -> Stage {
+  claim result.hold == hold and result.tolerance == tolerance and identical(result.ignored, ignored)
   claim result.listening_since == listening_since
   claim result.exposure is none and result.universes.is_empty()
 
-  Stage { hold, tolerance, listening_since }
+  Stage { hold, tolerance, ignored, listening_since }
 }
 
 // Whether a sender may be live, and not have been heard yet.
@@ -61,12 +69,14 @@ pub fn Stage.is_starting(self, now: MonotonicTime) -> Bool {
   now - @listening_since < timeout
 }
 
-// Whether the lights are judged as they were: by the same exposure, tolerance and hold time.
+// Whether the lights are judged as they were: by the same exposure, tolerance, ignored channels
+// and hold time.
 spec fn Stage.has_same_target(self, before: Stage) -> Bool {
   identical(@exposure, before.exposure)
     and @retargets == before.retargets
     and @hold == before.hold
     and @tolerance == before.tolerance
+    and identical(@ignored, before.ignored)
 }
 
 fn Stage.saved(self, id: UniverseId) -> Levels? {
@@ -75,9 +85,15 @@ fn Stage.saved(self, id: UniverseId) -> Levels? {
   (try @exposure).look.get(id)
 }
 
+// An ignored channel matches at any level.
+fn Stage.tolerances(self, id: UniverseId) -> Tolerances {
+  flags = @ignored.universes.get(id) else return [@tolerance; levels.channel_count]
+  arrays.map(flags, is_ignored => if is_ignored { levels.any_level } else { @tolerance })
+}
+
 spec fn Stage.universe_matches(self, id: UniverseId, at: MonotonicTime) -> Bool {
   match @universes.get(id) {
-    some(universe) => universe.matches(@saved(id), @tolerance, at)
+    some(universe) => universe.matches(@saved(id), @tolerances(id), at)
     none => @saved(id) is none
   }
 }
@@ -175,8 +191,9 @@ fn Stage.catch_up(edit self, id: UniverseId, now: MonotonicTime) {
   }
 
   saved = @saved(id)
+  tolerances = @tolerances(id)
   edit universe = @universes.get_or_insert(id, Universe())
-  if universe.last_mismatch(saved, @tolerance, now) is some(at) {
+  if universe.last_mismatch(saved, tolerances, now) is some(at) {
     @disturbed_at = max(@disturbed_at, at)
   }
 
@@ -279,7 +296,7 @@ pub fn Stage.forget_silent(edit self, now: MonotonicTime) {
 // Returns the current levels, for a new exposure.
 pub fn Stage.look(self, now: MonotonicTime) -> Look fails Obstacle {
   claim if succeeds {
-    every id, universe in @universes { universe.matches(result.get(id), 0, now) }
+    every id, universe in @universes { universe.matches(result.get(id), levels.exact, now) }
   }
 
   claim if succeeds {
@@ -376,7 +393,7 @@ spec fn Stage.has_fault(self, obstacle: Obstacle, look: Look, now: MonotonicTime
     :starting | :no_senders => false  // Those are only reasons to refuse a mark.
     :overloaded => now <= @overloaded_until
     :mismatch(id, why) => match @universes.get(id) {
-      some(universe) => universe.has_fault(why, look.get(id), @tolerance, now)
+      some(universe) => universe.has_fault(why, look.get(id), @tolerances(id), now)
       none => why is :no_sender and look.has(id)
     }
   }
@@ -387,7 +404,7 @@ fn Stage.obstacle(self, look: Look, now: MonotonicTime) -> Obstacle? {
   claim (result is none)
     == (now > @overloaded_until
       and (every id, _ in look { @universes.has(id) })
-      and every id, universe in @universes { universe.matches(look.get(id), @tolerance, now) })
+      and every id, universe in @universes { universe.matches(look.get(id), @tolerances(id), now) })
 
   if now <= @overloaded_until { return :overloaded }
   for id, _ in look {
@@ -395,7 +412,9 @@ fn Stage.obstacle(self, look: Look, now: MonotonicTime) -> Obstacle? {
   }
 
   for id, universe in @universes {
-    if universe.mismatch(look.get(id), @tolerance, now) is some(why) { return :mismatch(id, why) }
+    if universe.mismatch(look.get(id), @tolerances(id), now) is some(why) {
+      return :mismatch(id, why)
+    }
   }
 
   none
@@ -414,7 +433,9 @@ fn Stage.hold_start(self, now: MonotonicTime) -> MonotonicTime {
 
   var start = max(@disturbed_at, @overloaded_until)
   for id, universe in @universes {
-    if universe.last_mismatch(@saved(id), @tolerance, now) is some(at) { start = max(start, at) }
+    if universe.last_mismatch(@saved(id), @tolerances(id), now) is some(at) {
+      start = max(start, at)
+    }
   }
 
   start

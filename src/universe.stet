@@ -1,7 +1,7 @@
 // The senders of one universe, and which of them has control.
 must not panic
 
-import ./levels { Levels }
+import ./levels { Levels, Tolerances }
 import ./packet { Packet, Priority, SenderId }
 
 pub const timeout = 2500ms  // E1.31's "network data loss" timeout.
@@ -166,13 +166,18 @@ pub spec fn Universe.is_out_of_step(self, at: MonotonicTime) -> Bool {
 }
 
 // What it means for a universe to match an exposure.
-pub spec fn Universe.matches(self, saved: Levels?, tolerance: u8, at: MonotonicTime) -> Bool {
+pub spec fn Universe.matches(
+  self,
+  saved: Levels?,
+  tolerances: Tolerances,
+  at: MonotonicTime,
+) -> Bool {
   (saved is none or @has_sender(at))
     and not @has_conflict(at)
     and not @is_out_of_step(at)
     and every _, output in @outputs {
       if @is_led_by(output, at) {
-        levels.are_within(output.levels, saved else levels.dark, tolerance)
+        levels.are_within(output.levels, saved else levels.dark, tolerances)
       }
     }
 }
@@ -182,7 +187,7 @@ pub spec fn Universe.has_fault(
   self,
   why: Mismatch,
   saved: Levels?,
-  tolerance: u8,
+  tolerances: Tolerances,
   at: MonotonicTime,
 ) -> Bool {
   match why {
@@ -192,7 +197,7 @@ pub spec fn Universe.has_fault(
     :differs(channel) => (any _, output in @outputs { @is_led_by(output, at) })
       and every _, output in @outputs {
         if @is_led_by(output, at) {
-          levels.differ_at(output.levels, saved else levels.dark, tolerance, channel - 1)
+          levels.differ_at(output.levels, saved else levels.dark, tolerances, channel - 1)
         }
       }
   }
@@ -225,16 +230,21 @@ pub fn Universe.control(self, at: MonotonicTime) -> Control {
 
 // `saved` is none for a universe that wasn't in the exposure, which has to be dark or have no
 // sender.
-pub fn Universe.mismatch(self, saved: Levels?, tolerance: u8, at: MonotonicTime) -> Mismatch? {
-  claim (result is none) == @matches(saved, tolerance, at)
-  claim if result is some(why) { @has_fault(why, saved, tolerance, at) }
+pub fn Universe.mismatch(
+  self,
+  saved: Levels?,
+  tolerances: Tolerances,
+  at: MonotonicTime,
+) -> Mismatch? {
+  claim (result is none) == @matches(saved, tolerances, at)
+  claim if result is some(why) { @has_fault(why, saved, tolerances, at) }
 
   match @control(at) {
     :nobody => if saved is none { none } else { :no_sender }
     :conflict => :conflict
     :out_of_step => :out_of_step
     :agreed(current) => {
-      index = try levels.first_difference(current, saved else levels.dark, tolerance)
+      index = try levels.first_difference(current, saved else levels.dark, tolerances)
       :differs(index + 1)
     }
   }
@@ -253,30 +263,32 @@ fn Universe.timeouts(self) -> List<MonotonicTime> {
 pub fn Universe.last_mismatch(
   self,
   saved: Levels?,
-  tolerance: u8,
+  tolerances: Tolerances,
   now: MonotonicTime,
 ) -> MonotonicTime? {
-  claim if result is some(last) { last <= now and not @matches(saved, tolerance, last) }
+  claim if result is some(last) { last <= now and not @matches(saved, tolerances, last) }
   claim every at: MonotonicTime {
-    at > now or @matches(saved, tolerance, at) or (result is some(last) and at <= last)
+    at > now or @matches(saved, tolerances, at) or (result is some(last) and at <= last)
   }
 
-  if @mismatch(saved, tolerance, now) is not none { return now }
+  if @mismatch(saved, tolerances, now) is not none { return now }
 
   var latest: MonotonicTime? = none
   timeouts = @timeouts()
   for done, at in timeouts {
     invariant every each in timeouts[..done] {
-      each >= now or @matches(saved, tolerance, each) or (latest is some(last) and each <= last)
+      each >= now or @matches(saved, tolerances, each) or (latest is some(last) and each <= last)
     }
 
-    if at < now and @mismatch(saved, tolerance, at) is not none { latest = max(at, latest else at) }
+    if at < now and @mismatch(saved, tolerances, at) is not none {
+      latest = max(at, latest else at)
+    }
   }
 
   prove every at: MonotonicTime {
-    at > now or @matches(saved, tolerance, at) or (latest is some(last) and at <= last)
+    at > now or @matches(saved, tolerances, at) or (latest is some(last) and at <= last)
   } by {
-    mismatch_ends_at_a_timeout(self, timeouts, saved, tolerance, at, now)
+    mismatch_ends_at_a_timeout(self, timeouts, saved, tolerances, at, now)
   }
 
   latest
@@ -286,17 +298,17 @@ proof fn mismatch_ends_at_a_timeout(
   universe: Universe,
   timeouts: [MonotonicTime],
   saved: Levels?,
-  tolerance: u8,
+  tolerances: Tolerances,
   at: MonotonicTime,
   now: MonotonicTime,
 ) {
   require every _, output in universe.outputs { timeouts.has(output.live_until) }
   require every _, recount in universe.recounts { timeouts.has(recount.live_until) }
   claim if at <= now
-      and not universe.matches(saved, tolerance, at)
-      and universe.matches(saved, tolerance, now) {
+      and not universe.matches(saved, tolerances, at)
+      and universe.matches(saved, tolerances, now) {
     any each in timeouts {
-      at <= each < now and not universe.matches(saved, tolerance, each)
+      at <= each < now and not universe.matches(saved, tolerances, each)
     }
   }
 
@@ -312,7 +324,7 @@ proof fn mismatch_ends_at_a_timeout(
     }
 
     // So a mismatch at `at` lasts until then.
-    prove universe.matches(saved, tolerance, at) == universe.matches(saved, tolerance, until)
+    prove universe.matches(saved, tolerances, at) == universe.matches(saved, tolerances, until)
   }
 }
 
