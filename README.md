@@ -11,6 +11,7 @@ lights match the previous exposure.
 | `--control HOST:PORT` | Where the operator connects, over TCP. There's no sign-in, so anyone who can reach it can mark and cut back |
 | `--hold TIME` | How long the lights have to match (1s by default) |
 | `--tolerance N` | How far each channel may be from its saved level, out of 255 (0 by default) |
+| `--ignore LIST` | Channels to leave out of the match, such as `1/3,2/10-12` (none by default) |
 | `--data FOLDER` | Where the exposures and the selected pass are kept across restarts (data by default) |
 
 ## Marking and watching
@@ -85,6 +86,24 @@ again whenever one changes the exposure to match, and no hold starts in the firs
 
 A data folder from before there were passes opens with its exposure in pass 1. Once anything has
 been saved in it, the older server can't open it.
+
+## Leaving channels out of the match
+Some channels are meant to change between frames, such as a fire effect or a bench lamp. This leaves
+out channel 3 of universe 1, and channels 10 to 12 of universe 2:
+
+    tmp/main --sacn 127.0.0.1:5568 --control 127.0.0.1:5569 --ignore 1/3,2/10-12
+
+A listed channel matches at any level, in every pass and exposure, and needn't be dark in a universe
+that isn't in the exposure. A mark still saves its level. The list lasts for one run, so after a
+restart without that channel in it, it's judged by the level that it was marked at.
+
+Each item is `U/C` or `U/C-D`, with commas between them and no spaces. U is from 1 to 63,999, C and D
+are from 1 to 512, D is at least C, and each has one to five digits. Items may come in any order,
+repeat or overlap. With any other list, even an empty one, the server exits with 2 before it listens
+or touches the data folder.
+
+The rules about senders still apply. Tied senders that disagree are a `conflict`, even if it's only
+on a listed channel, and a saved universe needs a sender, even if all its channels are listed.
 
 ## When `ready` or a mark can be wrong
 The server only knows what the packets tell it, and each has a count of just one byte.

@@ -2,6 +2,7 @@
 import net
 import tasks
 import server/saved_state
+import ./channels { ChannelSet }
 import ./packet
 import ./saved { database }
 import ./shoot { Pass }
@@ -57,7 +58,7 @@ pub fn Notice.post(edit self, status: Status) {
 }
 
 // Returns a Stage that's listening from now on, with the exposure from the last run.
-pub fn restore(hold: Duration, tolerance: u8) -> Stage {
+pub fn restore(hold: Duration, tolerance: u8, take ignored: ChannelSet) -> Stage {
   claim before Stage.adopt(_, _, _, from) { last Clock.monotonic returned now and from == now }
 
   claim last Clock.monotonic returned now
@@ -67,7 +68,7 @@ pub fn restore(hold: Duration, tolerance: u8) -> Stage {
     and result.is_following(state.shoot().target(), state.shoot().retargets)
 
   started_at = Clock.monotonic()
-  var stage = Stage(hold, tolerance, started_at)
+  var stage = Stage(hold, tolerance, started_at, ignored)
   state = database.state()
   stage.adopt(state.target(), state.shoot().retargets, started_at)
   stage

@@ -4,6 +4,7 @@ import net
 import tasks
 import server/listener
 import server/saved_state
+import ./channels { ChannelSet }
 import ./live { Live, Posted }
 import ./saved { database }
 import ./shoot
@@ -20,12 +21,23 @@ claim never uses shoot.Shoot.mark except [saved.save_exposure]
 claim never uses saved.save_exposure except [live.mark]
 claim never uses live.mark except [talk.reply_to_mark]
 
-data Options is cli.Cli {
+data Options {
   sacn: net.Address,     // where lighting data arrives, over UDP (the standard port is 5568)
   control: net.Address,  // where the operator connects, over TCP
   hold: Duration = 1s,   // how long the lights have to match
   tolerance: u8 = 0,     // how far a channel may be from its saved level, out of 255
+  ignore: Text?,         // channels to leave out of the match, such as 1/3,2/10-12
   data: cli.File?,       // the folder that keeps the exposures (data by default)
+}
+
+Options is cli.Cli { ignore as "--ignore LIST" }
+
+fn ignored_channels(list: Str?) -> ChannelSet {
+  given = list else return ChannelSet()
+  channels.parse(given) else fail cli.invalid(
+    "light-hold",
+    "--ignore has to be a list such as 1/3,2/10-12, of universes 1 to 63999 and channels 1 to 512",
+  )
 }
 
 fn serve(socket: net.Socket, sacn: net.Address, control: net.Address) {
@@ -45,13 +57,14 @@ fn serve(socket: net.Socket, sacn: net.Address, control: net.Address) {
 // other failure.
 fn main() {
   // The time that senders have to be heard in doesn't begin until they can be.
-  claim before live.restore(_, _) { net.listen_udp returned _ }
+  claim before live.restore(_, _, _) { net.listen_udp returned _ }
 
   options = cli.read<Options>("light-hold")
+  ignored = ignored_channels(options.ignore)
   folder: Path = options.data?.path() else "data"
   with saved_state.Store = database.open_in(folder) {
     socket = net.listen_udp(options.sacn.host, options.sacn.port)
-    with Live = live.restore(options.hold, options.tolerance), Posted = live.Notice() {
+    with Live = live.restore(options.hold, options.tolerance, ignored), Posted = live.Notice() {
       database.upkeep().run(() => serve(socket, options.sacn, options.control))
     }
   }

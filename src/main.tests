@@ -1,8 +1,8 @@
 // These tests run the real main on a simulated network and clock.
 import tasks
 import server/scenarios {
-  checkpoint, close, kill, listen_at, power_loss, run_command, send_sigterm, set_disk_fault, start,
-  udp_connect_to, wait, write_bytes,
+  checkpoint, close, kill, listen_at, main_host, power_loss, run_command, send_sigterm,
+  set_disk_fault, start, udp_connect_to, wait, write_bytes,
 }
 import ./wire { datagram }
 
@@ -998,5 +998,154 @@ test "a mark is judged by the exposure that a cutback returns to, even if that's
     set_disk_fault(:slow(500ms))
     expect write_bytes("other", "cutback 1\n", 10ms).bytes().is_empty()
     expect ask("mark") == "refused no-sender universe 2\n"
+  })
+}
+
+// The desk sends one packet for each of these universes, with its levels from channel 1 on.
+fn send_look(look: [(u16, List<u8>)]) {
+  sequence = u8.wrap(checkpoint().at / 50)
+  _ = tasks.map(
+    look,
+    ((universe, slots)) => transmit(datagram(sequence, slots, universe: universe)),
+  )
+}
+
+// It sends them ten times a second for this long.
+fn play_look(look: [(u16, List<u8>)], time: Duration) {
+  for _ in 0..time.ms() / 100 {
+    tasks.all(() => send_look(look), () => _ = tasks.sleep(100ms))
+  }
+}
+
+// Begins 3 s after startup, with `look` marked as exposure 1.
+fn with_marked_look(options: [Str], look: [(u16, List<u8>)], scenario: fn()) {
+  from_startup(options, () => {
+    play_look(look, 3s)
+    expect ask("mark") == "marked 1\n"
+    scenario()
+  })
+}
+
+test "an ignored channel may change in every packet, while the one beside it is still judged" {
+  with_marked_look(["--ignore", "1/2"], [(1, [200, 10, 30])], () => {
+    for frame in 0..35 {
+      if frame == 15 { expect ask("watch", "camera") == "ready 1\n" }
+      play_look([(1, [200, u8(7 * frame), 30])], 100ms)
+    }
+
+    expect hear(1ms) == ""
+    send_look([(1, [200, 99, 31])])
+    expect ask("status") == "waiting 1 differs universe 1 channel 3\n"
+    send_look([(1, [200, 99, 30])])
+    expect ask("status") == "holding 1\n"
+    play_look([(1, [200, 99, 30])], 1500ms)
+    expect ask("status") == "ready 1\n"
+  })
+}
+
+test "channels that aren't listed keep the tolerance, as do the same ones of another universe" {
+  even = List.filled(5, u8(50))
+  rest = List.filled(506, u8(0)) + [255]  // channels 6 to 512
+  options: [Str] = ["--ignore", "1/3-4,1/512,1/2-3", "--tolerance", "2"]
+  with_marked_look(options, [(1, even), (2, even)], () => {
+    play_look([(1, [52, 0, 255, 0, 48] + rest), (2, even)], 1500ms)
+    expect ask("status") == "ready 1\n"
+    send_look([(1, [52, 0, 255, 0, 47] + rest), (2, even)])
+    expect ask("status") == "waiting 1 differs universe 1 channel 5\n"
+    send_look([(1, [52, 0, 255, 0, 48] + rest), (2, [50, 50, 0, 50, 50])])
+    expect ask("status") == "waiting 1 differs universe 2 channel 3\n"
+  })
+}
+
+test "an ignored channel needn't be dark in a universe that isn't in the exposure" {
+  with_marked_look(["--ignore", "7/1,63999/9"], [(1, [200])], () => {
+    play_look([(1, [200])], 1500ms)
+    expect ask("status") == "ready 1\n"
+    play_look([(1, [200]), (7, [255])], 200ms)
+    expect ask("status") == "ready 1\n"
+    send_look([(1, [200]), (7, [255, 1])])
+    expect ask("status") == "waiting 1 differs universe 7 channel 2\n"
+  })
+}
+
+test "a channel is ignored in every pass, and after a cutback" {
+  with_marked_look(["--ignore", "1/2"], [(1, [200, 10])], () => {
+    expect ask("pass 2") == "pass 2 unmarked\n"
+    send_look([(1, [50, 20])])
+    expect ask("mark") == "marked 2\n"
+    send_look([(1, [60, 30])])
+    expect ask("mark") == "marked 3\n"
+    expect ask("cutback 2") == "back-to 2\n"
+    play_look([(1, [50, 99])], 1500ms)
+    expect ask("status") == "ready 2\n"
+    expect ask("pass 1") == "pass 1 exposure 1\n"
+    play_look([(1, [200, 99])], 1500ms)
+    expect ask("status") == "ready 1\n"
+  })
+}
+
+// Kills the server, and starts it with these options in place of its old ones.
+fn restart_with(options: [Text]) {
+  kill()
+  start(["--sacn", "127.0.0.1:5568", "--control", "127.0.0.1:8090"] + options)
+  close("operator")
+}
+
+test "after a restart without it in the list, a channel is judged by the level that it was marked at" {
+  with_marked_look(["--ignore", "1/2"], [(1, [200, 10])], () => {
+    if each(true, false) { restart_with([]) } else { restart_with(["--ignore", "1/3"]) }
+    play_look([(1, [200, 0])], 4s)
+    expect ask("status") == "waiting 1 differs universe 1 channel 2\n"
+    play_look([(1, [200, 10])], 1500ms)
+    expect ask("status") == "ready 1\n"
+  })
+}
+
+test "a channel is ignored in an exposure that was marked without the list" {
+  with_old_data(() => {
+    expect ask("status") == "holding 7\n"
+    restart_with(["--ignore", "1/1"])
+    play([Desk { level: 0 }], 4s)
+    expect ask("status") == "ready 7\n"
+  })
+}
+
+test "only the last --ignore counts" {
+  with_marked_look(["--ignore", "1/2", "--ignore", "1/1"], [(1, [200, 10])], () => {
+    send_look([(1, [0, 0])])
+    expect ask("status") == "waiting 1 differs universe 1 channel 2\n"
+  })
+}
+
+test "the server starts with a list that has zeros in front of its numbers" {
+  with_marked_look(["--ignore", "001/007-007,1/7"], [(1, [])], () => {
+    send_look([(1, [0, 0, 0, 0, 0, 0, 9, 9])])
+    expect ask("status") == "waiting 1 differs universe 1 channel 8\n"
+  })
+}
+
+test "a bad list makes the server exit with 2, naming --ignore, before it touches the disk" {
+  list = each(
+    "",
+    "1",
+    "0/1",
+    "64000/1",
+    "1/0",
+    "1/513",
+    "1/5-4",
+    "1/2-",
+    "1/+2",
+    "1/2,",
+    "1/2, 1/3",
+    "-1/2",
+    "-x",
+  )
+  scenarios.run(main, autostart: false, () => {
+    before = main_host().edit_disk(disk => (disk.files, disk.folders))
+    result =
+      run_command("--sacn 127.0.0.1:5568 --control 127.0.0.1:8090 --data new --ignore '{list}'")
+    expect result.exit_code == 2 and result.stdout == ""
+    expect result.stderr.contains("--ignore")
+    expect main_host().edit_disk(disk => (disk.files, disk.folders)) == before
   })
 }
