@@ -1,5 +1,6 @@
 // Runs the built server on real sockets, with as many universes and senders as it has room for,
-// with datagrams from the shortest to the longest, with stalls, and with the longest cutback.
+// with datagrams from the shortest to the longest, with stalls, with the longest cutback, and with
+// the longest list of ignored channels.
 import codec
 import exec
 import net
@@ -10,6 +11,7 @@ import unix
 const universes = 1024
 const senders = 16
 const max_udp_size = 65_507
+const max_argument_size = 131_071  // on Linux
 
 // A full data packet, with every channel at `level`.
 fn datagram(sender: Int, universe: Int, sequence: u8, level: u8) -> List<u8> {
@@ -89,10 +91,10 @@ fn Rig.send_until(edit self, level: u8, expected: Str) {
   panic("the status was wrong")
 }
 
-fn start_server(port: net.Port, folder: Str = "data") -> exec.Child {
+fn start_server(port: net.Port, folder: Str = "data", ignored: Str? = none) -> exec.Child {
   program = Env.get("PROGRAM") else panic("PROGRAM isn't set")
   address = "127.0.0.1:{port}"
-  command = exec.any_program(program, [
+  var arguments: List<Text> = [
     "--sacn",
     address,
     "--control",
@@ -101,7 +103,9 @@ fn start_server(port: net.Port, folder: Str = "data") -> exec.Child {
     "200ms",
     "--data",
     folder,
-  ])
+  ]
+  if ignored is some(list) { arguments.append(["--ignore", list]) }
+  command = exec.any_program(program, arguments)
   :started(server) = exec.start(command, exec.Start { output: :pipe, error: :inherit })
     else panic("the server didn't start")
   if Exec.stream(server, :output)?.next() is none { panic("the server didn't listen") }
@@ -211,10 +215,41 @@ fn check_longest_cutback(port: net.Port) {
   stop_server(second)
 }
 
+// Ignores every channel that's sent but the very last, and fills the argument with other universes.
+fn check_longest_list(port: net.Port) {
+  var list = "{universes}/1-511"
+  for universe in 1..=63_999 {
+    item = ",{universe}/1-512"
+    if universe != universes and list.size + item.size <= max_argument_size { list.add(item) }
+  }
+
+  first = start_server(port, "ignored", list)
+  var rig = Rig(port)
+  rig.sender_count = 1
+  wait_for_start()
+  for _ in 0..3 { rig.send_frame(50) }
+  rig.expect_reply("mark", "marked 1")
+  rig.send_until(60, "waiting 1 differs universe {universes} channel 512\n")
+  rig.send_until(50, "ready 1\n")
+  rig.last_universe -= 1
+  rig.send_frame(255)
+  rig.expect_reply("status", "ready 1")
+  stop_server(first)
+
+  second = start_server(port, "ignored")
+  rig = Rig(port)
+  rig.sender_count = 1
+  wait_for_start()
+  rig.send_until(255, "waiting 1 differs universe 1 channel 1\n")
+  rig.send_until(50, "ready 1\n")
+  stop_server(second)
+}
+
 fn main() {
   port = settings.port("PORT") else panic("PORT isn't set")
   check_stalls(port)
   check_longest_cutback(port)
+  check_longest_list(port)
 
   first = start_server(port)
   var rig = Rig(port)
