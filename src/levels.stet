@@ -38,6 +38,7 @@ pub fn first_difference(a: Levels, b: Levels, tolerances: Tolerances) -> Size? {
   claim (result is none) == are_within(a, b, tolerances)
   claim if result is some(index) { differ_at(a, b, tolerances, index) }
 
+  if a == b { return none }  // That's the usual case, and much quicker to test.
   for i in 0..channel_count {
     if (Int(a[i]) - b[i]).abs() > tolerances[i] { return i }
   }
