@@ -15,15 +15,36 @@ data Span { universe: UniverseId, first: Channel, last: Channel }
 // There's a flag for each channel, so a long list is as quick to consult as a short one.
 pub type ChannelSet { pub readonly universes: Map<UniverseId, [Bool; channel_count]> = Map() }
 
-pub fn ChannelSet.new() -> ChannelSet { ChannelSet {} }
+pub fn ChannelSet.new() -> ChannelSet {
+  claim every id: UniverseId {
+    every channel: Channel { not result.has(id, channel) }
+  }
+
+  ChannelSet {}
+}
 
 pub fn ChannelSet.has(self, id: UniverseId, channel: Channel) -> Bool {
   @universes.get(id) is some(flags) and flags[channel - 1]
 }
 
+spec fn Span.covers(self, id: UniverseId, channel: Channel) -> Bool {
+  id == @universe and @first <= channel <= @last
+}
+
 fn ChannelSet.add(edit self, span: Span) {
+  claim every id: UniverseId {
+    every channel: Channel {
+      @has(id, channel) == ((old self).has(id, channel) or span.covers(id, channel))
+    }
+  }
+
   edit flags = @universes.get_or_insert(span.universe, [false; channel_count])
-  for i in span.first - 1..span.last { flags[i] = true }
+  spec before = flags
+  for i in span.first - 1..span.last {
+    invariant every j in 0..channel_count { flags[j] == (before[j] or span.first - 1 <= j < i) }
+
+    flags[i] = true
+  }
 }
 
 fn parse_number(digits: Str) -> Int? {
@@ -40,9 +61,28 @@ fn parse_span(item: Str) -> Span? {
   if first <= last { Span { universe, first, last } } else { none }
 }
 
-// Returns none if any item is bad. An empty list has one item, which is.
+// Whether the set has every channel of these items, and no other.
+spec fn ChannelSet.is_named_by(self, items: [Str]) -> Bool {
+  every id: UniverseId {
+    every channel: Channel {
+      @has(id, channel)
+        == any item in items { parse_span(item) is some(span) and span.covers(id, channel) }
+    }
+  }
+}
+
+// Returns none if any item is bad. An empty list counts as one empty item.
 pub fn parse(list: Str) -> ChannelSet? {
+  spec items = list.split(',').list()
+  claim (result is none) == any item in items { parse_span(item) is none }
+  claim if result is some(set) { set.is_named_by(items) }
+
   var listed = ChannelSet()
-  for item in list.split(',') { listed.add(try parse_span(item)) }
+  for done, item in list.split(',').list() {
+    invariant listed.is_named_by(items[..done])
+
+    listed.add(try parse_span(item))
+  }
+
   listed
 }

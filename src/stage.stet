@@ -2,7 +2,7 @@
 must not panic
 
 import arrays
-import ./channels { ChannelSet }
+import ./channels { Channel, ChannelSet }
 import ./levels { Levels, Tolerances }
 import ./packet { Packet, SenderId, UniverseId }
 import ./universe { Mismatch, Output, Recount, Stream, Universe, timeout }
@@ -45,6 +45,7 @@ pub type Stage {
   overloaded_until: MonotonicTime = MonotonicTime.distant_past(),
 }
   claim every method { @listening_since == old @listening_since }
+  claim every method { identical(@ignored, old @ignored) }
 
 pub fn Stage.new(
   hold: Duration,
@@ -87,6 +88,10 @@ fn Stage.saved(self, id: UniverseId) -> Levels? {
 
 // An ignored channel matches at any level.
 fn Stage.tolerances(self, id: UniverseId) -> Tolerances {
+  claim every i in 0..512 {
+    result[i] == if @ignored.has(id, i + 1) { 255 } else { @tolerance }
+  }
+
   flags = @ignored.universes.get(id) else return [@tolerance; levels.channel_count]
   arrays.map(flags, is_ignored => if is_ignored { levels.any_level } else { @tolerance })
 }
@@ -95,6 +100,15 @@ spec fn Stage.universe_matches(self, id: UniverseId, at: MonotonicTime) -> Bool 
   match @universes.get(id) {
     some(universe) => universe.matches(@saved(id), @tolerances(id), at)
     none => @saved(id) is none
+  }
+}
+
+// Whether a sender in control has this channel outside the tolerance, whether or not it's ignored.
+spec fn Stage.is_out(self, id: UniverseId, channel: Channel, at: MonotonicTime) -> Bool {
+  saved = @saved(id) else levels.dark
+  @universes.get(id) is some(universe) and any _, output in universe.outputs {
+    universe.is_led_by(output, at)
+      and (Int(output.levels[channel - 1]) - saved[channel - 1]).abs() > @tolerance
   }
 }
 
@@ -203,6 +217,14 @@ fn Stage.catch_up(edit self, id: UniverseId, now: MonotonicTime) {
 pub fn Stage.receive(edit self, packet: Packet, now: MonotonicTime) {
   claim @remembers(old self, now) and @invents_no_mismatch(old self, now)
   claim @has_same_target(old self)
+
+  // A packet that ends a flicker doesn't hide it, unless that very channel is ignored.
+  claim every channel: Channel {
+    if (old self).is_out(packet.universe, channel, now)
+        and not @ignored.has(packet.universe, channel) {
+      now <= max(@disturbed_at, @overloaded_until)
+    }
+  }
 
   // A late or repeated packet leaves its sender's live levels as they were.
   claim if (old @universes).get(packet.universe) is some(before)
@@ -477,6 +499,24 @@ pub fn Stage.status(self, now: MonotonicTime) -> Status {
   // Nor while the desk in control may have moved on from the levels that are held for it.
   claim if result is :ready(_) {
     every _, universe in @universes { not universe.is_out_of_step(now) }
+  }
+
+  // Nor while a channel that isn't ignored is out, or was during the hold.
+  claim if result is :ready(_) {
+    every id: UniverseId {
+      every channel: Channel {
+        every at: MonotonicTime {
+          if at <= now and @is_out(id, channel, at) and not @ignored.has(id, channel) {
+            at < now and now - at >= @hold
+          }
+        }
+      }
+    }
+  }
+
+  // Nobody is sent to fix a channel that's ignored, or one that's right.
+  claim if result is :waiting(_, :mismatch(id, :differs(channel))) {
+    1 <= channel <= 512 and @is_out(id, channel, now) and not @ignored.has(id, channel)
   }
 
   exposure = @exposure else return :unmarked
