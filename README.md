@@ -128,11 +128,12 @@ network falters, wait 3 s before you mark or shoot.
 **The rules** (src/universe.stet and src/stage.stet), for any packets and times that they're given:
 - The status is ready only if every universe matches, and the hold time has passed since the last
   mismatch, the last overload, the last change of exposure and the end of the first 2.5 s. No later
-  packet or timeout makes a mismatch be forgotten, or changes the exposure, the hold time or the
-  tolerance.
+  packet or timeout makes a mismatch be forgotten, or changes the exposure, the hold time, the
+  tolerance or the ignored channels.
 - A universe is judged by exactly its highest-priority live senders. It doesn't match if they
-  disagree, if a channel is outside the tolerance, if it was saved and has no sender, or if a sender
-  that's out of step may have control. Noticing that a sender is out of step is only tested.
+  disagree, if a channel that isn't ignored is outside the tolerance, if it was saved and has no
+  sender, or if a sender that's out of step may have control. Noticing that a sender is out of step
+  is only tested.
 - What a `waiting` status blames is really at fault, down to the universe and the channel.
 - A sender's levels stop counting 2.5 s after they arrived, or when it says that it's stopping.
 - A repeated packet, or one that's up to 128 behind, changes no live sender's levels, count or
@@ -146,6 +147,13 @@ network falters, wait 3 s before you mark or shoot.
   They can't be taken exactly when there's an overload, a conflict, a sender out of step that may
   have control, or no sender at all, and the reason is true.
 - Reading a datagram and applying these rules can't crash.
+
+**Ignored channels** (src/channels.stet and src/stage.stet), for any list:
+- A list is taken exactly when each of its items is, and names their channels and no others. Reading
+  one item is only tested, and so is passing the list from the command line to the rules.
+- A listed channel matches at any level, and `differs` never names it.
+- Every other channel is held to the tolerance, and even a flicker in one starts the hold again.
+- The levels that are taken for a mark include those of the listed channels.
 
 **Passes and cutbacks** (src/shoot.stet and src/saved.stet), for any order of commands:
 - A mark gets the next number, and changes no other pass's latest exposure, nor the selected pass.
@@ -183,6 +191,8 @@ desk. The proofs about saving assume that Stet's store does what its authors say
   reads the clock afresh each time, and frees room and checks the status every 20 ms.
 - That `status` and `mark` take in every packet that's queued, even after the server has stalled.
 - The options and their defaults, and that the server exits with 1 if its control port is taken.
+- That a bad `--ignore` list makes it exit with 2 before it touches the data folder, and that a list
+  lasts for only one run.
 - That a mark is taken whenever there's no reason to refuse it, that `refused starting` comes
   first, and that a refused mark leaves the exposure and the running hold alone.
 - The rest of the operator's protocol: reading the other commands, the other words and the numbers
@@ -196,3 +206,4 @@ When measured, 1,024 full universes at 44 frames a second took a fifth of one co
 16 such senders in every universe, datagrams were lost, though the operator still got replies.
 Over 6,000 marks of 1,024 universes, memory leveled off under 90 MB. The data folder rose and fell as
 the store rewrote its log, and peaked at about 820 MB. With 4 universes, both stayed near 6 MB.
+The longest `--ignore` list that Linux allows, naming some 17,700 universes, added 12 MB.
