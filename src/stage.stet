@@ -1,7 +1,6 @@
 // The whole set, and whether it's ready for the next exposure.
 must not panic
 
-import arrays
 import ./channels { Channel, ChannelSet }
 import ./levels { Levels, Tolerances }
 import ./packet { Packet, SenderId, UniverseId }
@@ -92,8 +91,13 @@ fn Stage.tolerances(self, id: UniverseId) -> Tolerances {
     result[i] == if @ignored.has(id, i + 1) { 255 } else { @tolerance }
   }
 
-  flags = @ignored.universes.get(id) else return [@tolerance; levels.channel_count]
-  arrays.map(flags, is_ignored => if is_ignored { levels.any_level } else { @tolerance })
+  var tolerances: Tolerances = [@tolerance; levels.channel_count]
+  flags = @ignored.universes.get(id) else return tolerances
+  for i, is_ignored in flags {
+    if is_ignored { tolerances[i] = levels.any_level }
+  }
+
+  tolerances
 }
 
 spec fn Stage.universe_matches(self, id: UniverseId, at: MonotonicTime) -> Bool {
