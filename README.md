@@ -133,9 +133,11 @@ network falters, wait 3 s before you mark or shoot.
 - A universe is judged by exactly its highest-priority live senders. It doesn't match if they
   disagree, if a channel that isn't ignored is outside the tolerance, if it was saved and has no
   sender, or if a sender that's out of step may have control. Noticing that a sender is out of step
-  is only tested.
+  is only tested, and only packets with levels or a stop can show it.
 - What a `waiting` status blames is really at fault, down to the universe and the channel.
-- A sender's levels stop counting 2.5 s after they arrived, or when it says that it's stopping.
+- A sender's levels stop counting 2.5 s after the server reads them, or when it says that it's
+  stopping. Time spent in the socket's queue isn't counted, so after the server has stalled, a desk
+  that died meanwhile can still be called ready or marked.
 - A repeated packet, or one that's up to 128 behind, changes no live sender's levels, count or
   timeout, and doesn't undo a stop, wherever the count wraps. That holds for 2.5 s after the
   sender's newest packet. The table above says what one byte can't tell.
@@ -143,15 +145,16 @@ network falters, wait 3 s before you mark or shoot.
   17th sender or a 1,025th universe, which makes the set overloaded for 2.5 s.
 - Freeing room drops every silent sender and empty universe, and keeps every live sender's levels
   and count.
-- The levels that are taken for a mark are exactly those in control of each universe with a sender.
-  They can't be taken exactly when there's an overload, a conflict, a sender out of step that may
-  have control, or no sender at all, and the reason is true.
+- A mark takes exactly the levels that are in control of each universe with a sender.
+- There are levels to take unless there's an overload, a conflict, a sender out of step that may have
+  control, or no sender at all. Then the mark is refused, and the reason is true.
 - Reading a datagram and applying these rules can't crash.
 
 **Ignored channels** (src/channels.stet and src/stage.stet), for any list:
-- A list is taken exactly when each of its items is, and names their channels and no others. Reading
-  one item is only tested, and so is passing the list from the command line to the rules.
-- A listed channel matches at any level, and `differs` never names it.
+- A list is refused if any of its items is bad, and otherwise names just their channels. Reading one
+  item is only tested, and so is passing the list from the command line to the rules.
+- A listed channel matches at any level, and `differs` never names it. Tied senders still have to
+  agree on it at every moment, so even two that send the same effect keep starting the hold again.
 - Every other channel is held to the tolerance, and even a flicker in one starts the hold again.
 - The levels that are taken for a mark include those of the listed channels.
 
@@ -161,35 +164,37 @@ network falters, wait 3 s before you mark or shoot.
   That levels are only saved under the next number is also checked at each save.
 - A cutback takes back exactly the exposures above N, and a switch takes back none. The rule refuses
   a cutback exactly as the table says, and then changes nothing.
-- A mark only forgets an exposure that no cutback could name or return a pass to. At most 108 are
-  kept, and the levels of the rest are removed from the store.
+- A mark only forgets an exposure that no cutback could name or return a pass to, and at most 108 are
+  kept. That the levels of the rest are removed from the store is only tested.
 
 **The server around them** (src/main.stet, src/live.stet, src/saved.stet and src/talk.stet):
 - Every packet that's accepted goes to the rules, which are always given the clock's latest
-  reading.
-- Before each status is worked out, the queue of datagrams is read until it's empty, or for 4,096
-  datagrams, which is more than it holds.
-- Each status is worked out for the selected pass's latest exposure, as the store has it at that
-  moment, by its number. Only a ready status is written as `ready`.
+  reading. That each datagram is read just as it was sent is only tested.
+- Before each status is worked out, the socket is read until it reports that nothing is queued, or
+  for 4,096 datagrams. That isn't proved to empty the queue, and a packet behind a long run of
+  datagrams of over 1,500 bytes can be missed.
+- Each status is worked out for the exposure that's then the selected pass's latest in the store.
+  Only a ready status is written as `ready`. That you're sent the newest status is only tested.
 - A switch or a cutback starts the hold again if it changes that exposure, even if the change is
   undone at once, and otherwise doesn't.
-- The reply is `marked` only once the store has taken the levels that were in control, into the pass
-  that it last showed as selected. That this is read at the same moment as the levels is only tested.
+- The reply is `marked` only once the store has taken the levels that were in control, into the
+  selected pass. That the pass and the levels are read at the same moment is only tested.
 - A switch or a cutback is confirmed only once the store has taken it.
 - Only the line `mark anyway` makes an exposure that lacks a universe of the one before it in its
-  pass, even when operators mark and cut back at once. That rule refuses only a plain `mark`, and
-  names a saved universe that had no sender.
-- No levels are taken for a mark, and so none are saved, until 2.5 s after the sACN socket was
-  opened. By then a sender that has sent nothing to it has timed out.
+  pass, even when operators mark and cut back at once. Only a plain `mark` is refused for that, and
+  the refusal names a saved universe that had no sender.
+- No mark is taken until 2.5 s after the sACN socket was opened, which is long enough to hear every
+  live sender.
 
 The proofs stop there. The packet layout is E1.31 as we know it, and hasn't been tried with a real
-desk. The proofs about saving assume that Stet's store does what its authors say.
+desk. The proofs about saving assume that Stet's store does what its authors say. REVIEWS.md has the
+bugs that have been found in what isn't proved.
 
 ## What's only tested
 - That ready comes as soon as it should over a whole run, which is compared with a slow model.
 - That the server keeps reading the socket whatever arrives, takes datagrams of up to 1,500 bytes,
   reads the clock afresh each time, and frees room and checks the status every 20 ms.
-- That `status` and `mark` take in every packet that's queued, even after the server has stalled.
+- That `status` and `mark` take in the packets that are queued, even after the server has stalled.
 - The options and their defaults, and that the server exits with 1 if its control port is taken.
 - That a bad `--ignore` list makes it exit with 2 before it touches the data folder, and that a list
   lasts for only one run.
