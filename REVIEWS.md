@@ -75,3 +75,74 @@ old levels for longer than rule 8 allows.**
   limit on file size and then work again.
 - 1,200 marks of 1,024 universes at 44 frames a second, with a changing ignored channel in each. The
   slowest took 15 ms, a cutback of 100 took 10 ms, and a restart 0.5 s.
+
+## 2027-01-06, a second review, at 7b84999
+The code is the same as above, so those bugs stand, and I looked elsewhere. Everything here was seen
+on the built server, with the default options. The socket dropped nothing in bug 1.
+
+### Bugs, worst first
+**1. A stall that begins partway through a mark makes it save the backup desk, or drop live
+universes.**
+- Input: a main desk sends universes 1 to 32 every 0.9 s, at priority 150 and level 200. A backup
+  sends them ten times a second, at priority 100 and level 50. Neither ever stops or changes. One
+  operator sends `mark` again after each reply. About 0.7 s after a frame from the main desk, stall
+  the server for 2.1 s, and send no more marks.
+- Right answer: the last mark saves 200. The main desk is live and has the highest priority, and its
+  packets are queued on the socket (rules 2 and 9).
+- What it did: it replied `marked N`, and saved the backup's 50, which was never in control. From then
+  on the unchanged lights gave `waiting N differs universe 1 channel 1`. That happened in 6 of 70
+  stalls, and in 10 of 70 with four operators.
+- With just one desk, which sends 200 universes every 0.9 s, and stalls of 3 s: `mark` gave
+  `refused no-sender universe 33` in 6 of 50. In 2 of 50, `mark anyway` replied `marked N` and left
+  that live universe out, so the next `status` gave `waiting N differs universe 33 channel 1`.
+- The moment is short, so it's rare on a set. I didn't see it with one universe (70 stalls), or when
+  `mark` was sent during the stall (50 stalls).
+
+**2. After a desk restarts, its backup is marked in its place, later than README.md says is safe.**
+- Input: a main desk has priority 150 and level 200, and a backup has priority 100 and level 50. The
+  main desk sends its packet with count 20, and 30 ms later restarts from count 1. As desks do with
+  steady levels, it sends three packets quickly and then one every 0.8 s: at 0, 0.025, 0.05, 0.85,
+  1.65, 2.45 and 3.25 s. Send `mark` at 3.1 s.
+- Right answer: a mark of 200, or a refusal. The main desk has never been silent for more than 0.8 s,
+  so it has control (SPEC.md and rule 2). README.md's table gives this restart "at most 2.5 s", in
+  which only the desk's own old levels are used, and it says that waiting 3 s is enough.
+- What it did: `marked 2`, which saved the backup's 50. At 3.4 s, `status` gave
+  `waiting 2 differs universe 1 channel 1`.
+- It gives a wrong `ready` too. With the backup at 200, and the main desk restarting at level 9,
+  `status` still gave `ready 1` at 2.7 s and at 3.1 s.
+
+**3. A desk that restarts is judged by its old levels if its first two packets arrive swapped.**
+- Input: mark level 200, and wait for `ready 1`. Say the desk's last count was N. It restarts at
+  level 9, and its first two packets arrive as N-49 and then N-50. Before its third, send `status`
+  and `mark`.
+- Right answer: `waiting 1 out-of-step universe 1`, and a refusal, by rule 8. README.md's table says
+  "until its second packet".
+- What it did: `ready 1` and `marked 2`, 0.7 s after both packets. Exposure 2 has the old level. It's
+  a small one, and unlike the first review's bug 2, it needs no 0xDD packet.
+
+### For the owner to decide
+- **A slow disk can leave a watcher at `ready`.** I held up the disk's calls with strace, sent `mark`,
+  and changed the lights 0.5 s later. With each sync taking 4 s, a watcher on the connection that had
+  marked stayed at `ready 1` for 3.5 s more, though other watchers were told at once. With each write
+  taking 4 s, the whole server stalled, and every watcher stayed at `ready 1` for 7.5 s more. So a
+  stall doesn't need Ctrl-Z.
+- **A slow watcher reads old statuses.** NOTES.md says that one that falls behind skips to the latest.
+  But one that didn't read for 8 s then got the old lines in turn, including `ready 1` while the lights
+  differed. A camera script that reads one line between shots could fire on that.
+- **Levels are lost if a 0xDD packet overtakes them.** Level 9 with count N+1 arrived just after a
+  0xDD packet with count N+2. Half a second later, `status` still gave `ready 1` for the old 200,
+  though no newer levels had been sent. E1.31 drops that packet too, but README.md's table lacks it.
+- **The end of a preview stops the live output.** A packet with both the preview and the stop bit took
+  control from the main desk that sent it, and a `mark` before its next packet saved the backup.
+
+### Tried, with no bug found
+- 78,000 changes of level, each followed at once by `status`, while two more clients kept asking.
+- Floods of about 600,000 datagrams a second: junk, oversized and valid. A watcher heard of a change
+  within 35 ms. Also 300,000 damaged packets, and datagrams of 0, 1 and 65,507 bytes.
+- A mark, a switch and a cutback with failing syncs, failing writes and a full disk, then a recovery
+  and a kill. Also syncs that take 40 s.
+- 6,750 marks of 256 universes, with 45 kills. The data folder rose and fell, up to about 124 MB.
+- A folder from the real older server, upgraded and then given back to it, and a data folder that
+  holds other files.
+- 900 watchers, clients that are silent for 150 s, a watcher partway through a line, a shutdown with a
+  watcher connected, and IPv6 addresses.
