@@ -177,6 +177,39 @@ fn Rig.expect_reply(self, command: Str, expected: Str) {
   }
 }
 
+const oversized_rounds: [(Int, Str, Str)] = [
+  (300, "status", "waiting 1 differs universe 1 channel 1"),
+  (300, "mark", "marked 2"),
+  (70, "status", "waiting 2 differs universe 1 channel 1"),
+  (70, "mark", "marked 3"),
+]
+
+// In a short stall, a change is queued behind a run of oversized datagrams.
+fn check_oversized_runs(port: net.Port) {
+  server = start_server(port, "oversized")
+  var rig = Rig(port)
+  wait_for_start()
+  rig.send(datagram(0, 1, 0, 200))
+  rig.expect_reply("mark", "marked 1")
+
+  for i, (count, command, expected) in oversized_rounds {
+    _ = tasks.sleep(50ms)
+    signal(server, :stop)
+    for _ in 0..count { rig.send([0; 1501]) }
+    rig.send(datagram(0, 1, u8(i + 1), u8(7 + i)))
+    rig.operator.add("{command}\n".bytes)
+    _ = tasks.sleep(100ms)
+    signal(server, :cont)
+    if rig.reply() != "{expected}\n" { panic("oversized datagrams hid a change") }
+    if command == "mark" {
+      _ = tasks.sleep(300ms)
+      rig.expect_reply("status", expected.replace("marked", "ready"))
+    }
+  }
+
+  stop_server(server)
+}
+
 // Fills the server with all the exposures that it keeps, each of every universe, and then cuts back
 // as far as it can.
 fn check_longest_cutback(port: net.Port) {
@@ -247,6 +280,7 @@ fn check_longest_list(port: net.Port) {
 
 fn main() {
   port = settings.port("PORT") else panic("PORT isn't set")
+  check_oversized_runs(port)
   check_stalls(port)
   check_longest_cutback(port)
   check_longest_list(port)
