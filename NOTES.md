@@ -21,7 +21,8 @@
 7. No datagram, however malformed, stops the server.
 8. A desk that has sent two packets since its count jumped back by 20 or more is never judged or
    marked by its old levels.
-9. No status or mark overlooks a packet that is queued on the server's socket, even after a stall.
+9. No status or mark overlooks a packet that is queued on the server's socket, whatever is queued
+   ahead of it, and even after a stall.
 10. Only `mark anyway` ever makes an exposure that lacks a universe of the exposure before it in its
     pass, even when operators mark at once.
 11. A refused command leaves the exposures, their numbers, the selected pass and the running hold as

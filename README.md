@@ -171,8 +171,8 @@ network falters, wait 3 s before you mark or shoot.
 - Every packet that's accepted goes to the rules, which are always given the clock's latest
   reading. That each datagram is read just as it was sent is only tested.
 - Before each status is worked out, the socket is read until it reports that nothing is queued, or
-  for 4,096 datagrams. That isn't proved to empty the queue, and a packet behind a long run of
-  datagrams of over 1,500 bytes can be missed.
+  for 4,096 datagrams, and oversized ones count like any other. That its queue holds fewer than
+  that isn't proved. When measured, it held 2,520.
 - Each status is worked out for the exposure that's then the selected pass's latest in the store.
   Only a ready status is written as `ready`. That you're sent the newest status is only tested.
 - A switch or a cutback starts the hold again if it changes that exposure, even if the change is

@@ -11,6 +11,10 @@ import ./stage { Look, Obstacle, Scope, Stage, Status }
 const max_datagram_size = 1500  // A data packet has at most 638 bytes, but may be padded.
 const tick = 20ms               // about one DMX frame
 
+// The socket is asked for datagrams of any size, since it says that it's empty once it has dropped
+// many in a row. One byte more would let the system queue them in bursts, and exceed `max_backlog`.
+const max_udp_size = 65_535
+
 // That's more datagrams than the socket's queue can hold, so a flood can't put a check off.
 const max_backlog = 4096
 
@@ -84,7 +88,8 @@ fn check_status(socket: net.Socket) {
   claim before Live.status(at) { last Clock.monotonic returned now and at == now }
   claim last Live.status returned status and Posted.post(status) called
 
-  // No status overlooks a datagram that had arrived.
+  // No status overlooks a datagram that had arrived. None is too large for the socket to return.
+  claim before Udp.receive_now(_, _, max_bytes) { max_bytes >= 65_527 }
   claim before Live.status(_) {
     last Udp.receive_now returned :empty or Udp.receive_now.calls.size >= 4096
   }
@@ -213,8 +218,17 @@ fn receive_datagram(datagram: [u8]) {
   }
 
   claim after packet.parse(_) returned some(parsed) { Live.receive(parsed, _) called }
+  claim packet.parse called == (datagram.size <= 1500)
 
+  if datagram.size > max_datagram_size { return }
   if packet.parse(datagram) is some(received) { Live.receive(received, Clock.monotonic()) }
+}
+
+// With this much room, the socket reads straight into it.
+fn new_buffer() -> List<u8> {
+  var buffer = List<u8>()
+  buffer.reserve(max_udp_size + 1)
+  buffer
 }
 
 fn quit_without_socket() {
@@ -226,11 +240,11 @@ fn quit_without_socket() {
 fn receive_backlog(socket: net.Socket) -> MonotonicTime {
   claim after Udp.receive_now(_, _, _) returned :ok(_, _) { receive_datagram called }
 
-  var datagram = List<u8>()
+  var datagram = new_buffer()
   for _ in 0..max_backlog {
     now = Clock.monotonic()  // This comes first, since the process can stall at any point.
     datagram.clear()
-    match Udp.receive_now(socket, edit datagram, max_datagram_size) {
+    match Udp.receive_now(socket, edit datagram, max_udp_size) {
       :ok(_, _) => receive_datagram(datagram)
       :empty => return now
       :refused => {}
@@ -244,10 +258,10 @@ fn receive_backlog(socket: net.Socket) -> MonotonicTime {
 fn receive_until_canceled(socket: net.Socket) {
   claim after Udp.receive(_, _, _) returned :ok(_, _) { receive_datagram called }
 
-  var datagram = List<u8>()
+  var datagram = new_buffer()
   loop {
     datagram.clear()
-    match Udp.receive(socket, edit datagram, max_datagram_size) {
+    match Udp.receive(socket, edit datagram, max_udp_size) {
       :ok(_, _) => receive_datagram(datagram)
       :refused | :timed_out => {}
       :canceled => return
