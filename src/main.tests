@@ -1149,3 +1149,102 @@ test "a bad list makes the server exit with 2, naming --ignore, before it touche
     expect main_host().edit_disk(disk => (disk.files, disk.folders)) == before
   })
 }
+
+const main_desk: Desk = Desk { priority: 150 }
+const backup_desk: Desk = Desk { sender: 2, level: 50 }
+
+// Begins with the default options, and with the main desk marked as exposure 1 and ready.
+fn with_ready(desks: [Desk], scenario: fn()) {
+  from_startup([], () => {
+    play(desks, 3s)
+    expect ask("mark") == "marked 1\n"
+    play(desks, 1s)
+    expect ask("status") == "ready 1\n"
+    scenario()
+  })
+}
+
+// The desks go on sending while the operator acts. Each question is asked this many milliseconds
+// from now, and has to get this reply.
+fn expect_replies(desks: [Desk], questions: [(Int, Str, Str)]) {
+  since = checkpoint().at
+  end = questions.last()?.0 else panic("there's a question")
+  tasks.all(
+    () => play(desks, Duration.from_ms(end + 100)),
+    () => {
+      for (ms, command, reply) in questions {
+        wait(Duration.from_ms(since + ms - checkpoint().at))
+        expect ask(command) == "{reply}\n"
+      }
+    },
+  )
+}
+
+test "after a stall, a watcher is never told that a desk which died during it is ready" {
+  with_ready([main_desk], () => {
+    expect ask("watch", "camera") == "ready 1\n"
+    length = each(10_300ms, 1800ms)
+    main_host().pause(length)
+    play([main_desk], 300ms)
+    wait(length - 300ms)
+    expect hear(50ms) == "waiting 1 stalled\n"
+    expect hear(2200ms) == ""
+    expect hear(300ms) == "waiting 1 no-sender universe 1\n"
+    expect hear(5s) == ""
+  })
+}
+
+test "after a stall, a desk that died during it isn't marked, though switches and cutbacks work" {
+  with_ready([main_desk, backup_desk], () => {
+    main_host().pause(4300ms)
+    play([main_desk, backup_desk], 300ms)
+    play([backup_desk], 4s)
+    expect_replies(
+      [backup_desk],
+      [
+        (1200, "status", "waiting 1 stalled"),
+        (1350, "mark", "refused stalled"),
+        (1500, "mark anyway", "refused stalled"),
+        (1650, "pass 2", "pass 2 unmarked"),
+        (1800, "status", "unmarked"),
+        (1950, "pass 1", "pass 1 exposure 1"),
+        (2100, "cutback 1", "back-to 1"),
+        (3000, "status", "waiting 1 differs universe 1 channel 1"),
+        (3150, "mark", "marked 2"),
+        (4650, "status", "ready 2"),
+      ],
+    )
+  })
+}
+
+test "the hold starts again after a stall, but not after a short one" {
+  with_ready([main_desk], () => {
+    main_host().pause(4s)
+    play([main_desk], 4s)
+    expect_replies(
+      [main_desk],
+      [
+        (2000, "status", "waiting 1 stalled"),
+        (3000, "status", "holding 1"),
+        (4000, "status", "ready 1"),
+      ],
+    )
+
+    length = each(100ms, 400ms)
+    main_host().pause(length)
+    play([main_desk], length)
+    expect ask("status") == "ready 1\n"
+  })
+}
+
+test "after a stall during the start, `starting` comes first and `stalled` next" {
+  from_startup([], () => {
+    main_host().pause(1s)
+    wait(1500ms)
+    expect ask("mark") == "refused starting\n"
+    wait(1200ms)
+    expect ask("mark") == "refused stalled\n"
+    wait(1s)
+    expect ask("mark") == "refused no-senders\n"
+  })
+}
