@@ -1,21 +1,66 @@
-// Runs the task that reads the socket on a fake machine, whose socket behaves as a real one may.
+// Runs the task that reads the socket on a fake machine. Its socket behaves as a real one may, and
+// it can stall at any step.
 import fake_net
 import net { fake_sender }
+import sim
 import system { Disks, FakeDisk, FakeEnv }
 import ./samples { lit }
 import ./wire { datagram }
 
-data Arrival { at: Duration, bytes: List<u8> }
+// Times are in milliseconds from startup. The lights are marked at 3 s, and there's no hold time.
+const marked_at = 3000
+const cue_at = 4005  // between two ticks
 
-type FakeMachine { started_at: MonotonicTime, arrivals: List<Arrival>, next: Size = 0 }
+data Arrival { ms: Int, bytes: List<u8> }
 
-shared port Machine = FakeMachine { dequeue }
+// It begins this many steps after the cue. A step is a reading of the clock or the socket.
+data Stall { steps: Int, ms: Int }
+
+type FakeMachine {
+  started_at: Int,
+  arrivals: List<Arrival>,
+  stall: Stall?,
+  next: Size = 0,
+  steps: Int = 0,
+  resumed_at: Int? = none,
+}
+
+shared port Machine = FakeMachine { ms, step, dequeue, resumed }
+
+fn FakeMachine.ms(self) -> Int { Sim.now() - @started_at }
+
+fn FakeMachine.resumed(self) -> Int? { @resumed_at }
+
+// Returns how long to stall for.
+fn FakeMachine.step(edit self) -> Int? {
+  stall = try @stall
+  if @ms() < cue_at { return none }
+  @steps += 1
+  if @steps != stall.steps + 1 { return none }
+  @resumed_at = @ms() + stall.ms
+  stall.ms
+}
 
 fn FakeMachine.dequeue(edit self) -> List<u8>? {
   arrival = try @arrivals.get(@next)
-  if @started_at + arrival.at > Clock.monotonic() { return none }
+  if arrival.ms > @ms() { return none }
   @next += 1
   arrival.bytes
+}
+
+fn take_step() {
+  if Machine.step() is some(ms) { Sim.block_core(ms) }
+}
+
+data StallingClock {}
+
+StallingClock is Clock {
+  forward now, monotonic_micros
+
+  fn monotonic(self) -> MonotonicTime {
+    take_step()
+    Clock.monotonic()
+  }
 }
 
 // Datagrams wait in this socket's queue until a check reads them.
@@ -32,6 +77,7 @@ FakeSocket is Udp {
     edit into: List<u8>,
     max_bytes: Int,
   ) -> Udp.receive_now {
+    take_step()
     for _ in 0..32 {
       bytes = Machine.dequeue() else return :empty
       if bytes.size <= max_bytes {
@@ -46,8 +92,10 @@ FakeSocket is Udp {
 
 with fake_net, Fs, Disk, Disks, FileInfo, FileControl = FakeDisk.new(), Env = FakeEnv.new()
 
-// What an operator gets for `mark` or `status`.
 type Outcome = marked(Look) | refused(Obstacle) | told(Status)
+
+data Reply { asked_at: Int, given_at: Int, outcome: Outcome }
+data Run { replies: List<Reply>, resumed_at: Int? }
 
 fn obey(is_mark: Bool) -> Outcome {
   if not is_mark {
@@ -58,31 +106,40 @@ fn obey(is_mark: Bool) -> Outcome {
   :marked(database.state().target()?.look else panic("it was marked"))
 }
 
-// The lights are marked 3 s after startup, with no hold time. Returns the outcome of a command that
-// comes a second later.
-fn outcome(arrivals: [Arrival], is_mark: Bool) -> Outcome {
-  machine = FakeMachine {
-    started_at: Clock.monotonic(),
-    arrivals: arrivals.sorted_by(arrival => arrival.at),
-  }
+fn sleep_until(ms: Int) {
+  if ms > Machine.ms() { _ = tasks.sleep(Duration.from_ms(ms - Machine.ms())) }
+}
 
-  with saved_state.Store = database.open_in("data"), Machine = take machine, Udp = FakeSocket {} {
+// An operator sends `mark anyway` or `status` at each of these times, or else after the last reply.
+fn operate(times: [Int], is_mark: Bool) -> Run {
+  sleep_until(marked_at)
+  expect mark(:whole_set) == 1
+  replies = times.map(ms => {
+    sleep_until(ms)
+    asked_at = Machine.ms()
+    outcome = obey(is_mark)
+    Reply { asked_at, given_at: Machine.ms(), outcome }
+  })
+
+  Run { replies, resumed_at: Machine.resumed() }
+}
+
+fn run_machine(arrivals: [Arrival], stall: Stall?, times: [Int], is_mark: Bool) -> Run {
+  in_order = arrivals.sorted_by(arrival => arrival.ms)
+  with Machine = FakeMachine { started_at: Sim.now(), arrivals: in_order, stall },
+      Udp = FakeSocket {},
+      Clock = StallingClock {},
+      saved_state.Store = database.open_in("data") {
     socket = net.listen_udp("127.0.0.1", 5568)
     with Live = restore(0s, 0, ChannelSet()), Posted = Notice() {
-      tasks.cancel_when(
-        () => {
-          _ = tasks.sleep(3s)
-          expect mark(:whole_set) == 1
-          _ = tasks.sleep(1005ms)
-          obey(is_mark)
-        },
-        () => run(socket),
-      )
+      tasks.cancel_when(() => operate(times, is_mark), () => run(socket))
     }
   }
 }
 
 fn look_at(level: u8) -> Look { Map.of_pairs([(1, lit(level))]) }
+
+const differs: Status = :waiting(1, :mismatch(1, :differs(1)))
 
 // A run of datagrams that have to be dropped. Those of over 1,500 bytes begin with a stop.
 table Junk  | size: Int {
@@ -99,15 +156,55 @@ test "no status or mark overlooks a change, whatever is queued ahead of it" (
   runs: Runs,
   is_mark: Bool,
 ) {
-  var arrivals: List<Arrival> = [Arrival { at: 2900ms, bytes: datagram(0, [200]) }]
+  var arrivals: List<Arrival> = [Arrival { ms: 2900, bytes: datagram(0, [200]) }]
   for (junk, count) in runs {
     var bytes = datagram(9, [0], options: wire.stopping)
     bytes.grow_to(junk.size, 0)
     bytes.truncate(junk.size)
-    arrivals.grow_by(count, Arrival { at: 4003ms, bytes })
+    arrivals.grow_by(count, Arrival { ms: cue_at - 1, bytes })
   }
 
-  arrivals.push(Arrival { at: 4003ms, bytes: datagram(1, [7]) })
-  expect outcome(arrivals, is_mark)
-    == if is_mark { :marked(look_at(7)) } else { :told(:waiting(1, :mismatch(1, :differs(1)))) }
+  arrivals.push(Arrival { ms: cue_at - 1, bytes: datagram(1, [7]) })
+  expect run_machine(arrivals, none, [cue_at], is_mark).replies[0].outcome
+    == if is_mark { :marked(look_at(7)) } else { :told(differs) }
+}
+
+// The main desk is at level 200, and sends this often up to its last packet.
+fn main_desk(every_ms: Int, last_at: Int) -> List<Arrival> {
+  count = last_at / every_ms + 1
+  List.filled_by(count, i => Arrival {
+    ms: last_at - (count - 1 - i) * every_ms,
+    bytes: datagram(u8.wrap(i), [200], priority: 150),
+  })
+}
+
+// The backup is at level 50, and sends ten times a second for 20 s.
+fn backup_desk() -> List<Arrival> {
+  List.filled_by(200, i => Arrival { ms: 100 * i, bytes: datagram(u8(i), [50], sender: 2) })
+}
+
+type Steps = Int where 0 <= it <= 40
+type LongStall = Int where 501 <= it <= 11_000
+type Percent = Int where 0 <= it <= 100
+
+test "after a long stall, nothing is called ready or marked until a desk that died in it has timed out" (
+  steps: Steps,
+  length: LongStall,
+  dies_at: Percent,
+  is_mark: Bool,
+) {
+  arrivals = main_desk(100, cue_at + length * dies_at / 100) + backup_desk()
+  times = List.filled_by((length + 3500) / 150, i => cue_at + 150 * i)
+  Run { replies, resumed_at } = run_machine(arrivals, Stall { steps, ms: length }, times, is_mark)
+  resumed = resumed_at else panic("it stalled")
+  for reply in replies {
+    if reply.given_at > resumed + 2520 {
+      expect reply.outcome == if is_mark { :marked(look_at(50)) } else { :told(differs) }
+    } else if is_mark and reply.asked_at < resumed {
+      // Its levels may have been taken before the stall.
+      expect reply.outcome is :refused(_) or reply.outcome == :marked(look_at(200))
+    } else if resumed <= reply.given_at <= resumed + 2500 {
+      expect reply.outcome is :refused(_) | :told(:waiting(_, _))
+    }
+  }
 }
