@@ -38,6 +38,8 @@
     a flicker.
 17. If I restart without a channel in that list, it's judged by the level that it really had when
     the exposure was marked.
+18. After a stall of over 0.5 s, I get no `ready`, and no levels are taken for a mark, until every
+    desk that died during it has timed out.
 
 ## Other rules
 - A sender is known by its CID in each universe, and not by its address.
@@ -73,8 +75,11 @@
   answered.
 - The set counts as overloaded for 2.5 s after a packet that there was no room for, since its sender
   may have control. The hold starts again after that.
+- A stall is counted from the last check before it, and checks are 20 ms apart. So a pause that's
+  just under 0.5 s can count as one.
 - Senders of previews and stops count toward the limits on universes and senders too.
-- If several things are wrong, a status or a refusal names one of them.
+- If several things are wrong, and the set isn't starting or stalled, a status or a refusal names one
+  of them.
 - A watcher that falls behind skips to the latest status. With a hold of under 20 ms, it can miss a
   flicker. A client that closes its sending side gets its replies, and then its watch ends.
 - White space before and after a command is ignored, even after the number of `pass` or `cutback`.

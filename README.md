@@ -36,6 +36,7 @@ It prints `marked 1` and `holding 1`, and two seconds later `ready 1`.
 | Refusal | Meaning |
 |-|-|
 | `starting` | The server has listened for under 2.5 s, so a live desk may not have been heard. This comes ahead of any other reason |
+| `stalled` | As for a status. Only `starting` comes ahead of this |
 | `no-senders` | No universe has a sender |
 | `no-sender universe U` | That universe is in the selected pass's latest exposure, lit or dark, and has no sender. `mark anyway` never gives this |
 | `conflict universe U`, `out-of-step universe U`, `overloaded` | As for a status |
@@ -45,6 +46,7 @@ It prints `marked 1` and `holding 1`, and two seconds later `ready 1`.
 | `unmarked` | The selected pass has no exposure |
 | `ready N` | The lights have matched exposure N for the hold time |
 | `holding N` | They match, but haven't for long enough |
+| `waiting N stalled` | The server paused for over 0.5 s, as from Ctrl-Z or a slow disk, so nobody knows how old its queued packets were. This comes ahead of any other reason, and lasts until 2.5 s after it has caught up. Then the hold starts again |
 | `waiting N differs universe U channel C` | That channel is outside the tolerance |
 | `waiting N conflict universe U` | Its highest-priority senders disagree |
 | `waiting N out-of-step universe U` | A sender's count has jumped back, as at a restart, so its levels aren't known. It's heard again within 2.5 s |
@@ -114,6 +116,8 @@ The server only knows what the packets tell it, and each has a count of just one
 | It restarts further behind | The same | Until its second packet, which shows that it's out of step, and at most 2.5 s |
 | One stray packet turns up over 128 behind, or after its desk has been silent for 2.5 s | It looks new, so its old levels can be called ready or marked | Until its desk has sent two more packets, or up to 20 if they look only a little late, and at most 2.5 s |
 | The network loses packets, or the server stalls and its queue overflows | The hold doesn't start again, and the last levels that were heard can be called ready or marked | Until that desk's next packet arrives, and at most 2.5 s. After that it counts as gone, so a backup is judged in its place for as long as the loss lasts |
+| The server stalls for up to 0.5 s | Packets count from when they're read, so a desk that died during the stall can be called ready or marked after its timeout | Up to 0.5 s longer than the timeout |
+| The server stalls just as it's sending a status | That line is from before the stall | Until the next line, which a watcher gets at once |
 | Every packet of a flicker is lost | The flicker is never seen, so `ready` can come early | Up to one hold time after the flicker |
 
 A wrong mark stays the exposure until you mark again or cut back. So after a desk restarts or the
@@ -136,8 +140,8 @@ network falters, wait 3 s before you mark or shoot.
   is only tested, and only packets with levels or a stop can show it.
 - What a `waiting` status blames is really at fault, down to the universe and the channel.
 - A sender's levels stop counting 2.5 s after the server reads them, or when it says that it's
-  stopping. Time spent in the socket's queue isn't counted, so after the server has stalled, a desk
-  that died meanwhile can still be called ready or marked.
+  stopping. Time spent in the socket's queue isn't counted, but once that may have been over 0.5 s,
+  nothing is ready and no levels are taken for 2.5 s.
 - A repeated packet, or one that's up to 128 behind, changes no live sender's levels, count or
   timeout, and doesn't undo a stop, wherever the count wraps. That holds for 2.5 s after the
   sender's newest packet. The table above says what one byte can't tell.

@@ -21,6 +21,7 @@ const max_backlog = 4096
 // A panic in one of these would end the server, so stage.stet is proved to have none.
 pub shared port Live = Stage {
   receive,
+  attend,
   forget_silent,
   is_starting,
   look,
@@ -31,7 +32,13 @@ pub shared port Live = Stage {
 
 // The outcome of the latest check. Only the task that reads the socket makes one, since it alone
 // knows when the Stage has every packet that has arrived.
-pub type Notice { status: Status = :unmarked, checks: u64 = 0, is_wanted: Bool = false }
+pub type Notice {
+  status: Status = :unmarked,
+  checked_at: MonotonicTime = MonotonicTime.distant_past(),
+  checks: u64 = 0,
+  is_wanted: Bool = false,
+}
+
 pub shared port Posted = Notice { post, latest, check_count, want_check, is_check_wanted }
 pub const status_changed = tasks.Notify.new()
 const check_wanted = tasks.Notify.new()
@@ -39,7 +46,11 @@ const check_done = tasks.Notify.new()
 
 pub fn Notice.new() -> Notice { Notice {} }
 
-pub fn Notice.latest(self) -> Status { @status }
+pub fn Notice.latest(self, now: MonotonicTime) -> Status {
+  claim if result is :ready(_) { result == @status and now - @checked_at <= 500ms }
+
+  @status.after(now - @checked_at)
+}
 
 pub fn Notice.check_count(self) -> u64 { @checks }
 
@@ -50,9 +61,10 @@ pub fn Notice.want_check(edit self) {
   check_wanted.wake_all()
 }
 
-pub fn Notice.post(edit self, status: Status) {
-  claim @latest() == status
+pub fn Notice.post(edit self, status: Status, checked_at: MonotonicTime) {
+  claim every now: MonotonicTime { @latest(now) == status.after(now - checked_at) }
 
+  @checked_at = checked_at
   @checks +%= 1
   @is_wanted = false
   check_done.wake_all()
@@ -61,8 +73,14 @@ pub fn Notice.post(edit self, status: Status) {
   status_changed.wake_all()
 }
 
-// Returns a Stage that's listening from now on, with the exposure from the last run.
-pub fn restore(hold: Duration, tolerance: u8, take ignored: ChannelSet) -> Stage {
+// Returns a Stage that's listening from now on, with the exposure from the last run. The socket
+// wasn't open yet at `closed_at`, so no packet is older than that.
+pub fn restore(
+  hold: Duration,
+  tolerance: u8,
+  take ignored: ChannelSet,
+  closed_at: MonotonicTime,
+) -> Stage {
   claim before Stage.adopt(_, _, _, from) { last Clock.monotonic returned now and from == now }
 
   claim last Clock.monotonic returned now
@@ -73,6 +91,7 @@ pub fn restore(hold: Duration, tolerance: u8, take ignored: ChannelSet) -> Stage
 
   started_at = Clock.monotonic()
   var stage = Stage(hold, tolerance, started_at, ignored)
+  stage.attend(closed_at, started_at)
   state = database.state()
   stage.adopt(state.target(), state.shoot().retargets, started_at)
   stage
@@ -86,7 +105,10 @@ fn check_status(socket: net.Socket) {
   // A new hold starts now, and the status is the Stage's own, as of now.
   claim before Live.adopt(_, _, from) { last Clock.monotonic returned now and from == now }
   claim before Live.status(at) { last Clock.monotonic returned now and at == now }
-  claim last Live.status returned status and Posted.post(status) called
+  claim last Live.status(at) returned status and Posted.post(status, at) called
+
+  // A stall up to that time has been noticed.
+  claim before Live.status(at) { last Live.attend(_, now) returned _ and now == at }
 
   // No status overlooks a datagram that had arrived. None is too large for the socket to return.
   claim before Udp.receive_now(_, _, max_bytes) { max_bytes >= 65_527 }
@@ -113,7 +135,8 @@ fn check_status(socket: net.Socket) {
       and seen == state.shoot().retargets)
   }
 
-  checked_at = receive_backlog(socket)
+  (heard_until, checked_at) = receive_backlog(socket)
+  Live.attend(heard_until, checked_at)
   Live.forget_silent(checked_at)
 
   // The store decides which exposure is to be matched, since a change can be saved even though its
@@ -124,7 +147,7 @@ fn check_status(socket: net.Socket) {
     Live.adopt(state.target(), shoot.retargets, checked_at)
   }
 
-  Posted.post(Live.status(checked_at))
+  Posted.post(Live.status(checked_at), checked_at)
 }
 
 // Has a check made at once. Returns false if this task is canceled first.
@@ -134,12 +157,20 @@ fn wait_for_check() -> Bool {
   check_done.wait_until(forever, () => Posted.check_count() != count)
 }
 
+// Returns the status from the latest check, unless there has been a stall since.
+pub fn latest_status() -> Status {
+  claim before Posted.latest(at) { last Clock.monotonic returned now and at == now }
+  claim last Posted.latest returned posted and result == posted
+
+  Posted.latest(Clock.monotonic())
+}
+
 // Returns a status that takes in every packet that had arrived, or none if this task is canceled.
 pub fn fresh_status() -> Status? {
-  claim before Posted.latest() { last wait_for_check returned true }
+  claim before Posted.latest(_) { last wait_for_check returned true }
   claim if result is some(status) { last Posted.latest returned posted and status == posted }
 
-  if wait_for_check() { Posted.latest() } else { none }
+  if wait_for_check() { latest_status() } else { none }
 }
 
 fn current_look() -> Look {
@@ -236,23 +267,25 @@ fn quit_without_socket() {
   tasks.quit(1)
 }
 
-// Reads the datagrams that are queued, and returns the time up to which the Stage has them all.
-fn receive_backlog(socket: net.Socket) -> MonotonicTime {
+// Reads the datagrams that are queued. Returns the time up to which the Stage has them all, and the
+// time when it finished. Those only differ in a flood.
+fn receive_backlog(socket: net.Socket) -> (MonotonicTime, MonotonicTime) {
   claim after Udp.receive_now(_, _, _) returned :ok(_, _) { receive_datagram called }
 
+  started_at = Clock.monotonic()
   var datagram = new_buffer()
   for _ in 0..max_backlog {
     now = Clock.monotonic()  // This comes first, since the process can stall at any point.
     datagram.clear()
     match Udp.receive_now(socket, edit datagram, max_udp_size) {
       :ok(_, _) => receive_datagram(datagram)
-      :empty => return now
+      :empty => return (now, now)
       :refused => {}
       :closed => quit_without_socket()
     }
   }
 
-  Clock.monotonic()
+  (started_at, Clock.monotonic())
 }
 
 fn receive_until_canceled(socket: net.Socket) {

@@ -22,23 +22,29 @@ type FakeMachine {
   stall: Stall?,
   next: Size = 0,
   steps: Int = 0,
+  stalled_ms: Int = 0,
   resumed_at: Int? = none,
 }
 
 shared port Machine = FakeMachine { ms, step, dequeue, resumed }
 
-fn FakeMachine.ms(self) -> Int { Sim.now() - @started_at }
+// A stall is a jump of the machine's clock, in which no task runs and datagrams still arrive.
+fn FakeMachine.ms(self) -> Int { Sim.now() - @started_at + @stalled_ms }
 
 fn FakeMachine.resumed(self) -> Int? { @resumed_at }
 
-// Returns how long to stall for.
-fn FakeMachine.step(edit self) -> Int? {
-  stall = try @stall
-  if @ms() < cue_at { return none }
-  @steps += 1
-  if @steps != stall.steps + 1 { return none }
-  @resumed_at = @ms() + stall.ms
-  stall.ms
+// Returns how long the machine has been stalled for in all.
+fn FakeMachine.step(edit self) -> Duration {
+  if @ms() >= cue_at {
+    if @stall is some(stall) and stall.steps == @steps {
+      @stalled_ms = stall.ms
+      @resumed_at = @ms()
+    }
+
+    @steps += 1
+  }
+
+  Duration.from_ms(@stalled_ms)
 }
 
 fn FakeMachine.dequeue(edit self) -> List<u8>? {
@@ -48,19 +54,12 @@ fn FakeMachine.dequeue(edit self) -> List<u8>? {
   arrival.bytes
 }
 
-fn take_step() {
-  if Machine.step() is some(ms) { Sim.block_core(ms) }
-}
-
 data StallingClock {}
 
 StallingClock is Clock {
   forward now, monotonic_micros
 
-  fn monotonic(self) -> MonotonicTime {
-    take_step()
-    Clock.monotonic()
-  }
+  fn monotonic(self) -> MonotonicTime { Clock.monotonic() + Machine.step() }
 }
 
 // Datagrams wait in this socket's queue until a check reads them.
@@ -77,7 +76,7 @@ FakeSocket is Udp {
     edit into: List<u8>,
     max_bytes: Int,
   ) -> Udp.receive_now {
-    take_step()
+    _ = Machine.step()
     for _ in 0..32 {
       bytes = Machine.dequeue() else return :empty
       if bytes.size <= max_bytes {
@@ -130,8 +129,9 @@ fn run_machine(arrivals: [Arrival], stall: Stall?, times: [Int], is_mark: Bool) 
       Udp = FakeSocket {},
       Clock = StallingClock {},
       saved_state.Store = database.open_in("data") {
+    closed_at = Clock.monotonic()
     socket = net.listen_udp("127.0.0.1", 5568)
-    with Live = restore(0s, 0, ChannelSet()), Posted = Notice() {
+    with Live = restore(0s, 0, ChannelSet(), closed_at), Posted = Notice() {
       tasks.cancel_when(() => operate(times, is_mark), () => run(socket))
     }
   }

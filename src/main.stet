@@ -57,14 +57,16 @@ fn serve(socket: net.Socket, sacn: net.Address, control: net.Address) {
 // other failure.
 fn main() {
   // The time that senders have to be heard in doesn't begin until they can be.
-  claim before live.restore(_, _, _) { net.listen_udp returned _ }
+  claim before live.restore(_, _, _, _) { net.listen_udp returned _ }
 
   options = cli.read<Options>("light-hold")
   ignored = ignored_channels(options.ignore)
   folder: Path = options.data?.path() else "data"
   with saved_state.Store = database.open_in(folder) {
+    closed_at = Clock.monotonic()
     socket = net.listen_udp(options.sacn.host, options.sacn.port)
-    with Live = live.restore(options.hold, options.tolerance, ignored), Posted = live.Notice() {
+    with Live = live.restore(options.hold, options.tolerance, ignored, closed_at),
+        Posted = live.Notice() {
       database.upkeep().run(() => serve(socket, options.sacn, options.control))
     }
   }

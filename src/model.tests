@@ -24,7 +24,7 @@ table Order    | step: Int {
 }
 
 data Send { sender: Few, is_second_universe: Bool, is_high: Bool, level: Few }
-type Step = send(Send) | send_odd(Send, Kind, Order) | wait(Few) | mark(Scope) | forget
+type Step = send(Send) | send_odd(Send, Kind, Order) | wait(Few) | stall(Few) | mark(Scope) | forget
 data Ignored { is_second_universe: Bool, is_lit_channel: Bool }  // Only channel 1 is ever lit.
 data Heard { send: Send, kind: Kind, count: Int, ms: Int }
 
@@ -41,6 +41,7 @@ type Model {
   marks: Int = 0,
   saved: Map<Int, Int> = Map(),
   matching_since: Int? = none,
+  resumed_at: Int? = none,  // after the latest stall
 }
 
 fn Send.universe(self) -> Int {
@@ -99,6 +100,8 @@ fn Model.levels(self, universe: Int) -> List<Int> {
   Set.of(live.filter(send => send.is_high == has_high).map(send => Int(send.level))).keys()
 }
 
+fn Model.is_stalled(self) -> Bool { @resumed_at is some(ms) and @ms - ms <= 2500 }
+
 // If the lights have only now come to match, they've matched from `since` on.
 fn Model.look(edit self, since: Int) {
   matches = [1, 2].all(universe => match @levels(universe) {
@@ -109,7 +112,7 @@ fn Model.look(edit self, since: Int) {
     else => false
   })
 
-  @matching_since = if matches and not @saved.is_empty() {
+  @matching_since = if matches and not @saved.is_empty() and not @is_stalled() {
     @matching_since else since
   } else {
     none
@@ -149,6 +152,10 @@ fn mark(edit model: Model, edit stage: Stage, edit latest: Exposure?, scope: Sco
   is_starting = model.ms - model.listening_since < 2500
   expect stage.is_starting(at(model.ms)) == is_starting
   if is_starting { return }
+  if model.is_stalled() {
+    expect stage.look(at(model.ms)) fails :stalled
+    return
+  }
 
   counts = [1, 2].map(universe => model.levels(universe).size)
   if counts.max() != 1 or [1, 2].any(universe => model.is_out_of_step(universe)) {
@@ -194,6 +201,7 @@ test "a Stage agrees with the model" (
 
   var model = Model { tolerance, ignored: items, listening_since }
   var stage = Stage(Duration.from_ms(hold_ms), tolerance, at(listening_since), listed)
+  for ms in listening_since..=0 by beat_ms { stage.attend(at(ms), at(ms)) }
   var latest: Exposure? = none
   for step in steps {
     match step {
@@ -206,6 +214,12 @@ test "a Stage agrees with the model" (
         model.ms = start + beat_ms / 2
         model.look(start)
         model.ms = start + beat_ms
+        stage.attend(at(model.ms), at(model.ms))
+      }
+      :stall(more_beats) => {
+        model.ms += beat_ms * (2 + Int(more_beats))
+        model.resumed_at = model.ms
+        stage.attend(at(model.ms), at(model.ms))
       }
     }
 
@@ -215,6 +229,7 @@ test "a Stage agrees with the model" (
       some(since) if model.ms - since >= hold_ms => expect status == :ready(model.marks)
       some(_) => expect status == :holding(model.marks)
       none if model.saved.is_empty() => expect status == :unmarked
+      none if model.is_stalled() => expect status == :waiting(model.marks, :stalled)
       none => expect status is :waiting(number, _) and number == model.marks
     }
   }

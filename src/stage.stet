@@ -10,6 +10,9 @@ import ./universe { Mismatch, Output, Recount, Stream, Universe, timeout }
 const max_universes = 1024
 const max_senders = 16  // in each universe
 
+// To go any longer without attending to the socket is a stall.
+const max_gap = 500ms
+
 // The levels of every universe that has a sender.
 pub type Look = Map<UniverseId, Levels>
 
@@ -19,13 +22,28 @@ pub data Exposure { number: Int, look: Look }
 // have no sender.
 pub type Scope = whole_set | anyway
 
-pub type Obstacle = starting | no_senders | overloaded | mismatch(UniverseId, Mismatch)
+pub type Obstacle = starting | stalled | no_senders | overloaded | mismatch(UniverseId, Mismatch)
 
 pub type Status =
   | unmarked
   | waiting(exposure: Int, Obstacle)
   | holding(exposure: Int)
   | ready(exposure: Int)
+
+// What can still be said of a status that was worked out this long ago.
+pub fn Status.after(self, age: Duration) -> Status {
+  claim if age <= 500ms or self is :unmarked {
+    result == self
+  } else {
+    result is :waiting(_, :stalled)
+  }
+
+  if age <= max_gap { return self }
+  match self {
+    :unmarked => :unmarked
+    :waiting(number, _) | :holding(number) | :ready(number) => :waiting(number, :stalled)
+  }
+}
 
 pub type Stage {
   hold: Duration,
@@ -42,6 +60,12 @@ pub type Stage {
 
   // Until this time, a sender that there was no room for may have control.
   overloaded_until: MonotonicTime = MonotonicTime.distant_past(),
+
+  // Every packet that arrived before this time has been received.
+  heard_until: MonotonicTime,
+
+  // Until this time, a sender that died during a stall may seem to be live.
+  stalled_until: MonotonicTime = MonotonicTime.distant_past(),
 }
   claim every method { @listening_since == old @listening_since }
   claim every method { identical(@ignored, old @ignored) }
@@ -53,10 +77,10 @@ pub fn Stage.new(
   take ignored: ChannelSet = ChannelSet(),
 ) -> Stage {
   claim result.hold == hold and result.tolerance == tolerance and identical(result.ignored, ignored)
-  claim result.listening_since == listening_since
+  claim result.listening_since == listening_since and result.heard_until == listening_since
   claim result.exposure is none and result.universes.is_empty()
 
-  Stage { hold, tolerance, ignored, listening_since }
+  Stage { hold, tolerance, ignored, listening_since, heard_until: listening_since }
 }
 
 // Whether a sender may be live, and not have been heard yet.
@@ -67,6 +91,29 @@ pub fn Stage.is_starting(self, now: MonotonicTime) -> Bool {
   }
 
   now - @listening_since < timeout
+}
+
+// Notes that by `now`, every packet that arrived before `heard_until` has been received.
+pub fn Stage.attend(edit self, heard_until: MonotonicTime, now: MonotonicTime) {
+  claim identical(self, Stage {
+    ..old self,
+    heard_until,
+    stalled_until: if now - old @heard_until > 500ms { now + 2500ms } else { old @stalled_until },
+  })
+
+  // If the packets may have been queued for long, nothing is ready until they've all timed out.
+  claim if now - old @heard_until > 500ms {
+    every at: MonotonicTime {
+      if @status(at) is :ready(_) { at - now > 2500ms and at - now - 2500ms >= @hold }
+    }
+  }
+
+  if now - @heard_until > max_gap { @stalled_until = now + timeout }
+  @heard_until = heard_until
+}
+
+spec fn Stage.keeps_stall(self, before: Stage) -> Bool {
+  @heard_until == before.heard_until and @stalled_until == before.stalled_until
 }
 
 // Whether the lights are judged as they were: by the same exposure, tolerance, ignored channels
@@ -220,7 +267,7 @@ fn Stage.catch_up(edit self, id: UniverseId, now: MonotonicTime) {
 
 pub fn Stage.receive(edit self, packet: Packet, now: MonotonicTime) {
   claim @remembers(old self, now) and @invents_no_mismatch(old self, now)
-  claim @has_same_target(old self)
+  claim @has_same_target(old self) and @keeps_stall(old self)
 
   // A packet that ends a flicker doesn't hide it, unless that very channel is ignored.
   claim every channel: Channel {
@@ -292,6 +339,7 @@ pub fn Stage.receive(edit self, packet: Packet, now: MonotonicTime) {
 pub fn Stage.forget_silent(edit self, now: MonotonicTime) {
   claim @remembers(old self, now) and @invents_no_mismatch(old self, now)
   claim @has_same_target(old self) and @overloaded_until == old @overloaded_until
+  claim @keeps_stall(old self)
 
   // Every live sender is kept. So is the count of one that has just stopped.
   claim @keeps_everyone(old self, now) and @keeps_recounts(old self, now)
@@ -335,9 +383,11 @@ pub fn Stage.look(self, now: MonotonicTime) -> Look fails Obstacle {
   spec is_overloaded = now <= @overloaded_until
   spec has_sender = any _, universe in @universes { universe.has_sender(now) }
   claim if succeeds { has_sender and not is_overloaded }
+  claim (fails Obstacle(:stalled)) == (now <= @stalled_until)
   claim if fails Obstacle(obstacle) {
     match obstacle {
       :starting => false
+      :stalled => now <= @stalled_until
       :overloaded => is_overloaded
       :no_senders => not has_sender
       :mismatch(id, why) => @universes.get(id) is some(universe) and match why {
@@ -348,6 +398,7 @@ pub fn Stage.look(self, now: MonotonicTime) -> Look fails Obstacle {
     }
   }
 
+  if now <= @stalled_until { fail :stalled }
   if now <= @overloaded_until { fail :overloaded }
 
   var look: Look = Map()
@@ -417,6 +468,7 @@ pub fn Stage.adopt(edit self, exposure: Exposure?, retargets: Int, from: Monoton
 spec fn Stage.has_fault(self, obstacle: Obstacle, look: Look, now: MonotonicTime) -> Bool {
   match obstacle {
     :starting | :no_senders => false  // Those are only reasons to refuse a mark.
+    :stalled => now <= @stalled_until
     :overloaded => now <= @overloaded_until
     :mismatch(id, why) => match @universes.get(id) {
       some(universe) => universe.has_fault(why, look.get(id), @tolerances(id), now)
@@ -425,13 +477,18 @@ spec fn Stage.has_fault(self, obstacle: Obstacle, look: Look, now: MonotonicTime
   }
 }
 
+// Until this time, the senders that are known may not be the real ones.
+fn Stage.unsure_until(self) -> MonotonicTime { max(@overloaded_until, @stalled_until) }
+
 fn Stage.obstacle(self, look: Look, now: MonotonicTime) -> Obstacle? {
   claim if result is some(obstacle) { @has_fault(obstacle, look, now) }
+  claim (result is some(:stalled)) == (now <= @stalled_until)
   claim (result is none)
-    == (now > @overloaded_until
+    == (now > @unsure_until()
       and (every id, _ in look { @universes.has(id) })
       and every id, universe in @universes { universe.matches(look.get(id), @tolerances(id), now) })
 
+  if now <= @stalled_until { return :stalled }
   if now <= @overloaded_until { return :overloaded }
   for id, _ in look {
     if not @universes.has(id) { return :mismatch(id, :no_sender) }
@@ -447,17 +504,17 @@ fn Stage.obstacle(self, look: Look, now: MonotonicTime) -> Obstacle? {
 }
 
 fn Stage.hold_start(self, now: MonotonicTime) -> MonotonicTime {
-  claim result >= max(@disturbed_at, @overloaded_until)
+  claim result >= max(@disturbed_at, @unsure_until())
   claim every id, _ in @universes {
     every at: MonotonicTime {
       if result < at <= now { @universe_matches(id, at) }
     }
   }
 
-  claim result == max(@disturbed_at, @overloaded_until)
+  claim result == max(@disturbed_at, @unsure_until())
     or (result <= now and any id, _ in @universes { not @universe_matches(id, result) })
 
-  var start = max(@disturbed_at, @overloaded_until)
+  var start = max(@disturbed_at, @unsure_until())
   for id, universe in @universes {
     if universe.last_mismatch(@saved(id), @tolerances(id), now) is some(at) {
       start = max(start, at)
@@ -470,15 +527,20 @@ fn Stage.hold_start(self, now: MonotonicTime) -> MonotonicTime {
 pub fn Stage.status(self, now: MonotonicTime) -> Status {
   spec matches_now = @exposure is not none
     and now > @overloaded_until
+    and now > @stalled_until
     and every id: UniverseId { @universe_matches(id, now) }
-  spec has_held = now - max(@disturbed_at, @overloaded_until) >= @hold and every id: UniverseId {
-    every at: MonotonicTime {
-      if at <= now and @is_disturbed(id, at) { now - at >= @hold }
+  spec has_held = now - max(@disturbed_at, max(@overloaded_until, @stalled_until)) >= @hold
+    and every id: UniverseId {
+      every at: MonotonicTime {
+        if at <= now and @is_disturbed(id, at) { now - at >= @hold }
+      }
     }
-  }
 
   claim (result is :ready(_)) == (matches_now and has_held)
   claim (result is :holding(_)) == (matches_now and not has_held)
+
+  // A stall comes ahead of any other reason.
+  claim (result is :waiting(_, :stalled)) == (@exposure is not none and now <= @stalled_until)
 
   // The status is about the latest exposure, and what it blames is really at fault.
   claim match result {

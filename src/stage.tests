@@ -181,6 +181,26 @@ test "when a sender that's out of step goes silent, the hold starts at its timeo
   expect stage.status(at(3999)) == :holding(1) and stage.status(at(4000)) == :ready(1)
 }
 
+test "a gap of over 0.5 s is a stall, which comes ahead of any other reason" {
+  var stage = Stage(1s, 0, at(0))
+  stage.adopt(Exposure { number: 1, look: Map() }, 0, at(0))
+  for sender in 0..=max_senders { stage.receive(sends(0, 10, sender: u8(sender)), at(500)) }
+  stage.attend(at(500), at(500))
+  expect stage.status(at(500)) == :waiting(1, :overloaded)
+  stage.attend(at(1001), at(1001))
+  expect stage.status(at(1001)) == :waiting(1, :stalled) and stage.look(at(1001)) fails :stalled
+  expect stage.status(at(3501)) == :waiting(1, :stalled)
+  expect stage.status(at(3502)) == :holding(1) and stage.status(at(4501)) == :ready(1)
+}
+
+test "in a flood, a stall lasts until 2.5 s after all that was queued during it has been read" {
+  var stage = Stage(1s, 0, at(0))
+  stage.attend(at(20), at(3000))
+  stage.attend(at(3020), at(3040))
+  stage.attend(at(3060), at(3080))
+  expect stage.look(at(5540)) fails :stalled and stage.look(at(5541)) fails :no_senders
+}
+
 fn sends_slots(sequence: u8, slots: [u8], sender: u8 = 1) -> Packet {
   Packet { ..sends(sequence, 0, sender), content: :levels(100, levels.from_slots(slots)) }
 }

@@ -2,7 +2,7 @@
 import error
 import net
 import server/listener
-import ./live { Posted }
+import ./live
 import ./shoot { CutbackRefusal, Pass }
 import ./stage { Obstacle, Scope, Status }
 
@@ -39,6 +39,7 @@ fn parse_command(line: [u8]) -> Command? {
 fn describe(obstacle: Obstacle) -> Text {
   match obstacle {
     :starting => "starting"
+    :stalled => "stalled"
     :no_senders => "no-senders"
     :overloaded => "overloaded"
     :mismatch(id, :no_sender) => "no-sender universe {id}"
@@ -124,7 +125,7 @@ pub fn handle_connection(edit connection: listener.Connection) {
   var watched: Status? = none  // For a client that's watching, the last status that it was sent.
   loop {
     if is_outdated(watched) {
-      status = Posted.latest()
+      status = live.latest_status()
       watched = status
       connection.send(status_line(status))
     }
@@ -154,6 +155,7 @@ pub fn handle_connection(edit connection: listener.Connection) {
         connection.send(pass_line(pass, latest))
       }
       :status | :watch => {
+        connection.flush()  // An earlier status shouldn't be held back through a stall.
         status = live.fresh_status() else fail listener.EndReason.aborted
         if command is :watch or watched is not none { watched = status }
         connection.send(status_line(status))
@@ -162,7 +164,9 @@ pub fn handle_connection(edit connection: listener.Connection) {
   }
 }
 
-fn is_outdated(watched: Status?) -> Bool { watched is some(status) and status != Posted.latest() }
+fn is_outdated(watched: Status?) -> Bool {
+  watched is some(status) and status != live.latest_status()
+}
 
 pub fn send_goodbye(socket: net.Conn, reason: listener.EndReason) {
   match reason {

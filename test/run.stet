@@ -210,6 +210,25 @@ fn check_oversized_runs(port: net.Port) {
   stop_server(server)
 }
 
+// The desk dies during a stall that's long enough to count.
+fn check_long_stall(port: net.Port) {
+  server = start_server(port, "long-stall")
+  rig = Rig(port)
+  wait_for_start()
+  rig.send(datagram(0, 1, 0, 200))
+  rig.expect_reply("mark", "marked 1")
+
+  signal(server, :stop)
+  rig.send(datagram(0, 1, 1, 200))
+  _ = tasks.sleep(600ms)
+  signal(server, :cont)
+  rig.expect_reply("status", "waiting 1 stalled")
+  rig.expect_reply("mark anyway", "refused stalled")
+  _ = tasks.sleep(2600ms)
+  rig.expect_reply("status", "waiting 1 no-sender universe 1")
+  stop_server(server)
+}
+
 // Fills the server with all the exposures that it keeps, each of every universe, and then cuts back
 // as far as it can.
 fn check_longest_cutback(port: net.Port) {
@@ -282,6 +301,7 @@ fn main() {
   port = settings.port("PORT") else panic("PORT isn't set")
   check_oversized_runs(port)
   check_stalls(port)
+  check_long_stall(port)
   check_longest_cutback(port)
   check_longest_list(port)
 
