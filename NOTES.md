@@ -77,6 +77,8 @@
   may have control. The hold starts again after that.
 - A stall is counted from the last check before it, and checks are 20 ms apart. So a pause that's
   just under 0.5 s can count as one.
+- The machine's sleep is a stall. Only the date shows it, so setting the date forward by over 0.5 s
+  counts as one too.
 - Senders of previews and stops count toward the limits on universes and senders too.
 - If several things are wrong, and the set isn't starting or stalled, a status or a refusal names one
   of them.

@@ -46,7 +46,7 @@ It prints `marked 1` and `holding 1`, and two seconds later `ready 1`.
 | `unmarked` | The selected pass has no exposure |
 | `ready N` | The lights have matched exposure N for the hold time |
 | `holding N` | They match, but haven't for long enough |
-| `waiting N stalled` | The server paused for over 0.5 s, as from Ctrl-Z or a slow disk, so nobody knows how old its queued packets were. This comes ahead of any other reason, and lasts until 2.5 s after it has caught up. Then the hold starts again |
+| `waiting N stalled` | The server paused for over 0.5 s, as from Ctrl-Z, a slow disk or sleep, so nobody knows how old its queued packets were. This comes ahead of any other reason, and lasts until 2.5 s after it has caught up. Then the hold starts again |
 | `waiting N differs universe U channel C` | That channel is outside the tolerance |
 | `waiting N conflict universe U` | Its highest-priority senders disagree |
 | `waiting N out-of-step universe U` | A sender's count has jumped back, as at a restart, so its levels aren't known. It's heard again within 2.5 s |

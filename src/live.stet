@@ -91,7 +91,7 @@ pub fn restore(
 
   started_at = Clock.monotonic()
   var stage = Stage(hold, tolerance, started_at, ignored)
-  stage.attend(closed_at, started_at)
+  stage.attend(closed_at, started_at, Clock.now())
   state = database.state()
   stage.adopt(state.target(), state.shoot().retargets, started_at)
   stage
@@ -108,7 +108,7 @@ fn check_status(socket: net.Socket) {
   claim last Live.status(at) returned status and Posted.post(status, at) called
 
   // A stall up to that time has been noticed.
-  claim before Live.status(at) { last Live.attend(_, now) returned _ and now == at }
+  claim before Live.status(at) { last Live.attend(_, now, _) returned _ and now == at }
 
   // No status overlooks a datagram that had arrived. None is too large for the socket to return.
   claim before Udp.receive_now(_, _, max_bytes) { max_bytes >= 65_527 }
@@ -136,7 +136,7 @@ fn check_status(socket: net.Socket) {
   }
 
   (heard_until, checked_at) = receive_backlog(socket)
-  Live.attend(heard_until, checked_at)
+  Live.attend(heard_until, checked_at, Clock.now())
   Live.forget_silent(checked_at)
 
   // The store decides which exposure is to be matched, since a change can be saved even though its

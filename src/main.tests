@@ -1,7 +1,7 @@
 // These tests run the real main on a simulated network and clock.
 import tasks
 import server/scenarios {
-  checkpoint, close, kill, listen_at, main_host, power_loss, run_command, send_sigterm,
+  checkpoint, close, kill, listen_at, main_host, move_clock, power_loss, run_command, send_sigterm,
   set_disk_fault, start, udp_connect_to, wait, write_bytes,
 }
 import ./wire { datagram }
@@ -1246,5 +1246,21 @@ test "after a stall during the start, `starting` comes first and `stalled` next"
     expect ask("mark") == "refused stalled\n"
     wait(1s)
     expect ask("mark") == "refused no-senders\n"
+  })
+}
+
+test "a machine that slept has stalled, though only its date shows that" {
+  with_ready([main_desk], () => {
+    move_clock(-1h)
+    expect ask("status") == "ready 1\n"
+    move_clock(each(600ms, 8h))
+    expect_replies(
+      [],
+      [
+        (100, "status", "waiting 1 stalled"),
+        (2300, "mark", "refused stalled"),
+        (2700, "status", "waiting 1 no-sender universe 1"),
+      ],
+    )
   })
 }

@@ -201,7 +201,7 @@ test "a Stage agrees with the model" (
 
   var model = Model { tolerance, ignored: items, listening_since }
   var stage = Stage(Duration.from_ms(hold_ms), tolerance, at(listening_since), listed)
-  for ms in listening_since..=0 by beat_ms { stage.attend(at(ms), at(ms)) }
+  for ms in listening_since..=0 by beat_ms { stage.attend(at(ms), at(ms), Moment.epoch()) }
   var latest: Exposure? = none
   for step in steps {
     match step {
@@ -214,12 +214,12 @@ test "a Stage agrees with the model" (
         model.ms = start + beat_ms / 2
         model.look(start)
         model.ms = start + beat_ms
-        stage.attend(at(model.ms), at(model.ms))
+        stage.attend(at(model.ms), at(model.ms), Moment.epoch())
       }
       :stall(more_beats) => {
         model.ms += beat_ms * (2 + Int(more_beats))
         model.resumed_at = model.ms
-        stage.attend(at(model.ms), at(model.ms))
+        stage.attend(at(model.ms), at(model.ms), Moment.epoch())
       }
     }
 

@@ -63,6 +63,7 @@ pub type Stage {
 
   // Every packet that arrived before this time has been received.
   heard_until: MonotonicTime,
+  last_date: Moment? = none,  // when `heard_until` was noted
 
   // Until this time, a sender that died during a stall may seem to be live.
   stalled_until: MonotonicTime = MonotonicTime.distant_past(),
@@ -93,27 +94,35 @@ pub fn Stage.is_starting(self, now: MonotonicTime) -> Bool {
   now - @listening_since < timeout
 }
 
-// Notes that by `now`, every packet that arrived before `heard_until` has been received.
-pub fn Stage.attend(edit self, heard_until: MonotonicTime, now: MonotonicTime) {
+// Notes that by `now`, every packet that arrived before `heard_until` has been received. The clock
+// stands still while the machine sleeps, so only the date shows that kind of stall.
+pub fn Stage.attend(edit self, heard_until: MonotonicTime, now: MonotonicTime, date: Moment) {
+  spec has_stalled =
+    now - old @heard_until > 500ms or (old @last_date is some(last) and date - last > 500ms)
   claim identical(self, Stage {
     ..old self,
     heard_until,
-    stalled_until: if now - old @heard_until > 500ms { now + 2500ms } else { old @stalled_until },
+    last_date: date,
+    stalled_until: if has_stalled { now + 2500ms } else { old @stalled_until },
   })
 
   // If the packets may have been queued for long, nothing is ready until they've all timed out.
-  claim if now - old @heard_until > 500ms {
+  claim if has_stalled {
     every at: MonotonicTime {
       if @status(at) is :ready(_) { at - now > 2500ms and at - now - 2500ms >= @hold }
     }
   }
 
-  if now - @heard_until > max_gap { @stalled_until = now + timeout }
+  gap = max(now - @heard_until, date - (@last_date else date))
+  if gap > max_gap { @stalled_until = now + timeout }
   @heard_until = heard_until
+  @last_date = date
 }
 
 spec fn Stage.keeps_stall(self, before: Stage) -> Bool {
-  @heard_until == before.heard_until and @stalled_until == before.stalled_until
+  @heard_until == before.heard_until
+    and @last_date == before.last_date
+    and @stalled_until == before.stalled_until
 }
 
 // Whether the lights are judged as they were: by the same exposure, tolerance, ignored channels

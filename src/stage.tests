@@ -185,9 +185,9 @@ test "a gap of over 0.5 s is a stall, which comes ahead of any other reason" {
   var stage = Stage(1s, 0, at(0))
   stage.adopt(Exposure { number: 1, look: Map() }, 0, at(0))
   for sender in 0..=max_senders { stage.receive(sends(0, 10, sender: u8(sender)), at(500)) }
-  stage.attend(at(500), at(500))
+  stage.attend(at(500), at(500), Moment.epoch())
   expect stage.status(at(500)) == :waiting(1, :overloaded)
-  stage.attend(at(1001), at(1001))
+  stage.attend(at(1001), at(1001), Moment.epoch())
   expect stage.status(at(1001)) == :waiting(1, :stalled) and stage.look(at(1001)) fails :stalled
   expect stage.status(at(3501)) == :waiting(1, :stalled)
   expect stage.status(at(3502)) == :holding(1) and stage.status(at(4501)) == :ready(1)
@@ -195,9 +195,9 @@ test "a gap of over 0.5 s is a stall, which comes ahead of any other reason" {
 
 test "in a flood, a stall lasts until 2.5 s after all that was queued during it has been read" {
   var stage = Stage(1s, 0, at(0))
-  stage.attend(at(20), at(3000))
-  stage.attend(at(3020), at(3040))
-  stage.attend(at(3060), at(3080))
+  stage.attend(at(20), at(3000), Moment.epoch())
+  stage.attend(at(3020), at(3040), Moment.epoch())
+  stage.attend(at(3060), at(3080), Moment.epoch())
   expect stage.look(at(5540)) fails :stalled and stage.look(at(5541)) fails :no_senders
 }
 
