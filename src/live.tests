@@ -4,6 +4,7 @@ import fake_net
 import net { fake_sender }
 import sim
 import system { Disks, FakeDisk, FakeEnv }
+import ./packet { UniverseId }
 import ./samples { lit }
 import ./wire { datagram }
 
@@ -93,6 +94,8 @@ with fake_net, Fs, Disk, Disks, FileInfo, FileControl = FakeDisk.new(), Env = Fa
 
 type Outcome = marked(Look) | refused(Obstacle) | told(Status)
 
+// An operator sends `mark anyway` or `status` at this time, or else after the reply before it.
+data Ask { ms: Int, is_mark: Bool }
 data Reply { asked_at: Int, given_at: Int, outcome: Outcome }
 data Run { replies: List<Reply>, resumed_at: Int? }
 
@@ -109,21 +112,20 @@ fn sleep_until(ms: Int) {
   if ms > Machine.ms() { _ = tasks.sleep(Duration.from_ms(ms - Machine.ms())) }
 }
 
-// An operator sends `mark anyway` or `status` at each of these times, or else after the last reply.
-fn operate(times: [Int], is_mark: Bool) -> Run {
+fn operate(asks: [Ask]) -> Run {
   sleep_until(marked_at)
   expect mark(:whole_set) == 1
-  replies = times.map(ms => {
-    sleep_until(ms)
+  replies = asks.map(ask => {
+    sleep_until(ask.ms)
     asked_at = Machine.ms()
-    outcome = obey(is_mark)
+    outcome = obey(ask.is_mark)
     Reply { asked_at, given_at: Machine.ms(), outcome }
   })
 
   Run { replies, resumed_at: Machine.resumed() }
 }
 
-fn run_machine(arrivals: [Arrival], stall: Stall?, times: [Int], is_mark: Bool) -> Run {
+fn run_machine(arrivals: [Arrival], stall: Stall?, asks: [Ask]) -> Run {
   in_order = arrivals.sorted_by(arrival => arrival.ms)
   with Machine = FakeMachine { started_at: Sim.now(), arrivals: in_order, stall },
       Udp = FakeSocket {},
@@ -132,12 +134,14 @@ fn run_machine(arrivals: [Arrival], stall: Stall?, times: [Int], is_mark: Bool) 
     closed_at = Clock.monotonic()
     socket = net.listen_udp("127.0.0.1", 5568)
     with Live = restore(0s, 0, ChannelSet(), closed_at), Posted = Notice() {
-      tasks.cancel_when(() => operate(times, is_mark), () => run(socket))
+      tasks.cancel_when(() => operate(asks), () => run(socket))
     }
   }
 }
 
-fn look_at(level: u8) -> Look { Map.of_pairs([(1, lit(level))]) }
+fn look_at(level: u8, universes: Int = 1) -> Look {
+  Map.of_pairs(List.filled_by(universes, i => (UniverseId(i + 1), lit(level))))
+}
 
 const differs: Status = :waiting(1, :mismatch(1, :differs(1)))
 
@@ -165,22 +169,25 @@ test "no status or mark overlooks a change, whatever is queued ahead of it" (
   }
 
   arrivals.push(Arrival { ms: cue_at - 1, bytes: datagram(1, [7]) })
-  expect run_machine(arrivals, none, [cue_at], is_mark).replies[0].outcome
+  expect run_machine(arrivals, none, [Ask { ms: cue_at, is_mark }]).replies[0].outcome
     == if is_mark { :marked(look_at(7)) } else { :told(differs) }
 }
 
 // The main desk is at level 200, and sends this often up to its last packet.
-fn main_desk(every_ms: Int, last_at: Int) -> List<Arrival> {
+fn main_desk(every_ms: Int, last_at: Int, universe: u16 = 1) -> List<Arrival> {
   count = last_at / every_ms + 1
   List.filled_by(count, i => Arrival {
     ms: last_at - (count - 1 - i) * every_ms,
-    bytes: datagram(u8.wrap(i), [200], priority: 150),
+    bytes: datagram(u8.wrap(i), [200], universe: universe, priority: 150),
   })
 }
 
 // The backup is at level 50, and sends ten times a second for 20 s.
-fn backup_desk() -> List<Arrival> {
-  List.filled_by(200, i => Arrival { ms: 100 * i, bytes: datagram(u8(i), [50], sender: 2) })
+fn backup_desk(universe: u16 = 1) -> List<Arrival> {
+  List.filled_by(200, i => Arrival {
+    ms: 100 * i,
+    bytes: datagram(u8(i), [50], sender: 2, universe: universe),
+  })
 }
 
 type Steps = Int where 0 <= it <= 40
@@ -194,8 +201,8 @@ test "after a long stall, nothing is called ready or marked until a desk that di
   is_mark: Bool,
 ) {
   arrivals = main_desk(100, cue_at + length * dies_at / 100) + backup_desk()
-  times = List.filled_by((length + 3500) / 150, i => cue_at + 150 * i)
-  Run { replies, resumed_at } = run_machine(arrivals, Stall { steps, ms: length }, times, is_mark)
+  asks = List.filled_by((length + 3500) / 150, i => Ask { ms: cue_at + 150 * i, is_mark })
+  Run { replies, resumed_at } = run_machine(arrivals, Stall { steps, ms: length }, asks)
   resumed = resumed_at else panic("it stalled")
   for reply in replies {
     if reply.given_at > resumed + 2520 {
@@ -207,4 +214,16 @@ test "after a long stall, nothing is called ready or marked until a desk that di
       expect reply.outcome is :refused(_) | :told(:waiting(_, _))
     }
   }
+}
+
+test "a stall partway through a mark doesn't make it save the backup" {
+  // The main desk's latest frame is 0.7 s before the cue.
+  arrivals = List
+    .filled_by(32, i => u16(i + 1))
+    .flat_map(universe => main_desk(900, cue_at - 700 + 9000, universe) + backup_desk(universe))
+  asks = [Ask { ms: cue_at, is_mark: true }, Ask { ms: cue_at + 6100, is_mark: false }]
+  replies = run_machine(arrivals, Stall { steps: each(0..16), ms: 2100 }, asks).replies
+  is_refused = replies[0].outcome == :refused(:stalled)
+  expect is_refused or replies[0].outcome == :marked(look_at(200, 32))
+  expect replies[1].outcome == :told(:ready(if is_refused { 1 } else { 2 }))
 }
