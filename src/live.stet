@@ -175,7 +175,7 @@ pub fn fresh_status() -> Status? {
 
 fn current_look() -> Look {
   claim before Live.look(_) { last wait_for_check returned true }
-  claim before Live.look(at) { last Clock.monotonic returned now and at == now }
+  claim before Live.look(at) { last Live.attend(_, now, _) returned _ and at == now }
   claim if succeeds { last Live.look returned look and identical(result, look) }
 
   // The queue is read after the start is over, so every live sender has been heard.

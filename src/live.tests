@@ -227,3 +227,30 @@ test "a stall partway through a mark doesn't make it save the backup" {
   expect is_refused or replies[0].outcome == :marked(look_at(200, 32))
   expect replies[1].outcome == :told(:ready(if is_refused { 1 } else { 2 }))
 }
+
+type AnyStall = Int where 1 <= it <= 3000
+type Period = Int where 100 <= it <= 2500
+
+test "wherever a stall falls, a mark has the levels in control of every live universe, or is refused" (
+  length: AnyStall,
+  period: Period,
+  due_at: Percent,
+  has_backup: Bool,
+  is_flooded: Bool,
+) {
+  // In universe 2, one of the main desk's packets is due during the stall.
+  due = cue_at + 1 + min(length - 1, period) * due_at / 100
+  var arrivals = main_desk(100, 9000) + main_desk(period, due + 9000 / period * period, 2)
+  if has_backup { arrivals += backup_desk(2) }
+
+  // In a flood, the stall falls near the end of a check that never finds the queue empty.
+  var stall = Stall { steps: each(0..16), ms: length }
+  if is_flooded {
+    arrivals.grow_by(max_backlog, Arrival { ms: cue_at, bytes: [] })
+    stall.steps += 2 * max_backlog - 10
+  }
+
+  outcome = run_machine(arrivals, stall, [Ask { ms: cue_at, is_mark: true }]).replies[0].outcome
+  may_refuse = length > 480 or is_flooded
+  expect outcome == :marked(look_at(200, 2)) or (may_refuse and outcome == :refused(:stalled))
+}
