@@ -22,7 +22,7 @@
 8. A desk that has sent two packets since its count jumped back by 20 or more is never judged or
    marked by its old levels.
 9. No status or mark overlooks a packet that is queued on the server's socket, whatever is queued
-   ahead of it, and even after a stall.
+   ahead of it and whenever a stall begins.
 10. Only `mark anyway` ever makes an exposure that lacks a universe of the exposure before it in its
     pass, even when operators mark at once.
 11. A refused command leaves the exposures, their numbers, the selected pass and the running hold as
@@ -77,6 +77,8 @@
   may have control. The hold starts again after that.
 - A stall is counted from the last check before it, and checks are 20 ms apart. So a pause that's
   just under 0.5 s can count as one.
+- A mark also gets `refused stalled` if a sender was due to time out just as a flood kept the
+  socket's queue from emptying, since its next packet may be in there.
 - The machine's sleep is a stall. Only the date shows it, so setting the date forward by over 0.5 s
   counts as one too.
 - Senders of previews and stops count toward the limits on universes and senders too.

@@ -182,7 +182,8 @@ network falters, wait 3 s before you mark or shoot.
 - A switch or a cutback starts the hold again if it changes that exposure, even if the change is
   undone at once, and otherwise doesn't.
 - The reply is `marked` only once the store has taken the levels that were in control, into the
-  selected pass. That the pass and the levels are read at the same moment is only tested.
+  selected pass. Both are taken by the check that has just read the queue, and as of that moment, so
+  a stall can't make a live desk seem gone. That each mark gets a new check's levels is only tested.
 - A switch or a cutback is confirmed only once the store has taken it.
 - Only the line `mark anyway` makes an exposure that lacks a universe of the one before it in its
   pass, even when operators mark and cut back at once. Only a plain `mark` is refused for that, and

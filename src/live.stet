@@ -24,11 +24,15 @@ pub shared port Live = Stage {
   attend,
   forget_silent,
   is_starting,
+  next_timeout,
   look,
   adopt,
   is_following,
   status,
 }
+
+// The levels for a mark. The pass comes with them, since a switch may be saved ahead of the mark.
+pub type Snapshot = taken(Pass, Look) | refused(Obstacle)
 
 // The outcome of the latest check. Only the task that reads the socket makes one, since it alone
 // knows when the Stage has every packet that has arrived.
@@ -37,9 +41,22 @@ pub type Notice {
   checked_at: MonotonicTime = MonotonicTime.distant_past(),
   checks: u64 = 0,
   is_wanted: Bool = false,
+  snapshot: Snapshot = :refused(:starting),  // from the latest check that was asked for one
+  is_snapshot_wanted: Bool = false,
 }
 
-pub shared port Posted = Notice { post, latest, check_count, want_check, is_check_wanted }
+pub shared port Posted = Notice {
+  post,
+  latest,
+  check_count,
+  want_check,
+  is_check_wanted,
+  post_snapshot,
+  snapshot,
+  want_snapshot,
+  is_snapshot_wanted,
+}
+
 pub const status_changed = tasks.Notify.new()
 const check_wanted = tasks.Notify.new()
 const check_done = tasks.Notify.new()
@@ -73,6 +90,19 @@ pub fn Notice.post(edit self, status: Status, checked_at: MonotonicTime) {
   status_changed.wake_all()
 }
 
+pub fn Notice.snapshot(self) -> Snapshot { @snapshot }
+
+pub fn Notice.is_snapshot_wanted(self) -> Bool { @is_snapshot_wanted }
+
+pub fn Notice.want_snapshot(edit self) { @is_snapshot_wanted = true }
+
+pub fn Notice.post_snapshot(edit self, take snapshot: Snapshot) {
+  claim identical(@snapshot(), old snapshot)
+
+  @snapshot = snapshot
+  @is_snapshot_wanted = false
+}
+
 // Returns a Stage that's listening from now on, with the exposure from the last run. The socket
 // wasn't open yet at `closed_at`, so no packet is older than that.
 pub fn restore(
@@ -97,8 +127,13 @@ pub fn restore(
   stage
 }
 
-// Reads what has arrived, works out the status and posts it. It never waits, so a check is posted
-// before any other task runs.
+fn take_snapshot(pass: Pass, at: MonotonicTime) -> Snapshot {
+  look = Live.look(at) catch obstacle { return :refused(obstacle) }
+  :taken(pass, look)
+}
+
+// Reads what has arrived, and posts the status, along with the levels if a mark wants them. It
+// never waits, so a check is posted before any other task runs.
 fn check_status(socket: net.Socket) {
   claim before Live.forget_silent(at) { last Clock.monotonic returned now and at == now }
 
@@ -135,6 +170,28 @@ fn check_status(socket: net.Socket) {
       and seen == state.shoot().retargets)
   }
 
+  // A mark's levels are as of the moment when the queue had been read, however long ago that is.
+  claim before Live.look(at) { last Live.attend(_, now, _) returned _ and at == now }
+  claim before Posted.post(_, _) {
+    last Posted.is_snapshot_wanted returned false or Posted.post_snapshot called
+  }
+
+  claim before Posted.post_snapshot(snapshot) {
+    if snapshot is :taken(pass, look) {
+      (last Live.look returned taken and identical(look, taken))
+        and last saved_state.Database<saved.State>.state returned state
+        and pass == state.shoot().selected
+    }
+  }
+
+  // No sender is missing from them that timed out with a packet still in the queue.
+  claim before Live.look(_) {
+    last Live.attend(heard, now, _) returned _
+      and (now <= heard or (last Live.next_timeout returned first and now <= first))
+  }
+
+  is_for_mark = Posted.is_snapshot_wanted()
+  next_timeout = if is_for_mark { Live.next_timeout() } else { MonotonicTime.distant_future() }
   (heard_until, checked_at) = receive_backlog(socket)
   Live.attend(heard_until, checked_at, Clock.now())
   Live.forget_silent(checked_at)
@@ -145,6 +202,14 @@ fn check_status(socket: net.Socket) {
   shoot = state.shoot()
   if not Live.is_following(shoot.target(), shoot.retargets) {
     Live.adopt(state.target(), shoot.retargets, checked_at)
+  }
+
+  if is_for_mark {
+    // If a flood left packets in the queue, one may be from a sender that has just timed out.
+    is_in_doubt = max(heard_until, next_timeout) < checked_at
+    Posted.post_snapshot(
+      if is_in_doubt { :refused(:stalled) } else { take_snapshot(shoot.selected, checked_at) }
+    )
   }
 
   Posted.post(Live.status(checked_at), checked_at)
@@ -173,10 +238,15 @@ pub fn fresh_status() -> Status? {
   if wait_for_check() { latest_status() } else { none }
 }
 
-fn current_look() -> Look {
-  claim before Live.look(_) { last wait_for_check returned true }
-  claim before Live.look(at) { last Live.attend(_, now, _) returned _ and at == now }
-  claim if succeeds { last Live.look returned look and identical(result, look) }
+// Returns the levels that are in control, and the pass that's selected, from one check.
+fn fresh_snapshot() -> (Pass, Look) {
+  claim before wait_for_check() { Posted.want_snapshot called }
+  claim before Posted.snapshot() { last wait_for_check returned true }
+  claim if succeeds {
+    last Posted.snapshot returned :taken(pass, look)
+      and result.0 == pass
+      and identical(result.1, look)
+  }
 
   // The queue is read after the start is over, so every live sender has been heard.
   claim before Live.is_starting(at) { last Clock.monotonic returned now and at == now }
@@ -184,19 +254,22 @@ fn current_look() -> Look {
   claim (fails Obstacle(:starting)) or last Live.is_starting returned false
 
   if Live.is_starting(Clock.monotonic()) { fail Obstacle.starting }
+  Posted.want_snapshot()
   if not wait_for_check() { fail NoAnswer {} }
-  Live.look(Clock.monotonic())
+  match Posted.snapshot() {
+    :taken(pass, look) => (pass, look)
+    :refused(obstacle) => fail obstacle
+  }
 }
 
 // Saves the current levels as the selected pass's next exposure, and returns its number.
 pub fn mark(scope: Scope) -> Int {
   // Nobody is told "marked" until the store has taken those very levels.
-  claim before saved.save_exposure(_, look, given) {
-    last current_look returned taken and identical(look, taken) and given == scope
-  }
-
-  claim before saved.save_exposure(pass, _, _) {
-    last saved_state.Database<saved.State>.state returned state and pass == state.shoot().selected
+  claim before saved.save_exposure(pass, look, given) {
+    last fresh_snapshot returned taken
+      and pass == taken.0
+      and identical(look, taken.1)
+      and given == scope
   }
 
   claim if succeeds {
@@ -205,9 +278,8 @@ pub fn mark(scope: Scope) -> Int {
 
   claim after saved.save_exposure(_, _, _) returned _ { wait_for_check called }
 
-  // The pass is read along with the levels, since a switch may be saved ahead of this mark.
-  look = current_look()
-  number = saved.save_exposure(database.state().shoot().selected, look, scope)
+  (pass, look) = fresh_snapshot()
+  number = saved.save_exposure(pass, look, scope)
   _ = wait_for_check()  // so that no watcher hears about the old exposure after the reply
   number
 }

@@ -254,3 +254,14 @@ test "wherever a stall falls, a mark has the levels in control of every live uni
   may_refuse = length > 480 or is_flooded
   expect outcome == :marked(look_at(200, 2)) or (may_refuse and outcome == :refused(:stalled))
 }
+
+test "a flood only refuses a mark if a desk may have timed out with a packet in the queue" {
+  period = each(900, 2400)
+  flood = List.filled(max_backlog, Arrival { ms: cue_at, bytes: [] })
+  arrivals = main_desk(period, cue_at + 50 + period) + backup_desk() + flood
+  asks = [Ask { ms: cue_at, is_mark: true }; 2]
+  replies = run_machine(arrivals, Stall { steps: 2 * max_backlog - 10, ms: 300 }, asks).replies
+  expect replies[0].outcome
+    == if period == 900 { :marked(look_at(200)) } else { :refused(:stalled) }
+  expect replies[1].outcome == :marked(look_at(200))
+}

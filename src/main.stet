@@ -21,6 +21,10 @@ claim never uses shoot.Shoot.mark except [saved.save_exposure]
 claim never uses saved.save_exposure except [live.mark]
 claim never uses live.mark except [talk.reply_to_mark]
 
+// Only a check knows that the queue has been read, so nothing else judges the lights.
+claim never uses live.Live.look except [live.check_status]
+claim never uses live.Live.status except [live.check_status]
+
 data Options {
   sacn: net.Address,     // where lighting data arrives, over UDP (the standard port is 5568)
   control: net.Address,  // where the operator connects, over TCP

@@ -376,6 +376,18 @@ pub fn Stage.forget_silent(edit self, now: MonotonicTime) {
   @universes.retain((_, universe) => not universe.is_empty())
 }
 
+// Until this time, no sender that's known can lose control by being silent.
+pub fn Stage.next_timeout(self) -> MonotonicTime {
+  claim every _, universe in @universes {
+    (every _, output in universe.outputs { result <= output.live_until })
+      and every _, recount in universe.recounts { result <= recount.live_until }
+  }
+
+  var first = MonotonicTime.distant_future()
+  for _, universe in @universes { first = min(first, universe.timeouts().min() else first) }
+  first
+}
+
 // Returns the current levels, for a new exposure.
 pub fn Stage.look(self, now: MonotonicTime) -> Look fails Obstacle {
   claim if succeeds {

@@ -251,7 +251,7 @@ pub fn Universe.mismatch(
 }
 
 // The times after which the universe can change without a packet.
-fn Universe.timeouts(self) -> List<MonotonicTime> {
+pub fn Universe.timeouts(self) -> List<MonotonicTime> {
   claim every _, output in @outputs { result.has(output.live_until) }
   claim every _, recount in @recounts { result.has(recount.live_until) }
 
