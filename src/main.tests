@@ -1264,3 +1264,41 @@ test "a machine that slept has stalled, though only its date shows that" {
     )
   })
 }
+
+// The main desk is at this count, and is marked and ready. Its last packet was 200 ms ago.
+fn with_count(count: u8, others: [Desk], scenario: fn()) {
+  from_startup([], () => {
+    play(others, 2500ms)
+    for behind in reverse 0..=14 {
+      tasks.all(() => send_main(count -% u8(behind), 200), () => play(others, 100ms))
+      if behind == 14 { expect ask("mark") == "marked 1\n" }
+    }
+
+    expect ask("status") == "ready 1\n"
+    scenario()
+  })
+}
+
+fn send_main(count: u8, level: u8, start_code: u8 = 0) {
+  transmit(datagram(count, [level], priority: 150, start_code: start_code))
+}
+
+const out_of_step: [(Int, Str, Str)] = [
+  (100, "status", "waiting 1 out-of-step universe 1"),
+  (250, "mark", "refused out-of-step universe 1"),
+]
+
+test "a restart shows even if its first packet has per-channel priority" {
+  with_count(100, [], () => {
+    send_main(80, 100, start_code: 0xdd)
+    for count in 81..=90 { send_main(u8(count), 9) }
+    expect_replies([], out_of_step)
+  })
+}
+
+test "either or both of the packets that show a restart may have per-channel priority" {
+  with_count(100, [], () => {
+    for count in [50, 51] { send_main(u8(count), 9, start_code: each(0xdd, 0)) }
+    expect_replies([], out_of_step)
+  })
+}
