@@ -3,6 +3,7 @@
 import ./packet { Packet, Priority }
 import ./samples { at, lit, sends, stops }
 import ./stage { Exposure, Stage }
+import ./wire { datagram }
 
 const saved_level: u8 = 10
 
@@ -33,6 +34,13 @@ fn packet_for(cue: Cue?, sender: u8, count: Int) -> Packet {
   sends(u8.wrap(count), sent.level(), sender, sent.rank.priority)
 }
 
+// What a desk sends between its levels, such as per-channel priority.
+fn alternate_for(cue: Cue, count: Int, start_code: u8) -> Packet {
+  bytes =
+    datagram(u8.wrap(count), [saved_level], priority: cue.rank.priority, start_code: start_code)
+  packet.parse(bytes) else panic("it's well formed")
+}
+
 fn level_in_control(cues: [Cue]) -> u8? {
   leader = try cues.max_by(cue => cue.rank.priority)
   if cues.any(cue => cue.rank == leader.rank and cue != leader) { none } else { leader.level() }
@@ -51,6 +59,7 @@ test "once a desk has sent two packets, its old levels are never called ready or
   after: Cue?,
   backup: Cue?,
   pace: Pace,
+  start_codes: [u8; 3],
 ) {
   var stage = Stage(200ms, 0, at(-2500))
   stage.adopt(Exposure { number: 1, look: Map.of_pairs([(1, lit(saved_level))]) }, 0, at(0))
@@ -60,7 +69,15 @@ test "once a desk has sent two packets, its old levels are never called ready or
   for frame in 0..4000 / pace.ms {
     ms = (frame + 1) * pace.ms
     stage.forget_silent(at(ms))
-    stage.receive(packet_for(after, 1, count - behind + frame), at(ms))
+
+    // A count that seems to have jumped ahead shows nothing until it comes with levels.
+    start_code = if ms <= 2500 and behind <= 128 { start_codes[frame % 3] } else { 0 }
+    sent = match after {
+      some(cue) if start_code != 0 => alternate_for(cue, count - behind + frame, start_code)
+      else => packet_for(after, 1, count - behind + frame)
+    }
+
+    stage.receive(sent, at(ms))
     stage.receive(packet_for(backup, 2, frame), at(ms))
     if frame == 0 { continue }
     for later in [0, pace.ms / 2, pace.ms] { expect_nothing_false(stage, level, ms + later) }
