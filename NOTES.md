@@ -20,7 +20,7 @@
    cutback takes them back. That holds even after a crash, as does a confirmed switch or cutback.
 7. No datagram, however malformed, stops the server.
 8. A desk that has sent two packets since its count jumped back by 20 or more is never judged or
-   marked by its old levels.
+   marked by its old levels, if they arrive in order and aren't previews.
 9. No status or mark overlooks a packet that is queued on the server's socket, whatever is queued
    ahead of it and whenever a stall begins.
 10. Only `mark anyway` ever makes an exposure that lacks a universe of the exposure before it in its
@@ -55,6 +55,8 @@
 - The channels that a short packet leaves out count as 0.
 - A preview, or a packet with an alternate start code such as per-channel priority, advances its
   sender's count. It doesn't set levels or keep old ones live.
+- A packet with an alternate start code counts toward showing a restart, at the priority in its
+  header. That can raise the sender's new priority, but not lower it. Previews don't count.
 - A late or repeated packet doesn't keep its sender live, and can't undo a stop within the timeout.
 - A sender is out of step once it has sent a packet that's 20 or more behind, and then a later one
   that's still behind. That lasts until it sends levels or a stop in order, or for 2.5 s after the

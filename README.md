@@ -127,7 +127,8 @@ network falters, wait 3 s before you mark or shoot.
 **Reading a datagram** (src/packet.stet), for any bytes:
 - It's accepted exactly when it's a well-formed data packet. All 16 bytes of the sender's id, the
   universe, the count, the priority and every level are read from their own places.
-- A stop is read as a stop, and a preview or an alternate start code never as levels.
+- A stop is read as a stop, and a preview or an alternate start code never as levels, nor as each
+  other.
 
 **The rules** (src/universe.stet and src/stage.stet), for any packets and times that they're given:
 - The status is ready only if every universe matches, and the hold time has passed since the last
@@ -137,7 +138,7 @@ network falters, wait 3 s before you mark or shoot.
 - A universe is judged by exactly its highest-priority live senders. It doesn't match if they
   disagree, if a channel that isn't ignored is outside the tolerance, if it was saved and has no
   sender, or if a sender that's out of step may have control. Noticing that a sender is out of step
-  is only tested, and only packets with levels or a stop can show it.
+  is only tested.
 - What a `waiting` status blames is really at fault, down to the universe and the channel.
 - A sender's levels stop counting 2.5 s after the server reads them, or when it says that it's
   stopping. Time spent in the socket's queue isn't counted, but once that may have been over 0.5 s,

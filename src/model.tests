@@ -1,7 +1,7 @@
 // Compares Stage with a slow model of SPEC.md. The model keeps every packet, counts without
 // wrapping, and looks at the lights at every moment.
 import ./channels { ChannelSet }
-import ./packet { Packet }
+import ./packet { Packet, Priority }
 import ./samples { at, sends, stops }
 import ./stage { Exposure, Scope, Stage, check_scope }
 
@@ -10,7 +10,7 @@ const beat_ms = 500
 const timeout_ms = 2500
 
 type Few = u8 where it <= 2
-type Kind = levels | stop | preview
+type Kind = levels | stop | alternate | preview
 
 // How far a packet's number is from its sender's newest.
 table Order    | step: Int {
@@ -28,8 +28,9 @@ type Step = send(Send) | send_odd(Send, Kind, Order) | wait(Few) | stall(Few) | 
 data Ignored { is_second_universe: Bool, is_lit_channel: Bool }  // Only channel 1 is ever lit.
 data Heard { send: Send, kind: Kind, count: Int, ms: Int }
 
-// A packet that was behind, and may belong to a new count. `was_high` is about its sender's levels.
-data Stray { heard: Heard, was_high: Bool, is_out_of_step: Bool }
+// A packet that was behind, and may belong to a new count. Its sender's old or new levels may be at
+// the high priority.
+data Stray { heard: Heard, may_be_high: Bool, is_out_of_step: Bool }
 
 type Model {
   tolerance: Int,
@@ -58,7 +59,7 @@ fn Model.recent(self, universe: Int, sender: Int) -> List<Heard> {
 
 fn Model.asking(self, universe: Int, sender: Int) -> Send? {
   recent = @recent(universe, sender)
-  latest = try recent.last_where(heard => heard.kind is not :preview)
+  latest = try recent.last_where(heard => heard.kind is :levels | :stop)
   if latest.kind is :levels { latest.send } else { none }
 }
 
@@ -78,10 +79,9 @@ fn Model.stray(self, universe: Int, sender: Int) -> Stray? {
 
 fn Model.is_out_of_step(self, universe: Int) -> Bool {
   has_high = @live(universe).any(send => send.is_high)
-  [0, 1, 2].filter_map(sender => @stray(universe, sender)).any(stray => {
-    is_high = stray.was_high or (stray.heard.kind is :levels and stray.heard.send.is_high)
-    stray.is_out_of_step and (is_high or not has_high)
-  })
+  [0, 1, 2]
+    .filter_map(sender => @stray(universe, sender))
+    .any(stray => { stray.is_out_of_step and (stray.may_be_high or not has_high) })
 }
 
 fn Model.hear_behind(edit self, heard: Heard, order: Order) {
@@ -89,8 +89,14 @@ fn Model.hear_behind(edit self, heard: Heard, order: Order) {
   last = @stray(universe, sender)
   goes_on = last is some(stray) and 1 <= (heard.count - stray.heard.count).floor_mod(256) <= 127
   if heard.kind is :preview or not (goes_on or order.step <= -20) { return }
-  was_high = @asking(universe, sender)?.is_high else false
-  @strays.push(Stray { heard, was_high, is_out_of_step: goes_on or last?.is_out_of_step == true })
+  may_be_high = @asking(universe, sender)?.is_high == true
+    or (heard.kind is not :stop and heard.send.is_high)
+    or (heard.kind is :alternate and last?.may_be_high == true)
+  @strays.push(Stray {
+    heard,
+    may_be_high,
+    is_out_of_step: goes_on or last?.is_out_of_step == true,
+  })
 }
 
 // The different levels that the senders in control are asking for.
@@ -125,7 +131,7 @@ fn deliver(edit model: Model, edit stage: Stage, send: Send, kind: Kind, order: 
   heard = Heard { send, kind, count, ms: model.ms }
   if newest is none or order.step > 0 {
     model.heard.push(heard)
-    if kind is not :preview {
+    if kind is :levels | :stop {
       model.strays.retain(stray => not stray.heard.is_from(send.universe(), send.sender))
     }
   } else {
@@ -133,16 +139,12 @@ fn deliver(edit model: Model, edit stage: Stage, send: Send, kind: Kind, order: 
   }
 
   stop = stops(u8.wrap(count), send.sender, send.universe())
+  priority: Priority = if send.is_high { 200 } else { 0 }
   packet = match kind {
-    :levels => sends(
-      stop.sequence,
-      send.level,
-      send.sender,
-      if send.is_high { 200 } else { 0 },
-      stop.universe,
-    )
+    :levels => sends(stop.sequence, send.level, send.sender, priority, stop.universe)
     :stop => stop
-    :preview => Packet { ..stop, content: :other }
+    :alternate => Packet { ..stop, content: :alternate(priority) }
+    :preview => Packet { ..stop, content: :preview }
   }
 
   stage.receive(packet, at(model.ms))

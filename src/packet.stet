@@ -35,7 +35,8 @@ pub type Priority = u8 where it <= 200
 pub type Content =
   | levels(Priority, Levels)
   | stop
-  | other  // A preview or an alternate start code, which only uses up a sequence number.
+  | alternate(Priority)  // Another start code, such as per-channel priority, which sets no levels.
+  | preview              // This only uses up a sequence number.
 
 pub data Packet { sender: SenderId, universe: UniverseId, sequence: u8, content: Content }
 
@@ -79,6 +80,14 @@ pub fn parse(datagram: [u8]) -> Packet? {
       and (packet.content is :levels(_, _)) == ((datagram[112] & 0xc0) == 0 and datagram[125] == 0)
   }
 
+  claim if result is some(packet) {
+    (packet.content is :preview) == ((datagram[112] & 0xc0) == 0x80)
+  }
+
+  claim if result is some(packet) and packet.content is :alternate(its_priority) {
+    its_priority == datagram[108]
+  }
+
   claim if result is some(packet) and packet.content is :levels(its_priority, its_levels) {
     its_priority == datagram[108] and every i in 0..512 {
       its_levels[i] == if 126 + i < declared_size(datagram) { datagram[126 + i] } else { 0 }
@@ -97,8 +106,10 @@ pub fn parse(datagram: [u8]) -> Packet? {
   priority = try Priority.of(bytes[priority_at])
   content: Content = if (bytes[options_at] & stop_option) != 0 {
     :stop
-  } else if (bytes[options_at] & preview_option) != 0 or bytes[start_code_at] != 0 {
-    :other
+  } else if (bytes[options_at] & preview_option) != 0 {
+    :preview
+  } else if bytes[start_code_at] != 0 {
+    :alternate(priority)
   } else {
     :levels(priority, levels.from_slots(bytes[slots_at..]))
   }

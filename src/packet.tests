@@ -22,8 +22,9 @@ test "each byte of a sender's id is read from its own place" {
 test "the levels in a stop, a preview or an alternate start code aren't used" {
   expect parse(datagram(0, [9], options: wire.stopping))?.content == :stop
   expect parse(datagram(0, [9], options: wire.stopping, start_code: 0xdd))?.content == :stop
-  expect parse(datagram(0, [9], options: wire.preview))?.content == :other
-  expect parse(datagram(0, [9], start_code: 0xdd))?.content == :other
+  expect parse(datagram(0, [9], options: wire.preview, start_code: each(0, 0xdd)))?.content
+    == :preview
+  expect parse(datagram(0, [9], priority: 7, start_code: each(1, 0xdd)))?.content == :alternate(7)
 }
 
 test "padding, reserved options and synchronization fields are ignored" {

@@ -318,7 +318,7 @@ pub fn Stage.receive(edit self, packet: Packet, now: MonotonicTime) {
       :levels(priority, levels) => after.outputs.get(packet.sender)
         == Output { priority, levels, live_until: now + 2500ms }
       :stop => not after.outputs.has(packet.sender)
-      :other => @output(packet.universe, packet.sender, now)
+      :alternate(_) | :preview => @output(packet.universe, packet.sender, now)
         == (old self).output(packet.universe, packet.sender, now)
     }
   }

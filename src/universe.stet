@@ -60,13 +60,14 @@ pub spec fn Universe.is_behind(self, packet: Packet, now: MonotonicTime) -> Bool
 
 // Follows a packet that's behind, in case it turns out not to be late.
 fn Universe.follow_recount(edit self, packet: Packet, now: MonotonicTime) {
+  previous = @live_recount(packet.sender, now)
   new_priority: Priority = match packet.content {
     :levels(priority, _) => priority
     :stop => 0
-    :other => return
+    :alternate(priority) => max(priority, previous?.priority else 0)  // It takes back no levels.
+    :preview => return
   }
 
-  previous = @live_recount(packet.sender, now)
   counts_up = previous is some(recount) and is_newer(packet.sequence, recount.sequence)
   is_far_behind = @streams.get(packet.sender) is some(stream)
     and stream.sequence -% packet.sequence >= recount_gap
@@ -99,7 +100,7 @@ pub fn Universe.receive(edit self, packet: Packet, now: MonotonicTime) {
   // One late packet can't put its sender out of step, and levels or a stop in order end that.
   claim if @live_recount(packet.sender, now) is some(recount) and recount.has_counted_up {
     (old self).live_recount(packet.sender, now) is not none
-      and (is_behind or packet.content is :other)
+      and (is_behind or packet.content is :alternate(_) | :preview)
   }
 
   // Any other packet takes effect, and only for its own sender.
@@ -110,7 +111,7 @@ pub fn Universe.receive(edit self, packet: Packet, now: MonotonicTime) {
     :levels(priority, levels) => @outputs.get(packet.sender)
       == Output { priority, levels, live_until: until }
     :stop => not @outputs.has(packet.sender)
-    :other => identical(@outputs, old @outputs)
+    :alternate(_) | :preview => identical(@outputs, old @outputs)
   }
 
   claim every other: SenderId {
@@ -121,14 +122,14 @@ pub fn Universe.receive(edit self, packet: Packet, now: MonotonicTime) {
   }
 
   if @is_late(packet, now) { return @follow_recount(packet, now) }
-  if packet.content is not :other { @recounts.swap_remove(packet.sender) }
+  if packet.content is :levels(_, _) | :stop { @recounts.swap_remove(packet.sender) }
 
   live_until = now + timeout
   @streams[packet.sender] = Stream { sequence: packet.sequence, live_until }
   match packet.content {
     :levels(priority, levels) => @outputs[packet.sender] = Output { priority, levels, live_until }
     :stop => _ = @outputs.swap_remove(packet.sender)
-    :other => {}
+    :alternate(_) | :preview => {}
   }
 }
 
