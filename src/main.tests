@@ -1302,3 +1302,61 @@ test "either or both of the packets that show a restart may have per-channel pri
     expect_replies([], out_of_step)
   })
 }
+
+// The main desk sends count 20, and 30 ms later restarts from count 1. The questions' times are
+// from the restart.
+fn expect_after_restart(level: u8, backup: Desk, questions: [(Int, Str, Str)]) {
+  with_count(19, [backup], () => {
+    tasks.all(
+      () => send_main(20, 200),
+      () => _ = tasks.map_index(8, i => {
+        _ = tasks.sleep(30ms + [0ms, 25ms, 50ms, 850ms, 1650ms, 2450ms, 3250ms, 4050ms][i])
+        send_main(u8(i + 1), level)
+      }),
+      () => {
+        _ = tasks.sleep(30ms)
+        expect_replies([backup], questions)
+      },
+    )
+  })
+}
+
+test "a backup isn't marked in place of a desk that restarted 19 behind" {
+  expect_after_restart(200, backup_desk, [
+    (2300, "status", "ready 1"),
+    (2950, "status", "waiting 1 out-of-step universe 1"),
+    (3100, "mark", "refused out-of-step universe 1"),
+    (3400, "status", "holding 1"),
+    (4500, "status", "ready 1"),
+  ])
+}
+
+test "a backup isn't called ready in place of a desk that restarted 19 behind" {
+  expect_after_restart(9, Desk { ..backup_desk, level: 200 }, [
+    (2700, "status", "waiting 1 out-of-step universe 1"),
+    (3100, "status", "waiting 1 out-of-step universe 1"),
+    (3400, "status", "waiting 1 differs universe 1 channel 1"),
+  ])
+}
+
+test "late packets don't put a desk out of step if it carries on, nor does one after it has gone" {
+  with_count(100, [backup_desk], () => {
+    expect ask("watch", "camera") == "ready 1\n"
+    for count in [97, 98] { send_main(u8(count), 9) }
+    for count in 101..=130 {
+      tasks.all(() => send_main(u8(count), 200), () => play([backup_desk], 100ms))
+    }
+
+    expect hear(1ms) == ""
+    tasks.all(
+      () => {
+        wait(800ms)
+        send_main(127, 9)
+      },
+      () => expect_replies(
+        [backup_desk],
+        [(2600, "status", "waiting 1 differs universe 1 channel 1")],
+      ),
+    )
+  })
+}
