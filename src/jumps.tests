@@ -21,8 +21,9 @@ table Pace   | ms: Int {
 
 data Cue { rank: Rank, is_as_saved: Bool }
 
-// E1.31 takes a packet that's under 20 behind to be late. From 129 on, it looks ahead.
-type Behind = Int where 20 <= it <= 255
+// E1.31 takes a packet that's under 20 behind to be late, so the desk's old levels stand until they
+// time out. From 129 on, it looks ahead.
+type Behind = Int where 1 <= it <= 255
 
 fn Cue.level(self) -> u8 {
   if @is_as_saved { saved_level } else { 99 }
@@ -52,7 +53,7 @@ fn expect_nothing_false(stage: Stage, level: u8?, ms: Int) {
   expect look.get(1) == level.map(each => lit(each))
 }
 
-test "once a desk has sent two packets, its old levels are never called ready or marked" (
+test "once a desk has sent two packets, neither its old levels nor its backup stand in for it" (
   count: u8,
   behind: Behind,
   before: Cue?,
@@ -80,7 +81,9 @@ test "once a desk has sent two packets, its old levels are never called ready or
     stage.receive(sent, at(ms))
     stage.receive(packet_for(backup, 2, frame), at(ms))
     if frame == 0 { continue }
-    for later in [0, pace.ms / 2, pace.ms] { expect_nothing_false(stage, level, ms + later) }
+    for later in [0, pace.ms / 2, pace.ms] {
+      if behind >= 20 or ms + later > 2500 { expect_nothing_false(stage, level, ms + later) }
+    }
   }
 
   // In the end the desk is heard again.
