@@ -5,6 +5,10 @@
   `--ignore` says that nothing sent on such a channel holds up `ready`. But SPEC.md and rule 2 say
   that the set isn't ready if tied senders disagree, and a mark would have no one level to save for
   rule 17. So for now it's a `conflict`, which starts the hold again and refuses a mark.
+- Should a desk that says it's stopping, and then restarts under 20 behind, be out of step at once?
+  The ticket for stalls and restarts says "once its old levels time out", and a stop isn't a timeout.
+  Its packets could also be late ones, which can't undo a stop. So for now its backup has control
+  until 2.5 s after the levels from before the stop.
 
 ## Rules that must always hold
 1. I'm told "ready N" when, and only when, N has been the selected pass's latest exposure, and the
@@ -40,6 +44,8 @@
     the exposure was marked.
 18. After a stall of over 0.5 s, I get no `ready`, and no levels are taken for a mark, until every
     desk that died during it has timed out.
+19. While a desk that may have control is out of step, neither its old levels nor its backup's are
+    called ready or marked.
 
 ## Other rules
 - A sender is known by its CID in each universe, and not by its address.
@@ -59,8 +65,11 @@
   header. That can raise the sender's new priority, but not lower it. Previews don't count.
 - A late or repeated packet doesn't keep its sender live, and can't undo a stop within the timeout.
 - A sender is out of step once it has sent a packet that's 20 or more behind, and then a later one
-  that's still behind. That lasts until it sends levels or a stop in order, or for 2.5 s after the
-  last such packet. It holds up the set unless it's outranked at both its old and its new priority.
+  that's still behind or a repeat. If the first was under 20 behind, it's out of step once its old
+  levels time out, or at once if it has sent none. The two have to come within 2.5 s of each other.
+- Being out of step lasts until the sender sends levels or a stop in order, or for 2.5 s after its
+  last packet that's behind. It holds up the set unless it's outranked at both its old and its new
+  priority.
 - A packet's levels apply at once, even if it names a synchronization universe.
 - Malformed packets, priorities over 200, universes outside 1 to 63,999 and datagrams over 1,500
   bytes are dropped silently. Padding after a packet is ignored.

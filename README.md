@@ -49,7 +49,7 @@ It prints `marked 1` and `holding 1`, and two seconds later `ready 1`.
 | `waiting N stalled` | The server paused for over 0.5 s, as from Ctrl-Z, a slow disk or sleep, so nobody knows how old its queued packets were. This comes ahead of any other reason, and lasts until 2.5 s after it has caught up. Then the hold starts again |
 | `waiting N differs universe U channel C` | That channel is outside the tolerance |
 | `waiting N conflict universe U` | Its highest-priority senders disagree |
-| `waiting N out-of-step universe U` | A sender's count has jumped back, as at a restart, so its levels aren't known. It's heard again within 2.5 s |
+| `waiting N out-of-step universe U` | A sender's count has jumped back, as at a restart, so its levels aren't known. It's heard again with its first levels after the old count has timed out, or caught up |
 | `waiting N no-sender universe U` | Its senders have stopped, or been silent for over 2.5 s |
 | `waiting N overloaded` | There are over 1,024 universes, or over 16 senders in one |
 
@@ -137,8 +137,11 @@ network falters, wait 3 s before you mark or shoot.
   tolerance or the ignored channels.
 - A universe is judged by exactly its highest-priority live senders. It doesn't match if they
   disagree, if a channel that isn't ignored is outside the tolerance, if it was saved and has no
-  sender, or if a sender that's out of step may have control. Noticing that a sender is out of step
-  is only tested.
+  sender, or if a sender that's out of step may have control.
+- Two packets in a row that are behind their sender's count, and count up within 2.5 s, put it out of
+  step unless one is a preview. That's at once if the first was 20 or more behind, and otherwise once
+  its old levels time out. One late packet can't. Which priorities it may have, and what happens
+  with other packets between the two, is only tested.
 - What a `waiting` status blames is really at fault, down to the universe and the channel.
 - A sender's levels stop counting 2.5 s after the server reads them, or when it says that it's
   stopping. Time spent in the socket's queue isn't counted, but once that may have been over 0.5 s,

@@ -30,7 +30,13 @@ data Heard { send: Send, kind: Kind, count: Int, ms: Int }
 
 // A packet that was behind, and may belong to a new count. Its sender's old or new levels may be at
 // the high priority.
-data Stray { heard: Heard, may_be_high: Bool, is_out_of_step: Bool }
+data Stray {
+  heard: Heard,
+  may_be_high: Bool,
+  has_been_far: Bool,
+  has_gone_on: Bool,
+  has_gone_on_from_far: Bool,
+}
 
 type Model {
   tolerance: Int,
@@ -79,23 +85,30 @@ fn Model.stray(self, universe: Int, sender: Int) -> Stray? {
 
 fn Model.is_out_of_step(self, universe: Int) -> Bool {
   has_high = @live(universe).any(send => send.is_high)
-  [0, 1, 2]
-    .filter_map(sender => @stray(universe, sender))
-    .any(stray => { stray.is_out_of_step and (stray.may_be_high or not has_high) })
+  [0, 1, 2].any(sender => {
+    stray = @stray(universe, sender) else return false
+    has_timed_out = not @recent(universe, sender).any(heard => heard.kind is :levels)
+    (stray.has_gone_on_from_far or (stray.has_gone_on and has_timed_out))
+      and (stray.may_be_high or not has_high)
+  })
 }
 
 fn Model.hear_behind(edit self, heard: Heard, order: Order) {
   (universe, sender) = (heard.send.universe(), Int(heard.send.sender))
   last = @stray(universe, sender)
   goes_on = last is some(stray) and 1 <= (heard.count - stray.heard.count).floor_mod(256) <= 127
-  if heard.kind is :preview or not (goes_on or order.step <= -20) { return }
+  if heard.kind is :preview or (order is :repeated and not goes_on) { return }
+  is_far = order.step <= -20
   may_be_high = @asking(universe, sender)?.is_high == true
     or (heard.kind is not :stop and heard.send.is_high)
-    or (heard.kind is :alternate and last?.may_be_high == true)
+    or ((heard.kind is :alternate or not (goes_on or is_far)) and last?.may_be_high == true)
+  was_far = last?.has_been_far == true
   @strays.push(Stray {
     heard,
     may_be_high,
-    is_out_of_step: goes_on or last?.is_out_of_step == true,
+    has_been_far: is_far or was_far,
+    has_gone_on: goes_on or last?.has_gone_on == true,
+    has_gone_on_from_far: (goes_on and was_far) or last?.has_gone_on_from_far == true,
   })
 }
 

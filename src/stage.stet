@@ -309,8 +309,9 @@ pub fn Stage.receive(edit self, packet: Packet, now: MonotonicTime) {
 
   // Any other packet takes effect.
   claim if has_room and not is_behind {
-    @stream(packet.universe, packet.sender, now)
-      == Stream { sequence: packet.sequence, live_until: now + 2500ms }
+    @stream(packet.universe, packet.sender, now) is some(stream)
+      and stream.sequence == packet.sequence
+      and stream.live_until == now + 2500ms
   }
 
   claim if has_room and not is_behind {

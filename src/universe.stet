@@ -10,18 +10,24 @@ pub const timeout = 2500ms  // E1.31's "network data loss" timeout.
 const recount_gap = 20
 
 // How far a sender has counted. This outlasts a stop, so that a late packet can't undo one.
-pub data Stream { sequence: u8, live_until: MonotonicTime }
+pub data Stream {
+  sequence: u8,
+  live_until: MonotonicTime,
+  levels_until: MonotonicTime,  // when its last levels time out, even if it has stopped since
+}
 
 // What a sender is asking for. Only a packet with levels keeps this live.
 pub data Output { priority: Priority, levels: Levels, live_until: MonotonicTime }
 
-// Packets that are far behind their sender's count. They may be late, or the sender may be counting
+// Packets that are behind their sender's count. They may be late, or the sender may be counting
 // from somewhere else, as after a restart. Once they've counted up, the sender is out of step:
-// nobody knows whether it's asking for their levels or its old ones.
+// nobody knows whether it's asking for their levels or its old ones. But unless they counted up
+// from far behind, they're taken to be late until the old levels time out.
 pub data Recount {
   sequence: u8,
-  has_counted_up: Bool,
+  is_far: Bool,        // whether any has been far behind
   priority: Priority,  // the higher of theirs and the old one
+  trusted_until: MonotonicTime = MonotonicTime.distant_future(),
   live_until: MonotonicTime,
 }
 
@@ -46,11 +52,6 @@ pub fn Universe.is_empty(self) -> Bool {
 // E1.31's window of 20.
 fn is_newer(sequence: u8, latest: u8) -> Bool { 1 <= sequence -% latest <= 127 }
 
-fn Universe.is_late(self, packet: Packet, now: MonotonicTime) -> Bool {
-  stream = @streams.get(packet.sender) else return false
-  now <= stream.live_until and not is_newer(packet.sequence, stream.sequence)
-}
-
 // Whether `packet` is a repeat, or is up to 128 behind the newest from a sender that's still known.
 pub spec fn Universe.is_behind(self, packet: Packet, now: MonotonicTime) -> Bool {
   @streams.get(packet.sender) is some(stream)
@@ -58,32 +59,48 @@ pub spec fn Universe.is_behind(self, packet: Packet, now: MonotonicTime) -> Bool
     and (stream.sequence + 256 - packet.sequence) % 256 <= 128
 }
 
-// Follows a packet that's behind, in case it turns out not to be late.
-fn Universe.follow_recount(edit self, packet: Packet, now: MonotonicTime) {
-  previous = @live_recount(packet.sender, now)
+// Follows a packet that's behind `stream`, in case it turns out not to be late.
+fn Universe.follow_recount(edit self, packet: Packet, stream: Stream, now: MonotonicTime) {
   new_priority: Priority = match packet.content {
-    :levels(priority, _) => priority
+    :levels(priority, _) | :alternate(priority) => priority
     :stop => 0
-    :alternate(priority) => max(priority, previous?.priority else 0)  // It takes back no levels.
     :preview => return
   }
 
+  previous = @live_recount(packet.sender, now)
   counts_up = previous is some(recount) and is_newer(packet.sequence, recount.sequence)
-  is_far_behind = @streams.get(packet.sender) is some(stream)
-    and stream.sequence -% packet.sequence >= recount_gap
-  if not (counts_up or is_far_behind) { return }
+  gap = stream.sequence -% packet.sequence
+  if gap == 0 and not counts_up { return }
 
   old_priority: Priority = match @outputs.get(packet.sender) {
     some(output) if now <= output.live_until => output.priority
     else => 0
   }
 
-  @recounts[packet.sender] = Recount {
+  var next = Recount {
     sequence: packet.sequence,
-    has_counted_up: counts_up or (previous?.has_counted_up else false),
+    is_far: gap >= recount_gap,
     priority: max(new_priority, old_priority),
     live_until: now + timeout,
   }
+
+  if previous is some(recount) {
+    // A packet that has no levels, or is probably just late, doesn't take back a priority.
+    if packet.content is :alternate(_) or not (counts_up or next.is_far) {
+      next.priority = max(next.priority, recount.priority)
+    }
+
+    next.is_far = next.is_far or recount.is_far
+    next.trusted_until = if not counts_up {
+      recount.trusted_until
+    } else if recount.is_far {
+      MonotonicTime.distant_past()
+    } else {
+      stream.levels_until
+    }
+  }
+
+  @recounts[packet.sender] = next
 }
 
 pub fn Universe.live_recount(self, sender: SenderId, now: MonotonicTime) -> Recount? {
@@ -98,7 +115,8 @@ pub fn Universe.receive(edit self, packet: Packet, now: MonotonicTime) {
   }
 
   // One late packet can't put its sender out of step, and levels or a stop in order end that.
-  claim if @live_recount(packet.sender, now) is some(recount) and recount.has_counted_up {
+  claim if @live_recount(packet.sender, now) is some(recount)
+      and recount.trusted_until < MonotonicTime.distant_future() {
     (old self).live_recount(packet.sender, now) is not none
       and (is_behind or packet.content is :alternate(_) | :preview)
   }
@@ -106,7 +124,16 @@ pub fn Universe.receive(edit self, packet: Packet, now: MonotonicTime) {
   // Any other packet takes effect, and only for its own sender.
   spec until = now + 2500ms
   claim is_behind
-    or @streams.get(packet.sender) == Stream { sequence: packet.sequence, live_until: until }
+    or (@streams.get(packet.sender) is some(stream)
+      and stream.sequence == packet.sequence
+      and stream.live_until == until
+      and stream.levels_until
+        == if packet.content is :levels(_, _) {
+          until
+        } else {
+          (old @streams).get(packet.sender)?.levels_until else MonotonicTime.distant_past()
+        })
+
   claim is_behind or match packet.content {
     :levels(priority, levels) => @outputs.get(packet.sender)
       == Output { priority, levels, live_until: until }
@@ -121,16 +148,58 @@ pub fn Universe.receive(edit self, packet: Packet, now: MonotonicTime) {
         and @recounts.get(other) == (old @recounts).get(other))
   }
 
-  if @is_late(packet, now) { return @follow_recount(packet, now) }
+  known = @streams.get(packet.sender)
+  if known is some(stream)
+      and now <= stream.live_until
+      and not is_newer(packet.sequence, stream.sequence) {
+    return @follow_recount(packet, stream, now)
+  }
+
   if packet.content is :levels(_, _) | :stop { @recounts.swap_remove(packet.sender) }
 
   live_until = now + timeout
-  @streams[packet.sender] = Stream { sequence: packet.sequence, live_until }
+  levels_until = if packet.content is :levels(_, _) {
+    live_until
+  } else {
+    known?.levels_until else MonotonicTime.distant_past()
+  }
+
+  @streams[packet.sender] = Stream { sequence: packet.sequence, live_until, levels_until }
   match packet.content {
     :levels(priority, levels) => @outputs[packet.sender] = Output { priority, levels, live_until }
     :stop => _ = @outputs.swap_remove(packet.sender)
     :alternate(_) | :preview => {}
   }
+}
+
+// Two packets in order show a restart, so that a backup is never judged in that sender's place.
+pub proof fn two_packets_show_a_restart(
+  before: Universe,
+  first: Packet,
+  second: Packet,
+  first_at: MonotonicTime,
+  second_at: MonotonicTime,
+  at: MonotonicTime,
+) {
+  require first.sender == second.sender
+  require first.content is not :preview and second.content is not :preview
+  require before.is_behind(first, first_at) and before.is_behind(second, second_at)
+  require 1 <= (second.sequence + 256 - first.sequence) % 256 <= 127
+  require MonotonicTime.distant_past() < first_at <= second_at <= first_at + 2500ms
+  require second_at <= at <= second_at + 2500ms
+  claim before.streams.get(first.sender) is some(stream)
+    and if (stream.sequence + 256 - first.sequence) % 256 >= 20 or at > stream.levels_until {
+      before.after(first, first_at).after(second, second_at).recounts.get(first.sender)
+          is some(recount)
+        and recount.trusted_until < at <= recount.live_until
+    }
+}
+
+// Only for the claim above, which can't call a method that edits.
+fn Universe.after(self, packet: Packet, now: MonotonicTime) -> Universe {
+  var next = self
+  next.receive(packet, now)
+  next
 }
 
 pub spec fn Universe.has_sender(self, at: MonotonicTime) -> Bool {
@@ -160,7 +229,7 @@ pub spec fn Universe.has_conflict(self, at: MonotonicTime) -> Bool {
 // Whether a sender that's out of step may have control.
 pub spec fn Universe.is_out_of_step(self, at: MonotonicTime) -> Bool {
   any _, recount in @recounts {
-    recount.has_counted_up and at <= recount.live_until and every _, output in @outputs {
+    recount.trusted_until < at <= recount.live_until and every _, output in @outputs {
       at > output.live_until or output.priority <= recount.priority
     }
   }
@@ -216,8 +285,7 @@ pub fn Universe.control(self, at: MonotonicTime) -> Control {
 
   live = @outputs.values().filter(output => at <= output.live_until)
   is_out_of_step = @recounts.any((_, recount) => {
-    recount.has_counted_up
-      and at <= recount.live_until
+    recount.trusted_until < at <= recount.live_until
       and live.all(output => output.priority <= recount.priority)
   })
 
@@ -251,7 +319,7 @@ pub fn Universe.mismatch(
   }
 }
 
-// The times after which the universe can change without a packet.
+// The times after which a sender stops counting, unless it sends another packet.
 pub fn Universe.timeouts(self) -> List<MonotonicTime> {
   claim every _, output in @outputs { result.has(output.live_until) }
   claim every _, recount in @recounts { result.has(recount.live_until) }
@@ -325,7 +393,7 @@ proof fn mismatch_ends_at_a_timeout(
     }
 
     // So a mismatch at `at` lasts until then.
-    prove universe.matches(saved, tolerances, at) == universe.matches(saved, tolerances, until)
+    prove universe.matches(saved, tolerances, at) or not universe.matches(saved, tolerances, until)
   }
 }
 

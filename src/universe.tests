@@ -112,3 +112,36 @@ test "a packet with another start code can raise the priority that's in doubt, b
   ])
   expect universe.control(at(0)) == :out_of_step
 }
+
+test "a sender that counts up from under 20 behind is out of step once its old levels time out" {
+  var universe = after([sends(100, 10, priority: 150)])
+  universe.receive(sends(0, 50, sender: 2), at(2000))
+  sequences: List<u8> = each([81, 82], [99, 100], [100, 81, 82], [97, 96, 98])
+  for sequence in sequences { universe.receive(sends(sequence, 20), at(1000)) }
+
+  // That doesn't put the timeout off.
+  universe.receive(Packet { ..stops(101), content: each(:preview, :alternate(150)) }, at(2000))
+  expect universe.control(at(2500)) == :agreed(lit(10))
+  expect universe.control(at(2501)) == :out_of_step and universe.control(at(3500)) == :out_of_step
+  expect universe.control(at(3501)) == :agreed(lit(50))
+}
+
+test "late packets that don't count up leave a backup to take over" {
+  var universe = after([sends(100, 10, priority: 150)])
+  universe.receive(sends(0, 50, sender: 2), at(2000))
+  sequences: List<u8> = each([97], [97, 97], [98, 97], [100, 100], [100, 99])
+  for sequence in sequences { universe.receive(sends(sequence, 20), at(1000)) }
+  expect universe.control(at(2501)) == :agreed(lit(50))
+}
+
+test "packets just behind a stop don't undo it until the levels from before it would have timed out" {
+  var universe = after([sends(99, 10, priority: 150)])
+  universe.receive(stops(100), at(500))
+  universe.receive(sends(0, 50, sender: 2), at(1000))
+  for sequence in [97, 98] {
+    universe.receive(sends(u8(sequence), 20, priority: 150), at(1000))
+  }
+
+  expect universe.control(at(2500)) == :agreed(lit(50))
+  expect universe.control(at(2501)) == :out_of_step
+}
