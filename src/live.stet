@@ -134,7 +134,7 @@ fn take_snapshot(pass: Pass, at: MonotonicTime) -> Snapshot {
 
 // Reads what has arrived, and posts the status, along with the levels if a mark wants them. It
 // never waits, so a check is posted before any other task runs.
-fn check_status(socket: net.Socket) {
+fn check_status(socket: net.Socket, edit buffer: List<u8>) {
   claim before Live.forget_silent(at) { last Clock.monotonic returned now and at == now }
 
   // A new hold starts now, and the status is the Stage's own, as of now.
@@ -192,7 +192,7 @@ fn check_status(socket: net.Socket) {
 
   is_for_mark = Posted.is_snapshot_wanted()
   next_timeout = if is_for_mark { Live.next_timeout() } else { MonotonicTime.distant_future() }
-  (heard_until, checked_at) = receive_backlog(socket)
+  (heard_until, checked_at) = receive_backlog(socket, edit buffer)
   Live.attend(heard_until, checked_at, Clock.now())
   Live.forget_silent(checked_at)
 
@@ -327,13 +327,6 @@ fn receive_datagram(datagram: [u8]) {
   if packet.parse(datagram) is some(received) { Live.receive(received, Clock.monotonic()) }
 }
 
-// With this much room, the socket reads straight into it.
-fn new_buffer() -> List<u8> {
-  var buffer = List<u8>()
-  buffer.reserve(max_udp_size + 1)
-  buffer
-}
-
 fn quit_without_socket() {
   Log.line("the sACN socket failed")
   tasks.quit(1)
@@ -341,11 +334,10 @@ fn quit_without_socket() {
 
 // Reads the datagrams that are queued. Returns the time up to which the Stage has them all, and the
 // time when it finished. Those only differ in a flood.
-fn receive_backlog(socket: net.Socket) -> (MonotonicTime, MonotonicTime) {
+fn receive_backlog(socket: net.Socket, edit datagram: List<u8>) -> (MonotonicTime, MonotonicTime) {
   claim after Udp.receive_now(_, _, _) returned :ok(_, _) { receive_datagram called }
 
   started_at = Clock.monotonic()
-  var datagram = new_buffer()
   for _ in 0..max_backlog {
     now = Clock.monotonic()  // This comes first, since the process can stall at any point.
     datagram.clear()
@@ -360,10 +352,9 @@ fn receive_backlog(socket: net.Socket) -> (MonotonicTime, MonotonicTime) {
   (started_at, Clock.monotonic())
 }
 
-fn receive_until_canceled(socket: net.Socket) {
+fn receive_until_canceled(socket: net.Socket, edit datagram: List<u8>) {
   claim after Udp.receive(_, _, _) returned :ok(_, _) { receive_datagram called }
 
-  var datagram = new_buffer()
   loop {
     datagram.clear()
     match Udp.receive(socket, edit datagram, max_udp_size) {
@@ -378,13 +369,15 @@ fn receive_until_canceled(socket: net.Socket) {
 // Keeps the Stage up to date until it's canceled, with a check each tick and whenever one is
 // wanted.
 pub fn run(socket: net.Socket) {
+  var buffer = List<u8>()
+  buffer.reserve(max_udp_size + 1)  // With this much room, the socket reads straight into it.
   while not tasks.is_canceled() {
     tasks.cancel_when(
-      () => receive_until_canceled(socket),
+      () => receive_until_canceled(socket, edit buffer),
       () => {
         _ = check_wanted.wait_until(tick, () => Posted.is_check_wanted())
       },
     )
-    check_status(socket)
+    check_status(socket, edit buffer)
   }
 }
