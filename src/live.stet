@@ -144,6 +144,9 @@ fn check_status(socket: net.Socket, edit buffer: List<u8>) {
 
   // A stall up to that time has been noticed.
   claim before Live.status(at) { last Live.attend(_, now, _) returned _ and now == at }
+  claim before Live.attend(heard, now, _) {
+    last receive_backlog returned times and times == (heard, now)
+  }
 
   // No status overlooks a datagram that had arrived. None is too large for the socket to return.
   claim before Udp.receive_now(_, _, max_bytes) { max_bytes >= 65_527 }
@@ -336,6 +339,11 @@ fn quit_without_socket() {
 // time when it finished. Those only differ in a flood.
 fn receive_backlog(socket: net.Socket, edit datagram: List<u8>) -> (MonotonicTime, MonotonicTime) {
   claim after Udp.receive_now(_, _, _) returned :ok(_, _) { receive_datagram called }
+
+  // That first time is from before the socket was found empty, or else from before it was read at
+  // all.
+  claim after Udp.receive_now(_, _, _) returned :empty { Clock.monotonic never called }
+  claim last Udp.receive_now returned :empty or Clock.monotonic.calls.first()?.result == result.0
 
   started_at = Clock.monotonic()
   for _ in 0..max_backlog {
