@@ -1,20 +1,16 @@
 # Notes
 
 ## Open questions
-- Should tied senders that disagree only on an ignored channel hold up the set? The ticket for
-  `--ignore` says that nothing sent on such a channel holds up `ready`. But SPEC.md and rule 2 say
-  that the set isn't ready if tied senders disagree, and a mark would have no one level to save for
-  rule 17. So for now it's a `conflict`, which starts the hold again and refuses a mark.
 - Should a desk that says it's stopping, and then restarts under 20 behind, be out of step at once?
-  The ticket for stalls and restarts says "once its old levels time out", and a stop isn't a timeout.
-  Its packets could also be late ones, which can't undo a stop. So for now its backup has control
-  until 2.5 s after the levels from before the stop.
+  The ticket for stalls and restarts says "once its old levels time out", and a stop isn't a
+  timeout. Its packets could also be late ones, which can't undo a stop. So for now its backup has
+  control until 2.5 s after the levels from before the stop.
 
 ## Rules that must always hold
 1. I'm told "ready N" when, and only when, N has been the selected pass's latest exposure, and the
    lights have matched it, for the whole hold time. Even a flicker starts the hold again, and so does
-   a switch or a cutback that changes the exposure to match and is undone at once. The channels that
-   `--ignore` lists are left out of the match.
+   a stall, or a switch or a cutback that changes the exposure to match and is undone at once. The
+   channels that `--ignore` lists are left out of the match.
 2. Only the highest-priority live senders of a universe are judged, and if they disagree, the set
    isn't ready.
 3. A sender that has been silent past the timeout, or has said that it's stopping, has no control.

@@ -106,22 +106,28 @@ or touches the data folder.
 
 The rules about senders still apply. Tied senders that disagree are a `conflict`, even if it's only
 on a listed channel, and a saved universe needs a sender, even if all its channels are listed.
+So give a backup desk that mirrors the main one a lower priority. At the same priority, their packets
+arrive one after the other, and each change of a listed channel starts the hold again.
 
 ## When `ready` or a mark can be wrong
 The server only knows what the packets tell it, and each has a count of just one byte.
 
 | What happens | What goes wrong | For how long |
 |-|-|-|
-| A desk restarts, and its count is under 20 behind where it was | Its packets look late, so its old levels can be called ready or marked | Until its count catches up, which takes up to 20 packets, and at most 2.5 s |
-| It restarts further behind | The same | Until its second packet, which shows that it's out of step, and at most 2.5 s |
+| A desk restarts, and its count is under 20 behind where it was | Its packets look late, so its old levels can be called ready or marked. If it said that it was stopping, its backup's can | Until its count catches up, which takes up to 20 packets, and at most 2.5 s |
+| It restarts further behind | The same | Until two of its packets that aren't previews have arrived in order, and at most 2.5 s. If its first two arrive swapped, that takes a third |
+| Its old levels time out before two such packets have arrived | It counts as gone, so its backup can be called ready or marked | Until its next levels arrive, which is at most 2.5 s more |
 | One stray packet turns up over 128 behind, or after its desk has been silent for 2.5 s | It looks new, so its old levels can be called ready or marked | Until its desk has sent two more packets, or up to 20 if they look only a little late, and at most 2.5 s |
 | The network loses packets, or the server stalls and its queue overflows | The hold doesn't start again, and the last levels that were heard can be called ready or marked | Until that desk's next packet arrives, and at most 2.5 s. After that it counts as gone, so a backup is judged in its place for as long as the loss lasts |
 | The server stalls for up to 0.5 s | Packets count from when they're read, so a desk that died during the stall can be called ready or marked after its timeout | Up to 0.5 s longer than the timeout |
-| The server stalls just as it's sending a status | That line is from before the stall | Until the next line, which a watcher gets at once |
+| It does so in a flood of datagrams, just as a desk is due to time out | That desk's next packet may still be queued, so with a hold of under 0.5 s its backup can be called ready. A mark is refused | Until the next check |
+| The server stalls just as it's sending a status | That line is from before the stall | Until the next line, which a watcher gets as soon as the status changes |
 | Every packet of a flicker is lost | The flicker is never seen, so `ready` can come early | Up to one hold time after the flicker |
 
 A wrong mark stays the exposure until you mark again or cut back. So after a desk restarts or the
-network falters, wait 3 s before you mark or shoot.
+network falters, wait 6 s from when it's sending again before you mark, and the hold time as well
+before you shoot. That covers 2.5 s for its old count to time out, 2.5 s for its next levels, and a
+short stall.
 
 ## What's proved
 **Reading a datagram** (src/packet.stet), for any bytes:
@@ -132,20 +138,22 @@ network falters, wait 3 s before you mark or shoot.
 
 **The rules** (src/universe.stet and src/stage.stet), for any packets and times that they're given:
 - The status is ready only if every universe matches, and the hold time has passed since the last
-  mismatch, the last overload, the last change of exposure and the end of the first 2.5 s. No later
-  packet or timeout makes a mismatch be forgotten, or changes the exposure, the hold time, the
-  tolerance or the ignored channels.
+  mismatch, the last overload or stall, the last change of exposure and the end of the first 2.5 s.
+  No later packet or timeout makes a mismatch or a stall be forgotten, or changes the exposure, the
+  hold time, the tolerance or the ignored channels.
+- A gap of over 0.5 s between checks makes the set stalled for 2.5 s, and nothing else does. That
+  comes ahead of any other reason in a status, and no levels are taken meanwhile.
 - A universe is judged by exactly its highest-priority live senders. It doesn't match if they
   disagree, if a channel that isn't ignored is outside the tolerance, if it was saved and has no
   sender, or if a sender that's out of step may have control.
-- Two packets in a row that are behind their sender's count, and count up within 2.5 s, put it out of
-  step unless one is a preview. That's at once if the first was 20 or more behind, and otherwise once
-  its old levels time out. One late packet can't. Which priorities it may have, and what happens
-  with other packets between the two, is only tested.
+- If a universe is given two packets in a row that are behind their sender's count, and count up
+  within 2.5 s, that sender is out of step, unless one is a preview. That's at once if the first was
+  20 or more behind, and otherwise once its old levels time out. One late packet isn't enough. That
+  such packets reach their universe, that it's no sooner, and which priorities the sender may have
+  are only tested.
 - What a `waiting` status blames is really at fault, down to the universe and the channel.
 - A sender's levels stop counting 2.5 s after the server reads them, or when it says that it's
-  stopping. Time spent in the socket's queue isn't counted, but once that may have been over 0.5 s,
-  nothing is ready and no levels are taken for 2.5 s.
+  stopping. Time spent in the socket's queue isn't counted.
 - A repeated packet, or one that's up to 128 behind, changes no live sender's levels, count or
   timeout, and doesn't undo a stop, wherever the count wraps. That holds for 2.5 s after the
   sender's newest packet. The table above says what one byte can't tell.
@@ -154,8 +162,8 @@ network falters, wait 3 s before you mark or shoot.
 - Freeing room drops every silent sender and empty universe, and keeps every live sender's levels
   and count.
 - A mark takes exactly the levels that are in control of each universe with a sender.
-- There are levels to take unless there's an overload, a conflict, a sender out of step that may have
-  control, or no sender at all. Then the mark is refused, and the reason is true.
+- There are levels to take unless there's a stall, an overload, a conflict, a sender out of step that
+  may have control, or no sender at all. Then the mark is refused, and the reason is true.
 - Reading a datagram and applying these rules can't crash.
 
 **Ignored channels** (src/channels.stet and src/stage.stet), for any list:
@@ -181,13 +189,17 @@ network falters, wait 3 s before you mark or shoot.
 - Before each status is worked out, the socket is read until it reports that nothing is queued, or
   for 4,096 datagrams, and oversized ones count like any other. That its queue holds fewer than
   that isn't proved. When measured, it held 2,520.
+- Each check tells the rules how far the queue has been read, before it works out a status or takes
+  levels. That a sleep of the machine is noticed, and that a status which a stall has held up is sent
+  as `stalled`, are only tested.
 - Each status is worked out for the exposure that's then the selected pass's latest in the store.
   Only a ready status is written as `ready`. That you're sent the newest status is only tested.
 - A switch or a cutback starts the hold again if it changes that exposure, even if the change is
   undone at once, and otherwise doesn't.
 - The reply is `marked` only once the store has taken the levels that were in control, into the
-  selected pass. Both are taken by the check that has just read the queue, and as of that moment, so
-  a stall can't make a live desk seem gone. That each mark gets a new check's levels is only tested.
+  selected pass. Both are taken by the check that has just read the queue, and as of that moment.
+  If the queue didn't empty, they're only taken if no sender was due to time out meanwhile. That
+  each mark gets the levels of a check that came after it is only tested.
 - A switch or a cutback is confirmed only once the store has taken it.
 - Only the line `mark anyway` makes an exposure that lacks a universe of the one before it in its
   pass, even when operators mark and cut back at once. Only a plain `mark` is refused for that, and
@@ -203,7 +215,8 @@ bugs that have been found in what isn't proved.
 - That ready comes as soon as it should over a whole run, which is compared with a slow model.
 - That the server keeps reading the socket whatever arrives, takes datagrams of up to 1,500 bytes,
   reads the clock afresh each time, and frees room and checks the status every 20 ms.
-- That `status` and `mark` take in the packets that are queued, even after the server has stalled.
+- That `status` and `mark` take in the packets that are queued, whatever is ahead of them and
+  wherever a stall falls.
 - The options and their defaults, and that the server exits with 1 if its control port is taken.
 - That a bad `--ignore` list makes it exit with 2 before it touches the data folder, and that a list
   lasts for only one run.
@@ -218,6 +231,7 @@ bugs that have been found in what isn't proved.
 
 When measured, 1,024 full universes at 44 frames a second took a fifth of one core and 10 MB. With
 16 such senders in every universe, datagrams were lost, though the operator still got replies.
-Over 6,000 marks of 1,024 universes, memory leveled off under 90 MB. The data folder rose and fell as
-the store rewrote its log, and peaked at about 820 MB. With 4 universes, both stayed near 6 MB.
+Over 6,000 marks of 1,024 universes, memory leveled off at about 90 MB. The data folder rose and
+fell as the store rewrote its log, and peaked at about 820 MB. With 4 universes, both stayed near
+6 MB.
 The longest `--ignore` list that Linux allows, naming some 17,700 universes, added 12 MB.

@@ -1,4 +1,6 @@
 # Reviews
+The bugs below have been fixed, except for the restart whose first two packets arrive swapped, which
+README.md now gives as a limit. The question about tied desks and `--ignore` is settled too.
 
 ## 2027-01-06, at 7fd4247
 Everything here was seen on the built server, with the default hold of 1 s unless it says otherwise.
