@@ -381,13 +381,14 @@ proof fn mismatch_ends_at_a_timeout(
     }
   }
 
-  // The same senders are live from `at` until the next timeout.
   until = min(now, timeouts.filter(each => at <= each).min() else now)
   if at <= now {
+    // The same senders are live from `at` until the next timeout.
     prove every _, output in universe.outputs {
       (at <= output.live_until) == (until <= output.live_until)
     }
 
+    // One that's out of step stays so, though another may become so.
     prove every _, recount in universe.recounts {
       (at <= recount.live_until) == (until <= recount.live_until)
     }
