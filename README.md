@@ -14,6 +14,8 @@ lights match the previous exposure.
 | `--ignore LIST` | Channels to leave out of the match, such as `1/3,2/10-12` (none by default) |
 | `--data FOLDER` | Where the exposures and the selected pass are kept across restarts (data by default) |
 
+If an option is given twice, only its last value is read. So a second `--ignore` replaces the first.
+
 ## Marking and watching
 The operator sends a line for each command. With the desk running, try this in bash:
 
@@ -41,17 +43,20 @@ It prints `marked 1` and `holding 1`, and two seconds later `ready 1`.
 | `no-sender universe U` | That universe is in the selected pass's latest exposure, lit or dark, and has no sender. `mark anyway` never gives this |
 | `conflict universe U`, `out-of-step universe U`, `overloaded` | As for a status |
 
+The lights match if every channel is within the tolerance of its saved level. A universe that isn't
+in the exposure has to be dark, or have no sender.
+
 | Status | Meaning |
 |-|-|
 | `unmarked` | The selected pass has no exposure |
 | `ready N` | The lights have matched exposure N for the hold time |
-| `holding N` | They match, but haven't for long enough |
+| `holding N` | They match, but haven't for long enough. The hold starts no earlier than the mark, nor in the server's first 2.5 s |
 | `waiting N stalled` | The server paused for over 0.5 s, as from Ctrl-Z, a slow disk or sleep, so nobody knows how old its queued packets were. This comes ahead of any other reason, and lasts until 2.5 s after it has caught up. Then the hold starts again |
 | `waiting N differs universe U channel C` | That channel is outside the tolerance |
 | `waiting N conflict universe U` | Its highest-priority senders disagree |
 | `waiting N out-of-step universe U` | A sender's count has jumped back, as at a restart, so its levels aren't known. It's heard again with its first levels after the old count has timed out, or caught up |
 | `waiting N no-sender universe U` | Its senders have stopped, or been silent for over 2.5 s |
-| `waiting N overloaded` | There are over 1,024 universes, or over 16 senders in one |
+| `waiting N overloaded` | There are over 1,024 universes, or over 16 senders in one. This lasts for 2.5 s after the last packet that there was no room for, and then the hold starts again |
 
 ## Passes and cutting back
 A frame can be shot in up to eight passes, and the lights are judged by the selected pass's latest
@@ -105,9 +110,9 @@ repeat or overlap. With any other list, even an empty one, the server exits with
 or touches the data folder.
 
 The rules about senders still apply. Tied senders that disagree are a `conflict`, even if it's only
-on a listed channel, and a saved universe needs a sender, even if all its channels are listed.
-So give a backup desk that mirrors the main one a lower priority. At the same priority, their packets
-arrive one after the other, and each change of a listed channel starts the hold again.
+on a listed channel, and a universe can be `no-sender` or `out-of-step`, even if all its channels are
+listed. So give a backup desk that mirrors the main one a lower priority. At the same priority, their
+packets arrive one after the other, and each change of a listed channel starts the hold again.
 
 ## When `ready` or a mark can be wrong
 The server only knows what the packets tell it, and each has a count of just one byte.
