@@ -47,21 +47,31 @@ fn hear(limit: Duration, connection: Str = "camera") -> Text {
   write_bytes(connection, "", limit).bytes().utf8_lossy()
 }
 
-data Desk { universe: u16 = 1, level: u8 = 200, sender: u8 = 1, priority: u8 = 100 }
+// One sender in one universe, with its levels from channel 1 on.
+data Desk { universe: u16 = 1, levels: List<u8> = [200], sender: u8 = 1, priority: u8 = 100 }
 
-// A desk counts by the clock, so that each of its packets is newer than the last.
-fn Desk.send(self, options: u8 = 0) {
-  transmit(
-    datagram(u8.wrap(checkpoint().at / 50), [@level], @sender, @universe, @priority, options)
-  )
+const main_desk: Desk = Desk { priority: 150 }
+const backup_desk: Desk = Desk { sender: 2, levels: [50] }
+
+// The same desk with other levels.
+fn Desk.at(self, levels: [u8]) -> Desk { Desk { ..self, levels } }
+
+// Sends one packet. With no count, a desk counts by the clock, so that each of its packets is newer
+// than the last.
+fn Desk.send(self, count: u8? = none, options: u8 = 0, start_code: u8 = 0) {
+  sequence = count else u8.wrap(checkpoint().at / 50)
+  transmit(datagram(sequence, @levels, @sender, @universe, @priority, options, start_code))
 }
 
-fn Desk.stop(self) { @send(wire.stopping) }
+fn Desk.stop(self) { @send(options: wire.stopping) }
+
+// Each desk sends one packet, all in the same instant.
+fn send_frame(desks: [Desk]) { _ = tasks.map(desks, desk => desk.send()) }
 
 // The desks send ten times a second for this long.
 fn play(desks: [Desk], time: Duration) {
   for _ in 0..time.ms() / 100 {
-    tasks.all(() => _ = tasks.map(desks, desk => desk.send()), () => _ = tasks.sleep(100ms))
+    tasks.all(() => send_frame(desks), () => _ = tasks.sleep(100ms))
   }
 }
 
@@ -138,11 +148,11 @@ fn with_old_data(scenario: fn()) {
 test "a data folder from before there were passes opens, and its numbers go on" {
   with_old_data(() => {
     expect ask("status") == "holding 7\n"
-    Desk { level: 90 }.send()
+    Desk { levels: [90] }.send()
     expect ask("mark") == "marked 8\n"
     power_loss()
     start([])
-    Desk { level: 90 }.send()
+    Desk { levels: [90] }.send()
     expect ask("status", "later") == "holding 8\n"
   })
 }
@@ -312,7 +322,7 @@ test "a mark is refused while a saved universe is silent, and taken once it's ba
 }
 
 test "even a universe that was saved dark is only struck by `mark anyway`" {
-  (lit, dark) = (Desk {}, Desk { universe: 2, level: 0 })
+  (lit, dark) = (Desk {}, Desk { universe: 2, levels: [0] })
   with_marked([lit, dark], () => {
     dark.stop()
     expect ask("mark") == "refused no-sender universe 2\n"
@@ -324,7 +334,7 @@ test "even a universe that was saved dark is only struck by `mark anyway`" {
 }
 
 test "`mark anyway` is refused for a conflict, and with no senders at all" {
-  (first, second, rival) = (Desk {}, Desk { universe: 2 }, Desk { sender: 2, level: 10 })
+  (first, second, rival) = (Desk {}, Desk { universe: 2 }, Desk { sender: 2, levels: [10] })
   with_marked([first, second], () => {
     second.stop()
     play([first, rival], 200ms)
@@ -357,7 +367,7 @@ test "a universe that isn't in the exposure may come and go" {
 }
 
 test "a mark just after startup doesn't save the backup desk" {
-  (backup, desk) = (Desk { sender: 2, priority: 50, level: 10 }, Desk {})
+  (backup, desk) = (Desk { sender: 2, priority: 50, levels: [10] }, Desk {})
   from_startup(["--hold", "200ms"], () => {
     expect ask("mark") == "refused starting\n"
     play([backup], 400ms)
@@ -387,7 +397,7 @@ test "after a restart, a mark waits for the senders, and then for every saved un
 }
 
 test "whenever the desks are first heard, a mark that's taken has what was really on the set" {
-  backup = Desk { sender: 2, priority: 50, level: 10 }
+  backup = Desk { sender: 2, priority: 50, levels: [10] }
   slow = each(Desk {}, Desk { universe: 2 })  // It's live all along, and repeats itself rarely.
   (first_heard, command) = (each(200ms, 1200ms, 2400ms), each("mark", "mark anyway"))
   from_startup(["--hold", "200ms"], () => {
@@ -687,7 +697,7 @@ fn with_shoot(scenario: fn()) {
 }
 
 fn mark_at(level: u8) -> Text {
-  Desk { level }.send()
+  Desk { levels: [level] }.send()
   ask("mark")
 }
 
@@ -841,7 +851,7 @@ test "a cutback goes at most 100 below the highest number, but a pass may return
     expect ask("cutback 50") == "back-to 50\n"
     for number in [49, 1, 0] { expect ask("cutback {number}") == "refused too-far\n" }
     expect ask("pass") == "pass 2 exposure 1\n"
-    play([Desk { level: 50 }], 1500ms)
+    play([Desk { levels: [50] }], 1500ms)
     expect ask("status") == "ready 1\n"
   })
 }
@@ -932,10 +942,10 @@ test "whatever fails, a confirmed switch or cutback is kept, and each number kee
     selected = ask("pass")
     if selected == outcome {
       expect reply != "error not-saved\n"
-      Desk { level }.send()
+      Desk { levels: [level] }.send()
     } else {
       expect selected == "pass 1 exposure 3\n" and reply != confirmation
-      Desk { level: 190 }.send()
+      Desk { levels: [190] }.send()
     }
 
     expect ask("status") == "holding {selected.words().last() else panic("it has a number")}\n"
@@ -1001,85 +1011,69 @@ test "a mark is judged by the exposure that a cutback returns to, even if that's
   })
 }
 
-// The desk sends one packet for each of these universes, with its levels from channel 1 on.
-fn send_look(look: [(u16, List<u8>)]) {
-  sequence = u8.wrap(checkpoint().at / 50)
-  _ = tasks.map(
-    look,
-    ((universe, slots)) => transmit(datagram(sequence, slots, universe: universe)),
-  )
-}
-
-// It sends them ten times a second for this long.
-fn play_look(look: [(u16, List<u8>)], time: Duration) {
-  for _ in 0..time.ms() / 100 {
-    tasks.all(() => send_look(look), () => _ = tasks.sleep(100ms))
-  }
-}
-
-// Begins 3 s after startup, with `look` marked as exposure 1.
-fn with_marked_look(options: [Str], look: [(u16, List<u8>)], scenario: fn()) {
+// Begins 3 s after startup, with these desks marked as exposure 1.
+fn with_marked_look(options: [Str], desks: [Desk], scenario: fn()) {
   from_startup(options, () => {
-    play_look(look, 3s)
+    play(desks, 3s)
     expect ask("mark") == "marked 1\n"
     scenario()
   })
 }
 
 test "an ignored channel may change in every packet, while the one beside it is still judged" {
-  with_marked_look(["--ignore", "1/2"], [(1, [200, 10, 30])], () => {
+  with_marked_look(["--ignore", "1/2"], [Desk { levels: [200, 10, 30] }], () => {
     for frame in 0..35 {
       if frame == 15 { expect ask("watch", "camera") == "ready 1\n" }
-      play_look([(1, [200, u8(7 * frame), 30])], 100ms)
+      play([Desk { levels: [200, u8(7 * frame), 30] }], 100ms)
     }
 
     expect hear(1ms) == ""
-    send_look([(1, [200, 99, 31])])
+    Desk { levels: [200, 99, 31] }.send()
     expect ask("status") == "waiting 1 differs universe 1 channel 3\n"
-    send_look([(1, [200, 99, 30])])
+    Desk { levels: [200, 99, 30] }.send()
     expect ask("status") == "holding 1\n"
-    play_look([(1, [200, 99, 30])], 1500ms)
+    play([Desk { levels: [200, 99, 30] }], 1500ms)
     expect ask("status") == "ready 1\n"
   })
 }
 
 test "channels that aren't listed keep the tolerance, as do the same ones of another universe" {
-  even = List.filled(5, u8(50))
+  (first, second) = (Desk { levels: [50; 5] }, Desk { universe: 2, levels: [50; 5] })
   rest = List.filled(506, u8(0)) + [255]  // channels 6 to 512
   options: [Str] = ["--ignore", "1/3-4,1/512,1/2-3", "--tolerance", "2"]
-  with_marked_look(options, [(1, even), (2, even)], () => {
-    play_look([(1, [52, 0, 255, 0, 48] + rest), (2, even)], 1500ms)
+  with_marked_look(options, [first, second], () => {
+    play([first.at([52, 0, 255, 0, 48] + rest), second], 1500ms)
     expect ask("status") == "ready 1\n"
-    send_look([(1, [52, 0, 255, 0, 47] + rest), (2, even)])
+    send_frame([first.at([52, 0, 255, 0, 47] + rest), second])
     expect ask("status") == "waiting 1 differs universe 1 channel 5\n"
-    send_look([(1, [52, 0, 255, 0, 48] + rest), (2, [50, 50, 0, 50, 50])])
+    send_frame([first.at([52, 0, 255, 0, 48] + rest), second.at([50, 50, 0, 50, 50])])
     expect ask("status") == "waiting 1 differs universe 2 channel 3\n"
   })
 }
 
 test "an ignored channel needn't be dark in a universe that isn't in the exposure" {
-  with_marked_look(["--ignore", "7/1,63999/9"], [(1, [200])], () => {
-    play_look([(1, [200])], 1500ms)
+  with_marked_look(["--ignore", "7/1,63999/9"], [Desk {}], () => {
+    play([Desk {}], 1500ms)
     expect ask("status") == "ready 1\n"
-    play_look([(1, [200]), (7, [255])], 200ms)
+    play([Desk {}, Desk { universe: 7, levels: [255] }], 200ms)
     expect ask("status") == "ready 1\n"
-    send_look([(1, [200]), (7, [255, 1])])
+    send_frame([Desk {}, Desk { universe: 7, levels: [255, 1] }])
     expect ask("status") == "waiting 1 differs universe 7 channel 2\n"
   })
 }
 
 test "a channel is ignored in every pass, and after a cutback" {
-  with_marked_look(["--ignore", "1/2"], [(1, [200, 10])], () => {
+  with_marked_look(["--ignore", "1/2"], [Desk { levels: [200, 10] }], () => {
     expect ask("pass 2") == "pass 2 unmarked\n"
-    send_look([(1, [50, 20])])
+    Desk { levels: [50, 20] }.send()
     expect ask("mark") == "marked 2\n"
-    send_look([(1, [60, 30])])
+    Desk { levels: [60, 30] }.send()
     expect ask("mark") == "marked 3\n"
     expect ask("cutback 2") == "back-to 2\n"
-    play_look([(1, [50, 99])], 1500ms)
+    play([Desk { levels: [50, 99] }], 1500ms)
     expect ask("status") == "ready 2\n"
     expect ask("pass 1") == "pass 1 exposure 1\n"
-    play_look([(1, [200, 99])], 1500ms)
+    play([Desk { levels: [200, 99] }], 1500ms)
     expect ask("status") == "ready 1\n"
   })
 }
@@ -1092,11 +1086,11 @@ fn restart_with(options: [Text]) {
 }
 
 test "after a restart without it in the list, a channel is judged by the level that it was marked at" {
-  with_marked_look(["--ignore", "1/2"], [(1, [200, 10])], () => {
+  with_marked_look(["--ignore", "1/2"], [Desk { levels: [200, 10] }], () => {
     if each(true, false) { restart_with([]) } else { restart_with(["--ignore", "1/3"]) }
-    play_look([(1, [200, 0])], 4s)
+    play([Desk { levels: [200, 0] }], 4s)
     expect ask("status") == "waiting 1 differs universe 1 channel 2\n"
-    play_look([(1, [200, 10])], 1500ms)
+    play([Desk { levels: [200, 10] }], 1500ms)
     expect ask("status") == "ready 1\n"
   })
 }
@@ -1105,21 +1099,21 @@ test "a channel is ignored in an exposure that was marked without the list" {
   with_old_data(() => {
     expect ask("status") == "holding 7\n"
     restart_with(["--ignore", "1/1"])
-    play([Desk { level: 0 }], 4s)
+    play([Desk { levels: [0] }], 4s)
     expect ask("status") == "ready 7\n"
   })
 }
 
 test "only the last --ignore counts" {
-  with_marked_look(["--ignore", "1/2", "--ignore", "1/1"], [(1, [200, 10])], () => {
-    send_look([(1, [0, 0])])
+  with_marked_look(["--ignore", "1/2", "--ignore", "1/1"], [Desk { levels: [200, 10] }], () => {
+    Desk { levels: [0, 0] }.send()
     expect ask("status") == "waiting 1 differs universe 1 channel 2\n"
   })
 }
 
 test "the server starts with a list that has zeros in front of its numbers" {
-  with_marked_look(["--ignore", "001/007-007,1/7"], [(1, [])], () => {
-    send_look([(1, [0, 0, 0, 0, 0, 0, 9, 9])])
+  with_marked_look(["--ignore", "001/007-007,1/7"], [Desk { levels: [] }], () => {
+    Desk { levels: [0, 0, 0, 0, 0, 0, 9, 9] }.send()
     expect ask("status") == "waiting 1 differs universe 1 channel 8\n"
   })
 }
@@ -1149,9 +1143,6 @@ test "a bad list makes the server exit with 2, naming --ignore, before it touche
     expect main_host().edit_disk(disk => (disk.files, disk.folders)) == before
   })
 }
-
-const main_desk: Desk = Desk { priority: 150 }
-const backup_desk: Desk = Desk { sender: 2, level: 50 }
 
 // Begins with the default options, and with the main desk marked as exposure 1 and ready.
 fn with_ready(desks: [Desk], scenario: fn()) {
@@ -1270,17 +1261,13 @@ fn with_count(count: u8, others: [Desk], scenario: fn()) {
   from_startup([], () => {
     play(others, 2500ms)
     for behind in reverse 0..=14 {
-      tasks.all(() => send_main(count -% u8(behind), 200), () => play(others, 100ms))
+      tasks.all(() => main_desk.send(count -% u8(behind)), () => play(others, 100ms))
       if behind == 14 { expect ask("mark") == "marked 1\n" }
     }
 
     expect ask("status") == "ready 1\n"
     scenario()
   })
-}
-
-fn send_main(count: u8, level: u8, start_code: u8 = 0) {
-  transmit(datagram(count, [level], priority: 150, start_code: start_code))
 }
 
 const out_of_step: [(Int, Str, Str)] = [
@@ -1290,15 +1277,15 @@ const out_of_step: [(Int, Str, Str)] = [
 
 test "a restart shows even if its first packet has per-channel priority" {
   with_count(100, [], () => {
-    send_main(80, 100, start_code: 0xdd)
-    for count in 81..=90 { send_main(u8(count), 9) }
+    main_desk.at([100]).send(80, start_code: 0xdd)
+    for count in 81..=90 { main_desk.at([9]).send(u8(count)) }
     expect_replies([], out_of_step)
   })
 }
 
 test "either or both of the packets that show a restart may have per-channel priority" {
   with_count(100, [], () => {
-    for count in [50, 51] { send_main(u8(count), 9, start_code: each(0xdd, 0)) }
+    for count in [50, 51] { main_desk.at([9]).send(u8(count), start_code: each(0xdd, 0)) }
     expect_replies([], out_of_step)
   })
 }
@@ -1308,10 +1295,10 @@ test "either or both of the packets that show a restart may have per-channel pri
 fn expect_after_restart(level: u8, backup: Desk, questions: [(Int, Str, Str)]) {
   with_count(19, [backup], () => {
     tasks.all(
-      () => send_main(20, 200),
+      () => main_desk.send(20),
       () => _ = tasks.map_index(8, i => {
         _ = tasks.sleep(30ms + [0ms, 25ms, 50ms, 850ms, 1650ms, 2450ms, 3250ms, 4050ms][i])
-        send_main(u8(i + 1), level)
+        main_desk.at([level]).send(u8(i + 1))
       }),
       () => {
         _ = tasks.sleep(30ms)
@@ -1332,7 +1319,7 @@ test "a backup isn't marked in place of a desk that restarted 19 behind" {
 }
 
 test "a backup isn't called ready in place of a desk that restarted 19 behind" {
-  expect_after_restart(9, Desk { ..backup_desk, level: 200 }, [
+  expect_after_restart(9, backup_desk.at([200]), [
     (2700, "status", "waiting 1 out-of-step universe 1"),
     (3100, "status", "waiting 1 out-of-step universe 1"),
     (3400, "status", "waiting 1 differs universe 1 channel 1"),
@@ -1342,16 +1329,16 @@ test "a backup isn't called ready in place of a desk that restarted 19 behind" {
 test "late packets don't put a desk out of step if it carries on, nor does one after it has gone" {
   with_count(100, [backup_desk], () => {
     expect ask("watch", "camera") == "ready 1\n"
-    for count in [97, 98] { send_main(u8(count), 9) }
+    for count in [97, 98] { main_desk.at([9]).send(u8(count)) }
     for count in 101..=130 {
-      tasks.all(() => send_main(u8(count), 200), () => play([backup_desk], 100ms))
+      tasks.all(() => main_desk.send(u8(count)), () => play([backup_desk], 100ms))
     }
 
     expect hear(1ms) == ""
     tasks.all(
       () => {
         wait(800ms)
-        send_main(127, 9)
+        main_desk.at([9]).send(127)
       },
       () => expect_replies(
         [backup_desk],
