@@ -11,27 +11,41 @@ with scenarios
 // The server from before there were passes left this, with exposure 7 at level 200.
 const old_data = embed "../test/old-data/"
 
-fn from_startup(options: [Str], scenario: fn()) { from_files([], options, scenario) }
+const sacn_port = 5568
+const control_port = 8090
+const addresses: Text = "--sacn 127.0.0.1:{sacn_port} --control 127.0.0.1:{control_port}"
 
-fn from_files(files: [(Str, [u8])], options: [Str], scenario: fn()) {
-  var settings: List<Str> = ["--sacn", "127.0.0.1:5568", "--control", "127.0.0.1:8090"]
-  settings.extend(options)
+fn arguments(options: Str) -> List<Text> { "{addresses} {options}".words().map(word => Text(word)) }
+
+// Runs a scene from the moment when the server begins to listen. Unless the options say otherwise,
+// the hold is a second and the levels have to be exact.
+fn with_server(options: Str = "", data_files: [(Str, [u8])] = [], scene: fn()) {
+  words = arguments(options)
+  paths = data_files.map(((name, _)) => "data/{name}")
+  settings = List.filled_by(words.size, i => words[i][..])
+  files = List.filled_by(paths.size, i => (paths[i][..], data_files[i].1))
   scenarios.run(main, settings: settings, files: files, () => {
-    udp_connect_to("desk", 5568)
-    scenario()
+    udp_connect_to("desk", sacn_port)
+    scene()
   })
 }
 
-// Begins once the server takes marks.
-fn with_options(options: [Str], scenario: fn()) {
-  from_startup(options, () => {
-    wait(2500ms)
-    scenario()
-  })
-}
+// A new server takes no marks until it has had time to hear every sender.
+fn wait_for_start() { wait(2500ms) }
 
-fn with_server(scenario: fn()) {
-  with_options(["--hold", "500ms", "--tolerance", "1"], scenario)
+type Ending = sigterm | kill | power_loss
+
+// Ends the server and starts it again, with the same options unless others are given. The
+// operator's next command opens a new connection.
+fn restart(ending: Ending, options: Str? = none) {
+  match ending {
+    :sigterm => send_sigterm()
+    :kill => kill()
+    :power_loss => power_loss()
+  }
+
+  start(if options is some(given) { arguments(given) } else { [] })
+  close("operator")
 }
 
 // Takes about 70 ms, as the scene lets the server settle. A receiver never replies to a datagram.
@@ -75,21 +89,22 @@ fn play(desks: [Desk], time: Duration) {
   }
 }
 
-// Begins 3 s after startup, with a hold of 200 ms and these desks marked as exposure 1.
-fn with_marked(desks: [Desk], scenario: fn()) {
-  from_startup(["--hold", "200ms"], () => {
-    play(desks, 3s)
-    expect ask("mark") == "marked 1\n"
-    scenario()
-  })
+// The desks play through the server's first 3 s, and are marked as exposure 1.
+fn play_and_mark(desks: [Desk]) {
+  play(desks, 3s)
+  expect ask("mark") == "marked 1\n"
 }
 
 test "a new server has no exposure" {
-  with_server(() => { expect ask("status") == "unmarked\n" })
+  with_server(() => {
+    wait_for_start()
+    expect ask("status") == "unmarked\n"
+  })
 }
 
 test "the set is ready once the lights have come back and held" {
-  with_server(() => {
+  with_server("--hold 500ms --tolerance 1", () => {
+    wait_for_start()
     transmit(datagram(254, [200, 50]))
     expect ask("mark") == "marked 1\n"
     transmit(datagram(255, [200, 52]))
@@ -106,7 +121,8 @@ test "the set is ready once the lights have come back and held" {
 }
 
 test "by default the hold is a second, and the levels have to be exact" {
-  with_options([], () => {
+  with_server(() => {
+    wait_for_start()
     expect ask("watch", "camera") == "unmarked\n"
     transmit(datagram(0, [10]))
     expect ask("mark") == "marked 1\n"
@@ -125,49 +141,41 @@ test "by default the hold is a second, and the levels have to be exact" {
 }
 
 test "the exposure is kept in the folder that --data names" {
-  with_options(["--data", "scene-12"], () => {
-    addresses: List<Text> = ["--sacn", "127.0.0.1:5568", "--control", "127.0.0.1:8090"]
+  with_server("--data scene-12", () => {
+    wait_for_start()
     transmit(datagram(0, [10]))
     expect ask("mark") == "marked 1\n"
-    start(addresses)
-    expect ask("status", "second") == "unmarked\n"
-    start(addresses + ["--data", "scene-12"])
-    expect ask("status", "third") == "waiting 1 no-sender universe 1\n"
-  })
-}
-
-// Begins 3 s after startup on the old server's data folder, with the desk at level 200.
-fn with_old_data(scenario: fn()) {
-  paths = old_data.map(((name, _)) => "data/{name}")
-  from_files(List.filled_by(paths.size, i => (paths[i][..], old_data[i].1)), [], () => {
-    play([Desk {}], 3s)
-    scenario()
+    restart(:sigterm, "")
+    expect ask("status") == "unmarked\n"
+    restart(:sigterm, "--data scene-12")
+    expect ask("status") == "waiting 1 no-sender universe 1\n"
   })
 }
 
 test "a data folder from before there were passes opens, and its numbers go on" {
-  with_old_data(() => {
+  with_server(data_files: old_data, () => {
+    play([Desk {}], 3s)
     expect ask("status") == "holding 7\n"
     Desk { levels: [90] }.send()
     expect ask("mark") == "marked 8\n"
-    power_loss()
-    start([])
+    restart(:power_loss)
     Desk { levels: [90] }.send()
-    expect ask("status", "later") == "holding 8\n"
+    expect ask("status") == "holding 8\n"
   })
 }
 
 test "a server whose control port is taken exits with 1, and doesn't say that it's listening" {
   scenarios.run(main, autostart: false, () => {
-    listen_at("another program", 8090)
-    result = run_command("--sacn 127.0.0.1:5568 --control 127.0.0.1:8090")
+    listen_at("another program", control_port)
+    result = run_command(addresses)
     expect result.exit_code == 1 and result.stdout == ""
-    expect result.stderr.contains("8090")
+    expect result.stderr.contains("{control_port}")
   })
 }
 
 test "the server frees the room of universes that have gone silent" {
   with_server(() => {
+    wait_for_start()
     for batch in 0..8 {
       _ = tasks.map_index(128, i => transmit(datagram(0, [10], universe: u16(1 + 128 * batch + i))))
     }
@@ -184,6 +192,7 @@ test "the server frees the room of universes that have gone silent" {
 
 test "the server frees the room of senders that have gone silent" {
   with_server(() => {
+    wait_for_start()
     for sender in 1..=16 { transmit(datagram(0, [10], sender: u8(sender))) }
     expect ask("mark") == "marked 1\n"
     wait(2500ms)
@@ -193,7 +202,8 @@ test "the server frees the room of senders that have gone silent" {
 }
 
 test "a mark that's refused leaves the last exposure in place" {
-  with_server(() => {
+  with_server("--hold 500ms", () => {
+    wait_for_start()
     expect ask("mark") == "refused no-senders\n"
     transmit(datagram(0, [10]))
     expect ask("mark") == "marked 1\n"
@@ -208,7 +218,8 @@ test "a mark that's refused leaves the last exposure in place" {
 }
 
 test "each line names its own exposure, universe and channel" {
-  with_server(() => {
+  with_server("--hold 500ms --tolerance 1", () => {
+    wait_for_start()
     transmit(datagram(0, [10]))
     expect ask("mark") == "marked 1\n"
     var slots = List.filled(512, u8(10))
@@ -236,13 +247,14 @@ test "each line names its own exposure, universe and channel" {
 
 test "a sender is known by its whole id, and not by its address" {
   with_server(() => {
+    wait_for_start()
     var twin: [u8; 16] = [1; 16]
     twin[each(0, 7, 15)] = 2
     transmit(datagram(0, [10]))
     transmit(wire.with_id(datagram(1, [20]), twin))
     expect ask("mark") == "refused conflict universe 1\n"
 
-    udp_connect_to("elsewhere", 5568)
+    udp_connect_to("elsewhere", sacn_port)
     _ = write_bytes("elsewhere", wire.with_id(datagram(2, [10]), twin), 1ms)
     expect ask("mark") == "marked 1\n"
   })
@@ -250,6 +262,7 @@ test "a sender is known by its whole id, and not by its address" {
 
 test "a desk that restarts its count isn't judged or marked by its old levels" {
   with_server(() => {
+    wait_for_start()
     transmit(datagram(100, [10]))
     expect ask("mark") == "marked 1\n"
     for sequence in 0..10 { transmit(datagram(u8(sequence), [99])) }
@@ -263,7 +276,8 @@ test "a desk that restarts its count isn't judged or marked by its old levels" {
 }
 
 test "a packet so late that it looks new doesn't make the set ready while its desk sends on" {
-  with_server(() => {
+  with_server("--hold 500ms", () => {
+    wait_for_start()
     transmit(datagram(49, [10]))
     expect ask("mark") == "marked 1\n"
     for sequence in [120, 189] { transmit(datagram(u8(sequence), [99])) }
@@ -274,7 +288,8 @@ test "a packet so late that it looks new doesn't make the set ready while its de
 }
 
 test "datagrams that aren't data packets are ignored" {
-  with_server(() => {
+  with_server("--hold 500ms", () => {
+    wait_for_start()
     transmit(datagram(0, [10]))
     expect ask("mark") == "marked 1\n"
     transmit("hello")
@@ -288,6 +303,7 @@ test "datagrams that aren't data packets are ignored" {
 
 test "a datagram may be padded to 1,500 bytes, and no further" {
   with_server(() => {
+    wait_for_start()
     var padded = datagram(0, [10; 512])
     padded.grow_to(1501, 0)
     transmit(padded)
@@ -298,7 +314,8 @@ test "a datagram may be padded to 1,500 bytes, and no further" {
 }
 
 test "`mark anyway` leaves out a universe that has lost its sender" {
-  with_server(() => {
+  with_server("--hold 500ms", () => {
+    wait_for_start()
     for universe in 1..=2 { transmit(datagram(0, [10], universe: u16(universe))) }
     expect ask("mark") == "marked 1\n"
     transmit(datagram(1, [10], universe: 2, options: wire.stopping))
@@ -311,7 +328,8 @@ test "`mark anyway` leaves out a universe that has lost its sender" {
 
 test "a mark is refused while a saved universe is silent, and taken once it's back" {
   (first, second) = (Desk {}, Desk { universe: 2 })
-  with_marked([first, second], () => {
+  with_server("--hold 200ms", () => {
+    play_and_mark([first, second])
     play([first], 3s)
     expect ask("mark") == "refused no-sender universe 2\n"
     expect ask("status") == "waiting 1 no-sender universe 2\n"
@@ -323,7 +341,8 @@ test "a mark is refused while a saved universe is silent, and taken once it's ba
 
 test "even a universe that was saved dark is only struck by `mark anyway`" {
   (lit, dark) = (Desk {}, Desk { universe: 2, levels: [0] })
-  with_marked([lit, dark], () => {
+  with_server("--hold 200ms", () => {
+    play_and_mark([lit, dark])
     dark.stop()
     expect ask("mark") == "refused no-sender universe 2\n"
     expect ask("mark anyway") == "marked 2\n"
@@ -335,7 +354,8 @@ test "even a universe that was saved dark is only struck by `mark anyway`" {
 
 test "`mark anyway` is refused for a conflict, and with no senders at all" {
   (first, second, rival) = (Desk {}, Desk { universe: 2 }, Desk { sender: 2, levels: [10] })
-  with_marked([first, second], () => {
+  with_server("--hold 200ms", () => {
+    play_and_mark([first, second])
     second.stop()
     play([first, rival], 200ms)
     expect ask("mark anyway") == "refused conflict universe 1\n"
@@ -347,7 +367,8 @@ test "`mark anyway` is refused for a conflict, and with no senders at all" {
 
 test "a dead universe is named, and the exposure kept, though the disk is failing" {
   (first, second) = (Desk {}, Desk { universe: 2 })
-  with_marked([first, second], () => {
+  with_server("--hold 200ms", () => {
+    play_and_mark([first, second])
     second.stop()
     is_full = each(true, false)
     set_disk_fault(if is_full { :full } else { :error })
@@ -359,7 +380,8 @@ test "a dead universe is named, and the exposure kept, though the disk is failin
 
 test "a universe that isn't in the exposure may come and go" {
   (saved, visitor) = (Desk {}, Desk { universe: 7 })
-  with_marked([saved], () => {
+  with_server("--hold 200ms", () => {
+    play_and_mark([saved])
     play([saved, visitor], 1s)
     if each(true, false) { visitor.stop() } else { play([saved], 3s) }
     expect ask("mark") == "marked 2\n"
@@ -368,7 +390,7 @@ test "a universe that isn't in the exposure may come and go" {
 
 test "a mark just after startup doesn't save the backup desk" {
   (backup, desk) = (Desk { sender: 2, priority: 50, levels: [10] }, Desk {})
-  from_startup(["--hold", "200ms"], () => {
+  with_server("--hold 200ms", () => {
     expect ask("mark") == "refused starting\n"
     play([backup], 400ms)
     expect ask("mark") == "refused starting\n"
@@ -384,10 +406,9 @@ test "a mark just after startup doesn't save the backup desk" {
 
 test "after a restart, a mark waits for the senders, and then for every saved universe" {
   (first, second) = (Desk {}, Desk { universe: 2 })
-  with_marked([first, second], () => {
-    kill()
-    start([])
-    close("operator")
+  with_server("--hold 200ms", () => {
+    play_and_mark([first, second])
+    restart(:kill)
     play([first], 1s)
     expect ask("mark") == "refused starting\n"
     play([first], 2s)
@@ -400,12 +421,10 @@ test "whenever the desks are first heard, a mark that's taken has what was reall
   backup = Desk { sender: 2, priority: 50, levels: [10] }
   slow = each(Desk {}, Desk { universe: 2 })  // It's live all along, and repeats itself rarely.
   (first_heard, command) = (each(200ms, 1200ms, 2400ms), each("mark", "mark anyway"))
-  from_startup(["--hold", "200ms"], () => {
+  with_server("--hold 200ms", () => {
     if each(false, true) {
-      play([backup], 3s)
-      expect ask("mark") == "marked 1\n"
-      start([])
-      close("operator")
+      play_and_mark([backup])
+      restart(:sigterm)
     }
 
     // The operator keeps trying until a mark is taken.
@@ -425,9 +444,9 @@ test "whenever the desks are first heard, a mark that's taken has what was reall
 }
 
 test "marks that are refused during the start leave the exposure and its hold alone" {
-  with_marked([Desk {}], () => {
-    start(["--sacn", "127.0.0.1:5568", "--control", "127.0.0.1:8090", "--hold", "1s"])
-    close("operator")
+  with_server("--hold 200ms", () => {
+    play_and_mark([Desk {}])
+    restart(:sigterm, "--hold 1s")
     play([Desk {}], 2s)
     expect ask(each("mark", "mark anyway")) == "refused starting\n"
     play([Desk {}], 1s)
@@ -438,12 +457,11 @@ test "marks that are refused during the start leave the exposure and its hold al
 }
 
 test "after a power loss the exposure is kept, and the hold waits for every sender to be heard" {
-  with_server(() => {
+  with_server("--hold 500ms", () => {
+    wait_for_start()
     transmit(datagram(0, [10]))
     expect ask("mark") == "marked 1\n"
-    power_loss()
-    start([])
-    close("operator")
+    restart(:power_loss)
     expect ask("status") == "waiting 1 no-sender universe 1\n"
     for sequence in 1..=3 {
       transmit(datagram(u8(sequence), [10]))
@@ -457,16 +475,16 @@ test "after a power loss the exposure is kept, and the hold waits for every send
 }
 
 test "whatever fails during a mark, the exposure is the old one or the new one, and the new one if that was confirmed" {
-  with_server(() => {
+  with_server("--hold 500ms", () => {
+    wait_for_start()
     transmit(datagram(0, [10]))
     expect ask("mark") == "marked 1\n"
     transmit(datagram(1, [20]))
     reply = simulate(() => ask("mark"))
 
-    power_loss()
-    start([])
+    restart(:power_loss)
     transmit(datagram(2, [20]))
-    status = ask("status", "later")
+    status = ask("status")
     if status != "holding 2\n" {
       expect status == "waiting 1 differs universe 1 channel 1\n" and reply != "marked 2\n"
     } else {
@@ -477,6 +495,7 @@ test "whatever fails during a mark, the exposure is the old one or the new one, 
 
 test "a mark saves the levels from when it was asked for, though the disk is slow" {
   with_server(() => {
+    wait_for_start()
     transmit(datagram(0, [10]))
     set_disk_fault(:slow(500ms))
     expect write_bytes("operator", "mark\n", 10ms).bytes().is_empty()
@@ -487,7 +506,8 @@ test "a mark saves the levels from when it was asked for, though the disk is slo
 }
 
 test "a flicker while a mark is being saved isn't counted as part of its hold" {
-  with_server(() => {
+  with_server("--hold 500ms", () => {
+    wait_for_start()
     transmit(datagram(0, [10]))
     set_disk_fault(:slow(1s))
     expect write_bytes("operator", "mark\n", 10ms).bytes().is_empty()
@@ -501,6 +521,7 @@ test "a flicker while a mark is being saved isn't counted as part of its hold" {
 
 test "a mark that the disk fails isn't confirmed, and its reply says whether it may have been saved" {
   with_server(() => {
+    wait_for_start()
     transmit(datagram(0, [10]))
     expect ask("mark") == "marked 1\n"
     transmit(datagram(1, [20]))
@@ -513,6 +534,7 @@ test "a mark that the disk fails isn't confirmed, and its reply says whether it 
 
 test "operators who mark at once each get their own number" {
   with_server(() => {
+    wait_for_start()
     transmit(datagram(0, [10]))
     replies = simulate(only: [], () => tasks.map_index(3, i => ask("mark", "operator-{i}")))
     expect replies.sorted() == ["marked 1\n", "marked 2\n", "marked 3\n"]
@@ -523,7 +545,8 @@ test "operators who mark at once each get their own number" {
 
 test "each mark is judged by the one before it, even if that's still being saved" {
   (steady, visitor) = (Desk {}, Desk { universe: 2 })
-  with_marked([steady], () => {
+  with_server("--hold 200ms", () => {
+    play_and_mark([steady])
     set_disk_fault(:slow(2s))
     var expected = List<Text>(), is_saved = false, number = 1
     for i in 0..3 {
@@ -546,7 +569,8 @@ test "each mark is judged by the one before it, even if that's still being saved
 }
 
 test "a watcher is told of each change, even one that no packet causes" {
-  with_server(() => {
+  with_server("--hold 500ms", () => {
+    wait_for_start()
     expect ask("watch", "camera") == "unmarked\n"
     transmit(datagram(0, [10]))
     expect ask("mark") == "marked 1\n"
@@ -564,7 +588,8 @@ test "a watcher is told of each change, even one that no packet causes" {
 }
 
 test "a watcher is told of a flicker that's over before the next check" {
-  with_server(() => {
+  with_server("--hold 500ms", () => {
+    wait_for_start()
     transmit(datagram(0, [10]))
     expect ask("mark") == "marked 1\n"
     wait(500ms)
@@ -576,7 +601,8 @@ test "a watcher is told of a flicker that's over before the next check" {
 }
 
 test "a status is up to date between two checks, and a watcher that asks isn't told twice" {
-  with_server(() => {
+  with_server("--hold 500ms", () => {
+    wait_for_start()
     transmit(datagram(0, [10]))
     expect ask("mark") == "marked 1\n"
     wait(500ms)
@@ -592,7 +618,8 @@ test "a status is up to date between two checks, and a watcher that asks isn't t
 }
 
 test "a watcher can mark on the same connection, however long it has been quiet" {
-  with_server(() => {
+  with_server("--hold 500ms", () => {
+    wait_for_start()
     expect ask("watch") == "unmarked\n"
     wait(2h)
     transmit(datagram(0, [10]))
@@ -604,6 +631,7 @@ test "a watcher can mark on the same connection, however long it has been quiet"
 
 test "watchers all end on the latest exposure when operators mark at once, and never go back" {
   with_server(() => {
+    wait_for_start()
     transmit(datagram(0, [10]))
     for i in 0..2 { expect ask("watch", "camera-{i}") == "unmarked\n" }
     _ = simulate(only: [], () => tasks.map_index(3, i => ask("mark", "operator-{i}")))
@@ -616,7 +644,8 @@ test "watchers all end on the latest exposure when operators mark at once, and n
 }
 
 test "a watcher that stops reading holds nobody up, and then skips to the latest status" {
-  with_server(() => {
+  with_server("--hold 500ms", () => {
+    wait_for_start()
     transmit(datagram(0, [10]))
     expect ask("mark") == "marked 1\n"
     expect ask("watch", "camera") == "holding 1\n"
@@ -638,6 +667,7 @@ test "a watcher that stops reading holds nobody up, and then skips to the latest
 
 test "a command may end with a space and CR LF, or arrive in pieces" {
   with_server(() => {
+    wait_for_start()
     expect write_bytes("operator", "sta", 1s).bytes().is_empty()
     expect ask("tus \r") == "unmarked\n"
   })
@@ -645,6 +675,7 @@ test "a command may end with a space and CR LF, or arrive in pieces" {
 
 test "a client has a minute to send its first command" {
   with_server(() => {
+    wait_for_start()
     expect not write_bytes("operator", "", 59s).is_closed()
     expect write_bytes("operator", "", 2s).is_closed()
   })
@@ -652,6 +683,7 @@ test "a client has a minute to send its first command" {
 
 test "a client has a minute to finish a line that it has begun" {
   with_server(() => {
+    wait_for_start()
     expect ask(each("status", "watch")) == "unmarked\n"
     expect not write_bytes("operator", "sta", 59s).is_closed()
     expect write_bytes("operator", "", 2s).is_closed()
@@ -660,6 +692,7 @@ test "a client has a minute to finish a line that it has begun" {
 
 test "a line that isn't a command closes the connection" {
   with_server(() => {
+    wait_for_start()
     line = each("shoot", "", "x".repeat(300), "mark  anyway", "mark_anyway", "mark anyway now")
     reply = write_bytes("operator", "{line}\nstatus\n", 1s)
     expect reply.bytes() == "error unknown-command\n"
@@ -669,6 +702,7 @@ test "a line that isn't a command closes the connection" {
 
 test "a shutdown doesn't wait for an idle operator" {
   with_server(() => {
+    wait_for_start()
     _ = ask(each("status", "watch"))
     since = checkpoint()
     send_sigterm()
@@ -677,7 +711,8 @@ test "a shutdown doesn't wait for an idle operator" {
 }
 
 test "a shutdown waits for a mark that's being saved, and it's confirmed" {
-  with_server(() => {
+  with_server("--hold 500ms", () => {
+    wait_for_start()
     transmit(datagram(0, [10]))
     set_disk_fault(:slow(200ms))
     expect write_bytes("operator", "mark\nstatus\n", 10ms).bytes().is_empty()
@@ -685,14 +720,6 @@ test "a shutdown waits for a mark that's being saved, and it's confirmed" {
     send_sigterm()
     expect write_bytes("operator", "", 1s).bytes() == "marked 1\nholding 1\n"
     expect since.exit_codes() == [0]
-  })
-}
-
-// Begins 3 s after startup, with the default hold of a second.
-fn with_shoot(scenario: fn()) {
-  from_startup([], () => {
-    wait(3s)
-    scenario()
   })
 }
 
@@ -710,7 +737,8 @@ fn shoot_passes(exposures: [(Int, u8)]) {
 }
 
 test "each pass is matched with the same pass of the frame before" {
-  with_shoot(() => {
+  with_server(() => {
+    wait_for_start()
     expect ask("pass") == "pass 1 unmarked\n"
     expect mark_at(200) == "marked 1\n"
     expect ask("pass 2") == "pass 2 unmarked\n"
@@ -725,7 +753,8 @@ test "each pass is matched with the same pass of the frame before" {
 }
 
 test "the hold starts again only when the exposure to match changes, even to the same levels" {
-  with_shoot(() => {
+  with_server(() => {
+    wait_for_start()
     shoot_passes([(1, 200), (2, 200)])
     expect ask("watch", "camera") == "holding 2\n"
     expect hear(1s) == "ready 2\n"
@@ -752,7 +781,8 @@ fn ask_at_once(commands: [Str]) -> List<Text> {
 }
 
 test "a switch that's undone before the next check still starts the hold again" {
-  with_shoot(() => {
+  with_server(() => {
+    wait_for_start()
     shoot_passes([(2, 200), (1, 200)])
     play([Desk {}], 1s)
     expect ask("watch", "camera") == "ready 2\n"
@@ -764,20 +794,20 @@ test "a switch that's undone before the next check still starts the hold again" 
 }
 
 test "a switch that's already being saved isn't confirmed until it's on disk" {
-  with_shoot(() => {
+  with_server(() => {
+    wait_for_start()
     set_disk_fault(:slow(1s))
-    expect write_bytes("first", "pass 2\n", 10ms).bytes().is_empty()
-    expect ask("pass 2", "second") == "pass 2 unmarked\n"
-    power_loss()
-    set_disk_fault(:ok)
-    start([])
+    expect write_bytes("other", "pass 2\n", 10ms).bytes().is_empty()
+    expect ask("pass 2") == "pass 2 unmarked\n"
+    restart(:power_loss)
     expect ask("pass") == "pass 2 unmarked\n"
   })
 }
 
 test "a mark goes by its own pass's universes" {
   (first, second) = (Desk {}, Desk { universe: 2 })
-  with_marked([first, second], () => {
+  with_server("--hold 200ms", () => {
+    play_and_mark([first, second])
     second.stop()
     expect ask("pass 2") == "pass 2 unmarked\n"
     expect ask("mark") == "marked 2\n"
@@ -792,7 +822,8 @@ test "a mark goes by its own pass's universes" {
 }
 
 test "a mark goes into the pass that was selected when its levels were taken" {
-  with_shoot(() => {
+  with_server(() => {
+    wait_for_start()
     Desk {}.send()
     set_disk_fault(:slow(500ms))
     expect write_bytes("other", "pass 2\n", 10ms).bytes().is_empty()
@@ -805,7 +836,8 @@ test "a mark goes into the pass that was selected when its levels were taken" {
 }
 
 test "a pass is from 1 to 8, and a command's number has one to nine digits" {
-  with_shoot(() => {
+  with_server(() => {
+    wait_for_start()
     for number in ["0", "9", "999999999"] { expect ask("pass {number}") == "refused no-pass\n" }
     expect ask("pass 000000003 \r") == "pass 3 unmarked\n"
     expect ask("pass 08") == "pass 8 unmarked\n"
@@ -825,7 +857,8 @@ test "a pass is from 1 to 8, and a command's number has one to nine digits" {
 const five_exposures: [(Int, u8)] = [(1, 200), (2, 50), (1, 190), (2, 40), (3, 10)]
 
 test "a cutback returns every pass to its latest exposure that's left, and no number is used again" {
-  with_shoot(() => {
+  with_server(() => {
+    wait_for_start()
     shoot_passes(five_exposures)
     expect ask("cutback 2") == "back-to 2\n"
     expect ask("pass") == "pass 3 unmarked\n"
@@ -841,7 +874,8 @@ test "a cutback returns every pass to its latest exposure that's left, and no nu
 }
 
 test "a cutback goes at most 100 below the highest number, but a pass may return to further back" {
-  with_shoot(() => {
+  with_server(() => {
+    wait_for_start()
     shoot_passes([(2, 50)])
     expect ask("pass 1") == "pass 1 unmarked\n"
     for number in 2..=149 { expect mark_at(200) == "marked {number}\n" }
@@ -857,14 +891,13 @@ test "a cutback goes at most 100 below the highest number, but a pass may return
 }
 
 test "a switch and a cutback survive a crash, and work during the start, though no hold does" {
-  with_shoot(() => {
+  with_server(() => {
+    wait_for_start()
     shoot_passes(five_exposures)
     expect ask("cutback 4") == "back-to 4\n"
     expect ask("pass 2") == "pass 2 exposure 4\n"
-    if each(true, false) { kill() } else { power_loss() }
-    start([])
+    restart(each(:kill, :power_loss))
     started = checkpoint().at
-    close("operator")
 
     play([Desk {}], 500ms)
     expect ask("pass") == "pass 2 exposure 4\n"
@@ -879,14 +912,13 @@ test "a switch and a cutback survive a crash, and work during the start, though 
 }
 
 test "an old data folder's exposure is pass 1's, and can be cut back to" {
-  with_old_data(() => {
+  with_server(data_files: old_data, () => {
+    play([Desk {}], 3s)
     expect ask("pass") == "pass 1 exposure 7\n"
     expect mark_at(90) == "marked 8\n"
     if each(false, true) {
-      power_loss()
-      start([])
-      close("operator")
-      wait(3s)
+      restart(:power_loss)
+      wait_for_start()
     }
 
     expect ask("cutback 6") == "refused no-exposure\n"
@@ -897,7 +929,8 @@ test "an old data folder's exposure is pass 1's, and can be cut back to" {
 }
 
 test "a cutback to the same levels starts the hold again" {
-  with_shoot(() => {
+  with_server(() => {
+    wait_for_start()
     shoot_passes([(1, 200), (1, 200)])
     play([Desk {}], 1s)
     expect ask("watch") == "ready 2\n"
@@ -908,7 +941,8 @@ test "a cutback to the same levels starts the hold again" {
 }
 
 test "a switch or a cutback that the disk fails isn't confirmed, and refusals still come first" {
-  with_shoot(() => {
+  with_server(() => {
+    wait_for_start()
     shoot_passes([(1, 200), (1, 200)])
     play([Desk {}], 1s)
     is_full = each(true, false)
@@ -927,7 +961,8 @@ test "a switch or a cutback that the disk fails isn't confirmed, and refusals st
 }
 
 test "whatever fails, a confirmed switch or cutback is kept, and each number keeps its levels" {
-  with_shoot(() => {
+  with_server(() => {
+    wait_for_start()
     shoot_passes([(2, 50), (1, 200), (1, 190)])
     (command, confirmation, outcome, level) = each(
       ("pass 2", "pass 2 exposure 1\n", "pass 2 exposure 1\n", u8(50)),
@@ -935,10 +970,8 @@ test "whatever fails, a confirmed switch or cutback is kept, and each number kee
     )
     reply = simulate(() => ask(command))
 
-    power_loss()
-    start([])
-    close("operator")
-    wait(2500ms)
+    restart(:power_loss)
+    wait_for_start()
     selected = ask("pass")
     if selected == outcome {
       expect reply != "error not-saved\n"
@@ -987,7 +1020,8 @@ fn orders(count: Int) -> List<List<Int>> {
 }
 
 test "operators who mark, switch and cut back at once get what they would have got in some order" {
-  with_shoot(() => {
+  with_server(() => {
+    wait_for_start()
     shoot_passes([(1, 200), (1, 200)])
     commands: [Str] = ["mark", "pass 2", "cutback 1", each("mark", "cutback 2", "pass 3")]
     questions: [Str] = ["pass", "pass 1", "pass 2", "pass 3"]
@@ -1002,7 +1036,8 @@ test "operators who mark, switch and cut back at once get what they would have g
 
 test "a mark is judged by the exposure that a cutback returns to, even if that's still being saved" {
   (first, second) = (Desk {}, Desk { universe: 2 })
-  with_marked([first, second], () => {
+  with_server("--hold 200ms", () => {
+    play_and_mark([first, second])
     second.stop()
     expect ask("mark anyway") == "marked 2\n"
     set_disk_fault(:slow(500ms))
@@ -1011,17 +1046,9 @@ test "a mark is judged by the exposure that a cutback returns to, even if that's
   })
 }
 
-// Begins 3 s after startup, with these desks marked as exposure 1.
-fn with_marked_look(options: [Str], desks: [Desk], scenario: fn()) {
-  from_startup(options, () => {
-    play(desks, 3s)
-    expect ask("mark") == "marked 1\n"
-    scenario()
-  })
-}
-
 test "an ignored channel may change in every packet, while the one beside it is still judged" {
-  with_marked_look(["--ignore", "1/2"], [Desk { levels: [200, 10, 30] }], () => {
+  with_server("--ignore 1/2", () => {
+    play_and_mark([Desk { levels: [200, 10, 30] }])
     for frame in 0..35 {
       if frame == 15 { expect ask("watch", "camera") == "ready 1\n" }
       play([Desk { levels: [200, u8(7 * frame), 30] }], 100ms)
@@ -1040,8 +1067,8 @@ test "an ignored channel may change in every packet, while the one beside it is 
 test "channels that aren't listed keep the tolerance, as do the same ones of another universe" {
   (first, second) = (Desk { levels: [50; 5] }, Desk { universe: 2, levels: [50; 5] })
   rest = List.filled(506, u8(0)) + [255]  // channels 6 to 512
-  options: [Str] = ["--ignore", "1/3-4,1/512,1/2-3", "--tolerance", "2"]
-  with_marked_look(options, [first, second], () => {
+  with_server("--ignore 1/3-4,1/512,1/2-3 --tolerance 2", () => {
+    play_and_mark([first, second])
     play([first.at([52, 0, 255, 0, 48] + rest), second], 1500ms)
     expect ask("status") == "ready 1\n"
     send_frame([first.at([52, 0, 255, 0, 47] + rest), second])
@@ -1052,7 +1079,8 @@ test "channels that aren't listed keep the tolerance, as do the same ones of ano
 }
 
 test "an ignored channel needn't be dark in a universe that isn't in the exposure" {
-  with_marked_look(["--ignore", "7/1,63999/9"], [Desk {}], () => {
+  with_server("--ignore 7/1,63999/9", () => {
+    play_and_mark([Desk {}])
     play([Desk {}], 1500ms)
     expect ask("status") == "ready 1\n"
     play([Desk {}, Desk { universe: 7, levels: [255] }], 200ms)
@@ -1063,7 +1091,8 @@ test "an ignored channel needn't be dark in a universe that isn't in the exposur
 }
 
 test "a channel is ignored in every pass, and after a cutback" {
-  with_marked_look(["--ignore", "1/2"], [Desk { levels: [200, 10] }], () => {
+  with_server("--ignore 1/2", () => {
+    play_and_mark([Desk { levels: [200, 10] }])
     expect ask("pass 2") == "pass 2 unmarked\n"
     Desk { levels: [50, 20] }.send()
     expect ask("mark") == "marked 2\n"
@@ -1078,16 +1107,10 @@ test "a channel is ignored in every pass, and after a cutback" {
   })
 }
 
-// Kills the server, and starts it with these options in place of its old ones.
-fn restart_with(options: [Text]) {
-  kill()
-  start(["--sacn", "127.0.0.1:5568", "--control", "127.0.0.1:8090"] + options)
-  close("operator")
-}
-
 test "after a restart without it in the list, a channel is judged by the level that it was marked at" {
-  with_marked_look(["--ignore", "1/2"], [Desk { levels: [200, 10] }], () => {
-    if each(true, false) { restart_with([]) } else { restart_with(["--ignore", "1/3"]) }
+  with_server("--ignore 1/2", () => {
+    play_and_mark([Desk { levels: [200, 10] }])
+    restart(:kill, each("", "--ignore 1/3"))
     play([Desk { levels: [200, 0] }], 4s)
     expect ask("status") == "waiting 1 differs universe 1 channel 2\n"
     play([Desk { levels: [200, 10] }], 1500ms)
@@ -1096,23 +1119,26 @@ test "after a restart without it in the list, a channel is judged by the level t
 }
 
 test "a channel is ignored in an exposure that was marked without the list" {
-  with_old_data(() => {
+  with_server(data_files: old_data, () => {
+    play([Desk {}], 3s)
     expect ask("status") == "holding 7\n"
-    restart_with(["--ignore", "1/1"])
+    restart(:kill, "--ignore 1/1")
     play([Desk { levels: [0] }], 4s)
     expect ask("status") == "ready 7\n"
   })
 }
 
 test "only the last --ignore counts" {
-  with_marked_look(["--ignore", "1/2", "--ignore", "1/1"], [Desk { levels: [200, 10] }], () => {
+  with_server("--ignore 1/2 --ignore 1/1", () => {
+    play_and_mark([Desk { levels: [200, 10] }])
     Desk { levels: [0, 0] }.send()
     expect ask("status") == "waiting 1 differs universe 1 channel 2\n"
   })
 }
 
 test "the server starts with a list that has zeros in front of its numbers" {
-  with_marked_look(["--ignore", "001/007-007,1/7"], [Desk { levels: [] }], () => {
+  with_server("--ignore 001/007-007,1/7", () => {
+    play_and_mark([Desk { levels: [] }])
     Desk { levels: [0, 0, 0, 0, 0, 0, 9, 9] }.send()
     expect ask("status") == "waiting 1 differs universe 1 channel 8\n"
   })
@@ -1136,23 +1162,18 @@ test "a bad list makes the server exit with 2, naming --ignore, before it touche
   )
   scenarios.run(main, autostart: false, () => {
     before = main_host().edit_disk(disk => (disk.files, disk.folders))
-    result =
-      run_command("--sacn 127.0.0.1:5568 --control 127.0.0.1:8090 --data new --ignore '{list}'")
+    result = run_command("{addresses} --data new --ignore '{list}'")
     expect result.exit_code == 2 and result.stdout == ""
     expect result.stderr.contains("--ignore")
     expect main_host().edit_disk(disk => (disk.files, disk.folders)) == before
   })
 }
 
-// Begins with the default options, and with the main desk marked as exposure 1 and ready.
-fn with_ready(desks: [Desk], scenario: fn()) {
-  from_startup([], () => {
-    play(desks, 3s)
-    expect ask("mark") == "marked 1\n"
-    play(desks, 1s)
-    expect ask("status") == "ready 1\n"
-    scenario()
-  })
+// As `play_and_mark`, and then they play through the default hold.
+fn play_until_ready(desks: [Desk]) {
+  play_and_mark(desks)
+  play(desks, 1s)
+  expect ask("status") == "ready 1\n"
 }
 
 // The desks go on sending while the operator acts. Each question is asked this many milliseconds
@@ -1172,7 +1193,8 @@ fn expect_replies(desks: [Desk], questions: [(Int, Str, Str)]) {
 }
 
 test "after a stall, a watcher is never told that a desk which died during it is ready" {
-  with_ready([main_desk], () => {
+  with_server(() => {
+    play_until_ready([main_desk])
     expect ask("watch", "camera") == "ready 1\n"
     length = each(10_300ms, 1800ms)
     main_host().pause(length)
@@ -1186,7 +1208,8 @@ test "after a stall, a watcher is never told that a desk which died during it is
 }
 
 test "after a stall, a desk that died during it isn't marked, though switches and cutbacks work" {
-  with_ready([main_desk, backup_desk], () => {
+  with_server(() => {
+    play_until_ready([main_desk, backup_desk])
     main_host().pause(4300ms)
     play([main_desk, backup_desk], 300ms)
     play([backup_desk], 4s)
@@ -1209,7 +1232,8 @@ test "after a stall, a desk that died during it isn't marked, though switches an
 }
 
 test "the hold starts again after a stall, but not after a short one" {
-  with_ready([main_desk], () => {
+  with_server(() => {
+    play_until_ready([main_desk])
     main_host().pause(4s)
     play([main_desk], 4s)
     expect_replies(
@@ -1229,7 +1253,7 @@ test "the hold starts again after a stall, but not after a short one" {
 }
 
 test "after a stall during the start, `starting` comes first and `stalled` next" {
-  from_startup([], () => {
+  with_server(() => {
     main_host().pause(1s)
     wait(1500ms)
     expect ask("mark") == "refused starting\n"
@@ -1241,7 +1265,8 @@ test "after a stall during the start, `starting` comes first and `stalled` next"
 }
 
 test "a machine that slept has stalled, though only its date shows that" {
-  with_ready([main_desk], () => {
+  with_server(() => {
+    play_until_ready([main_desk])
     move_clock(-1h)
     expect ask("status") == "ready 1\n"
     move_clock(each(600ms, 8h))
@@ -1256,18 +1281,16 @@ test "a machine that slept has stalled, though only its date shows that" {
   })
 }
 
-// The main desk is at this count, and is marked and ready. Its last packet was 200 ms ago.
-fn with_count(count: u8, others: [Desk], scenario: fn()) {
-  from_startup([], () => {
-    play(others, 2500ms)
-    for behind in reverse 0..=14 {
-      tasks.all(() => main_desk.send(count -% u8(behind)), () => play(others, 100ms))
-      if behind == 14 { expect ask("mark") == "marked 1\n" }
-    }
+// As `play_until_ready`, for the main desk and any others. The main desk's last packet has this
+// count, and was sent 200 ms before this returns.
+fn count_until_ready(count: u8, others: [Desk] = []) {
+  play(others, 2500ms)
+  for behind in reverse 0..=14 {
+    tasks.all(() => main_desk.send(count -% u8(behind)), () => play(others, 100ms))
+    if behind == 14 { expect ask("mark") == "marked 1\n" }
+  }
 
-    expect ask("status") == "ready 1\n"
-    scenario()
-  })
+  expect ask("status") == "ready 1\n"
 }
 
 const out_of_step: [(Int, Str, Str)] = [
@@ -1276,7 +1299,8 @@ const out_of_step: [(Int, Str, Str)] = [
 ]
 
 test "a restart shows even if its first packet has per-channel priority" {
-  with_count(100, [], () => {
+  with_server(() => {
+    count_until_ready(100)
     main_desk.at([100]).send(80, start_code: 0xdd)
     for count in 81..=90 { main_desk.at([9]).send(u8(count)) }
     expect_replies([], out_of_step)
@@ -1284,7 +1308,8 @@ test "a restart shows even if its first packet has per-channel priority" {
 }
 
 test "either or both of the packets that show a restart may have per-channel priority" {
-  with_count(100, [], () => {
+  with_server(() => {
+    count_until_ready(100)
     for count in [50, 51] { main_desk.at([9]).send(u8(count), start_code: each(0xdd, 0)) }
     expect_replies([], out_of_step)
   })
@@ -1293,7 +1318,8 @@ test "either or both of the packets that show a restart may have per-channel pri
 // The main desk sends count 20, and 30 ms later restarts from count 1. The questions' times are
 // from the restart.
 fn expect_after_restart(level: u8, backup: Desk, questions: [(Int, Str, Str)]) {
-  with_count(19, [backup], () => {
+  with_server(() => {
+    count_until_ready(19, [backup])
     tasks.all(
       () => main_desk.send(20),
       () => _ = tasks.map_index(8, i => {
@@ -1327,7 +1353,8 @@ test "a backup isn't called ready in place of a desk that restarted 19 behind" {
 }
 
 test "late packets don't put a desk out of step if it carries on, nor does one after it has gone" {
-  with_count(100, [backup_desk], () => {
+  with_server(() => {
+    count_until_ready(100, [backup_desk])
     expect ask("watch", "camera") == "ready 1\n"
     for count in [97, 98] { main_desk.at([9]).send(u8(count)) }
     for count in 101..=130 {
