@@ -1,99 +1,17 @@
 // These tests run the real main on a simulated network and clock.
 import tasks
 import server/scenarios {
-  checkpoint, close, kill, listen_at, main_host, move_clock, power_loss, run_command, send_sigterm,
-  set_disk_fault, start, udp_connect_to, wait, write_bytes,
+  checkpoint, listen_at, main_host, move_clock, run_command, send_sigterm, set_disk_fault,
+  udp_connect_to, wait, write_bytes,
 }
 import ./wire { datagram }
+import ./scenes/rig {
+  Desk, addresses, ask, ask_at_once, backup_desk, control_port, count_until_ready, expect_replies,
+  hear, main_desk, old_data, play, play_and_mark, play_until_ready, restart, sacn_port, send_frame,
+  transmit, wait_for_start, with_server,
+}
 
 with scenarios
-
-// The server from before there were passes left this, with exposure 7 at level 200.
-const old_data = embed "../test/old-data/"
-
-const sacn_port = 5568
-const control_port = 8090
-const addresses: Text = "--sacn 127.0.0.1:{sacn_port} --control 127.0.0.1:{control_port}"
-
-fn arguments(options: Str) -> List<Text> { "{addresses} {options}".words().map(word => Text(word)) }
-
-// Runs a scene from the moment when the server begins to listen. Unless the options say otherwise,
-// the hold is a second and the levels have to be exact.
-fn with_server(options: Str = "", data_files: [(Str, [u8])] = [], scene: fn()) {
-  words = arguments(options)
-  paths = data_files.map(((name, _)) => "data/{name}")
-  settings = List.filled_by(words.size, i => words[i][..])
-  files = List.filled_by(paths.size, i => (paths[i][..], data_files[i].1))
-  scenarios.run(main, settings: settings, files: files, () => {
-    udp_connect_to("desk", sacn_port)
-    scene()
-  })
-}
-
-// A new server takes no marks until it has had time to hear every sender.
-fn wait_for_start() { wait(2500ms) }
-
-type Ending = sigterm | kill | power_loss
-
-// Ends the server and starts it again, with the same options unless others are given. The
-// operator's next command opens a new connection.
-fn restart(ending: Ending, options: Str? = none) {
-  match ending {
-    :sigterm => send_sigterm()
-    :kill => kill()
-    :power_loss => power_loss()
-  }
-
-  start(if options is some(given) { arguments(given) } else { [] })
-  close("operator")
-}
-
-// Takes about 70 ms, as the scene lets the server settle. A receiver never replies to a datagram.
-fn transmit(bytes: [u8]) { expect write_bytes("desk", bytes, 1ms).bytes().is_empty() }
-
-// Sends a command on the named connection, and returns 100 ms after its reply.
-fn ask(command: Str, connection: Str = "operator") -> Text {
-  write_bytes(connection, "{command}\n", 5s).bytes().utf8_lossy()
-}
-
-// Returns what a watcher is sent within the time limit.
-fn hear(limit: Duration, connection: Str = "camera") -> Text {
-  write_bytes(connection, "", limit).bytes().utf8_lossy()
-}
-
-// One sender in one universe, with its levels from channel 1 on.
-data Desk { universe: u16 = 1, levels: List<u8> = [200], sender: u8 = 1, priority: u8 = 100 }
-
-const main_desk: Desk = Desk { priority: 150 }
-const backup_desk: Desk = Desk { sender: 2, levels: [50] }
-
-// The same desk with other levels.
-fn Desk.at(self, levels: [u8]) -> Desk { Desk { ..self, levels } }
-
-// Sends one packet. With no count, a desk counts by the clock, so that each of its packets is newer
-// than the last.
-fn Desk.send(self, count: u8? = none, options: u8 = 0, start_code: u8 = 0) {
-  sequence = count else u8.wrap(checkpoint().at / 50)
-  transmit(datagram(sequence, @levels, @sender, @universe, @priority, options, start_code))
-}
-
-fn Desk.stop(self) { @send(options: wire.stopping) }
-
-// Each desk sends one packet, all in the same instant.
-fn send_frame(desks: [Desk]) { _ = tasks.map(desks, desk => desk.send()) }
-
-// The desks send ten times a second for this long.
-fn play(desks: [Desk], time: Duration) {
-  for _ in 0..time.ms() / 100 {
-    tasks.all(() => send_frame(desks), () => _ = tasks.sleep(100ms))
-  }
-}
-
-// The desks play through the server's first 3 s, and are marked as exposure 1.
-fn play_and_mark(desks: [Desk]) {
-  play(desks, 3s)
-  expect ask("mark") == "marked 1\n"
-}
 
 test "a new server has no exposure" {
   with_server(() => {
@@ -775,11 +693,6 @@ test "the hold starts again only when the exposure to match changes, even to the
   })
 }
 
-// Sends the commands in one instant, each on a connection of its own, and returns their replies.
-fn ask_at_once(commands: [Str]) -> List<Text> {
-  tasks.map_index(commands.size, i => ask(commands[i], "operator-{i}"))
-}
-
 test "a switch that's undone before the next check still starts the hold again" {
   with_server(() => {
     wait_for_start()
@@ -1169,29 +1082,6 @@ test "a bad list makes the server exit with 2, naming --ignore, before it touche
   })
 }
 
-// As `play_and_mark`, and then they play through the default hold.
-fn play_until_ready(desks: [Desk]) {
-  play_and_mark(desks)
-  play(desks, 1s)
-  expect ask("status") == "ready 1\n"
-}
-
-// The desks go on sending while the operator acts. Each question is asked this many milliseconds
-// from now, and has to get this reply.
-fn expect_replies(desks: [Desk], questions: [(Int, Str, Str)]) {
-  since = checkpoint().at
-  end = questions.last()?.0 else panic("there's a question")
-  tasks.all(
-    () => play(desks, Duration.from_ms(end + 100)),
-    () => {
-      for (ms, command, reply) in questions {
-        wait(Duration.from_ms(since + ms - checkpoint().at))
-        expect ask(command) == "{reply}\n"
-      }
-    },
-  )
-}
-
 test "after a stall, a watcher is never told that a desk which died during it is ready" {
   with_server(() => {
     play_until_ready([main_desk])
@@ -1279,18 +1169,6 @@ test "a machine that slept has stalled, though only its date shows that" {
       ],
     )
   })
-}
-
-// As `play_until_ready`, for the main desk and any others. The main desk's last packet has this
-// count, and was sent 200 ms before this returns.
-fn count_until_ready(count: u8, others: [Desk] = []) {
-  play(others, 2500ms)
-  for behind in reverse 0..=14 {
-    tasks.all(() => main_desk.send(count -% u8(behind)), () => play(others, 100ms))
-    if behind == 14 { expect ask("mark") == "marked 1\n" }
-  }
-
-  expect ask("status") == "ready 1\n"
 }
 
 const out_of_step: [(Int, Str, Str)] = [
