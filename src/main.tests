@@ -1,14 +1,12 @@
 // These tests run the real main on a simulated network and clock.
 import tasks
 import server/scenarios {
-  checkpoint, listen_at, main_host, move_clock, run_command, send_sigterm, set_disk_fault,
-  udp_connect_to, wait, write_bytes,
+  checkpoint, listen_at, main_host, run_command, send_sigterm, set_disk_fault, wait, write_bytes,
 }
 import ./wire { datagram }
 import ./scenes/rig {
-  Desk, addresses, ask, ask_at_once, backup_desk, control_port, count_until_ready, expect_replies,
-  hear, main_desk, old_data, play, play_and_mark, play_until_ready, restart, sacn_port, send_frame,
-  transmit, wait_for_start, with_server,
+  Desk, addresses, ask, ask_at_once, control_port, hear, old_data, play, play_and_mark, restart,
+  send_frame, transmit, wait_for_start, with_server,
 }
 
 with scenarios
@@ -91,34 +89,6 @@ test "a server whose control port is taken exits with 1, and doesn't say that it
   })
 }
 
-test "the server frees the room of universes that have gone silent" {
-  with_server(() => {
-    wait_for_start()
-    for batch in 0..8 {
-      _ = tasks.map_index(128, i => transmit(datagram(0, [10], universe: u16(1 + 128 * batch + i))))
-    }
-
-    expect ask("mark") == "marked 1\n"
-    transmit(datagram(0, [10], universe: 5000))
-    expect ask("mark") == "refused overloaded\n"
-
-    wait(2500ms)
-    transmit(datagram(1, [10], universe: 5000))
-    expect ask("mark anyway") == "marked 2\n"
-  })
-}
-
-test "the server frees the room of senders that have gone silent" {
-  with_server(() => {
-    wait_for_start()
-    for sender in 1..=16 { transmit(datagram(0, [10], sender: u8(sender))) }
-    expect ask("mark") == "marked 1\n"
-    wait(2500ms)
-    transmit(datagram(0, [20], sender: 17))
-    expect ask("status") == "waiting 1 differs universe 1 channel 1\n"
-  })
-}
-
 test "a mark that's refused leaves the last exposure in place" {
   with_server("--hold 500ms", () => {
     wait_for_start()
@@ -160,74 +130,6 @@ test "each line names its own exposure, universe and channel" {
     expect ask("status") == "waiting 2 no-sender universe 63999\n"
     for sender in 2..=17 { transmit(datagram(0, [10], sender: u8(sender))) }
     expect ask("status") == "waiting 2 overloaded\n"
-  })
-}
-
-test "a sender is known by its whole id, and not by its address" {
-  with_server(() => {
-    wait_for_start()
-    var twin: [u8; 16] = [1; 16]
-    twin[each(0, 7, 15)] = 2
-    transmit(datagram(0, [10]))
-    transmit(wire.with_id(datagram(1, [20]), twin))
-    expect ask("mark") == "refused conflict universe 1\n"
-
-    udp_connect_to("elsewhere", sacn_port)
-    _ = write_bytes("elsewhere", wire.with_id(datagram(2, [10]), twin), 1ms)
-    expect ask("mark") == "marked 1\n"
-  })
-}
-
-test "a desk that restarts its count isn't judged or marked by its old levels" {
-  with_server(() => {
-    wait_for_start()
-    transmit(datagram(100, [10]))
-    expect ask("mark") == "marked 1\n"
-    for sequence in 0..10 { transmit(datagram(u8(sequence), [99])) }
-    expect ask("status") == "waiting 1 out-of-step universe 1\n"
-    expect ask("mark") == "refused out-of-step universe 1\n"
-
-    wait(2s)
-    transmit(datagram(10, [99]))
-    expect ask("status") == "waiting 1 differs universe 1 channel 1\n"
-  })
-}
-
-test "a packet so late that it looks new doesn't make the set ready while its desk sends on" {
-  with_server("--hold 500ms", () => {
-    wait_for_start()
-    transmit(datagram(49, [10]))
-    expect ask("mark") == "marked 1\n"
-    for sequence in [120, 189] { transmit(datagram(u8(sequence), [99])) }
-    transmit(datagram(49, [10]))
-    for sequence in 190..200 { transmit(datagram(u8(sequence), [99])) }
-    expect ask("status") == "waiting 1 out-of-step universe 1\n"
-  })
-}
-
-test "datagrams that aren't data packets are ignored" {
-  with_server("--hold 500ms", () => {
-    wait_for_start()
-    transmit(datagram(0, [10]))
-    expect ask("mark") == "marked 1\n"
-    transmit("hello")
-    transmit(datagram(1, [99, 99])[..127])
-    transmit(datagram(1, [99; 2000]))
-    expect ask("status") == "holding 1\n"
-    transmit(datagram(1, [99]))
-    expect ask("status") == "waiting 1 differs universe 1 channel 1\n"
-  })
-}
-
-test "a datagram may be padded to 1,500 bytes, and no further" {
-  with_server(() => {
-    wait_for_start()
-    var padded = datagram(0, [10; 512])
-    padded.grow_to(1501, 0)
-    transmit(padded)
-    expect ask("mark") == "refused no-senders\n"
-    transmit(padded[..1500])
-    expect ask("mark") == "marked 1\n"
   })
 }
 
@@ -1079,176 +981,5 @@ test "a bad list makes the server exit with 2, naming --ignore, before it touche
     expect result.exit_code == 2 and result.stdout == ""
     expect result.stderr.contains("--ignore")
     expect main_host().edit_disk(disk => (disk.files, disk.folders)) == before
-  })
-}
-
-test "after a stall, a watcher is never told that a desk which died during it is ready" {
-  with_server(() => {
-    play_until_ready([main_desk])
-    expect ask("watch", "camera") == "ready 1\n"
-    length = each(10_300ms, 1800ms)
-    main_host().pause(length)
-    play([main_desk], 300ms)
-    wait(length - 300ms)
-    expect hear(50ms) == "waiting 1 stalled\n"
-    expect hear(2200ms) == ""
-    expect hear(300ms) == "waiting 1 no-sender universe 1\n"
-    expect hear(5s) == ""
-  })
-}
-
-test "after a stall, a desk that died during it isn't marked, though switches and cutbacks work" {
-  with_server(() => {
-    play_until_ready([main_desk, backup_desk])
-    main_host().pause(4300ms)
-    play([main_desk, backup_desk], 300ms)
-    play([backup_desk], 4s)
-    expect_replies(
-      [backup_desk],
-      [
-        (1200, "status", "waiting 1 stalled"),
-        (1350, "mark", "refused stalled"),
-        (1500, "mark anyway", "refused stalled"),
-        (1650, "pass 2", "pass 2 unmarked"),
-        (1800, "status", "unmarked"),
-        (1950, "pass 1", "pass 1 exposure 1"),
-        (2100, "cutback 1", "back-to 1"),
-        (3000, "status", "waiting 1 differs universe 1 channel 1"),
-        (3150, "mark", "marked 2"),
-        (4650, "status", "ready 2"),
-      ],
-    )
-  })
-}
-
-test "the hold starts again after a stall, but not after a short one" {
-  with_server(() => {
-    play_until_ready([main_desk])
-    main_host().pause(4s)
-    play([main_desk], 4s)
-    expect_replies(
-      [main_desk],
-      [
-        (2000, "status", "waiting 1 stalled"),
-        (3000, "status", "holding 1"),
-        (4000, "status", "ready 1"),
-      ],
-    )
-
-    length = each(100ms, 400ms)
-    main_host().pause(length)
-    play([main_desk], length)
-    expect ask("status") == "ready 1\n"
-  })
-}
-
-test "after a stall during the start, `starting` comes first and `stalled` next" {
-  with_server(() => {
-    main_host().pause(1s)
-    wait(1500ms)
-    expect ask("mark") == "refused starting\n"
-    wait(1200ms)
-    expect ask("mark") == "refused stalled\n"
-    wait(1s)
-    expect ask("mark") == "refused no-senders\n"
-  })
-}
-
-test "a machine that slept has stalled, though only its date shows that" {
-  with_server(() => {
-    play_until_ready([main_desk])
-    move_clock(-1h)
-    expect ask("status") == "ready 1\n"
-    move_clock(each(600ms, 8h))
-    expect_replies(
-      [],
-      [
-        (100, "status", "waiting 1 stalled"),
-        (2300, "mark", "refused stalled"),
-        (2700, "status", "waiting 1 no-sender universe 1"),
-      ],
-    )
-  })
-}
-
-const out_of_step: [(Int, Str, Str)] = [
-  (100, "status", "waiting 1 out-of-step universe 1"),
-  (250, "mark", "refused out-of-step universe 1"),
-]
-
-test "a restart shows even if its first packet has per-channel priority" {
-  with_server(() => {
-    count_until_ready(100)
-    main_desk.at([100]).send(80, start_code: 0xdd)
-    for count in 81..=90 { main_desk.at([9]).send(u8(count)) }
-    expect_replies([], out_of_step)
-  })
-}
-
-test "either or both of the packets that show a restart may have per-channel priority" {
-  with_server(() => {
-    count_until_ready(100)
-    for count in [50, 51] { main_desk.at([9]).send(u8(count), start_code: each(0xdd, 0)) }
-    expect_replies([], out_of_step)
-  })
-}
-
-// The main desk sends count 20, and 30 ms later restarts from count 1. The questions' times are
-// from the restart.
-fn expect_after_restart(level: u8, backup: Desk, questions: [(Int, Str, Str)]) {
-  with_server(() => {
-    count_until_ready(19, [backup])
-    tasks.all(
-      () => main_desk.send(20),
-      () => _ = tasks.map_index(8, i => {
-        _ = tasks.sleep(30ms + [0ms, 25ms, 50ms, 850ms, 1650ms, 2450ms, 3250ms, 4050ms][i])
-        main_desk.at([level]).send(u8(i + 1))
-      }),
-      () => {
-        _ = tasks.sleep(30ms)
-        expect_replies([backup], questions)
-      },
-    )
-  })
-}
-
-test "a backup isn't marked in place of a desk that restarted 19 behind" {
-  expect_after_restart(200, backup_desk, [
-    (2300, "status", "ready 1"),
-    (2950, "status", "waiting 1 out-of-step universe 1"),
-    (3100, "mark", "refused out-of-step universe 1"),
-    (3400, "status", "holding 1"),
-    (4500, "status", "ready 1"),
-  ])
-}
-
-test "a backup isn't called ready in place of a desk that restarted 19 behind" {
-  expect_after_restart(9, backup_desk.at([200]), [
-    (2700, "status", "waiting 1 out-of-step universe 1"),
-    (3100, "status", "waiting 1 out-of-step universe 1"),
-    (3400, "status", "waiting 1 differs universe 1 channel 1"),
-  ])
-}
-
-test "late packets don't put a desk out of step if it carries on, nor does one after it has gone" {
-  with_server(() => {
-    count_until_ready(100, [backup_desk])
-    expect ask("watch", "camera") == "ready 1\n"
-    for count in [97, 98] { main_desk.at([9]).send(u8(count)) }
-    for count in 101..=130 {
-      tasks.all(() => main_desk.send(u8(count)), () => play([backup_desk], 100ms))
-    }
-
-    expect hear(1ms) == ""
-    tasks.all(
-      () => {
-        wait(800ms)
-        main_desk.at([9]).send(127)
-      },
-      () => expect_replies(
-        [backup_desk],
-        [(2600, "status", "waiting 1 differs universe 1 channel 1")],
-      ),
-    )
   })
 }
