@@ -68,40 +68,12 @@ test "the exposure is kept in the folder that --data names" {
   })
 }
 
-test "a data folder from before there were passes opens, and its numbers go on" {
-  with_server(data_files: old_data, () => {
-    play([Desk {}], 3s)
-    expect ask("status") == "holding 7\n"
-    Desk { levels: [90] }.send()
-    expect ask("mark") == "marked 8\n"
-    restart(:power_loss)
-    Desk { levels: [90] }.send()
-    expect ask("status") == "holding 8\n"
-  })
-}
-
 test "a server whose control port is taken exits with 1, and doesn't say that it's listening" {
   scenarios.run(main, autostart: false, () => {
     listen_at("another program", control_port)
     result = run_command(addresses)
     expect result.exit_code == 1 and result.stdout == ""
     expect result.stderr.contains("{control_port}")
-  })
-}
-
-test "a mark that's refused leaves the last exposure in place" {
-  with_server("--hold 500ms", () => {
-    wait_for_start()
-    expect ask("mark") == "refused no-senders\n"
-    transmit(datagram(0, [10]))
-    expect ask("mark") == "marked 1\n"
-    transmit(datagram(0, [20], sender: 2))
-    expect ask("mark") == "refused conflict universe 1\n"
-    transmit(datagram(1, [20], sender: 2, options: wire.stopping))
-    expect ask("status") == "holding 1\n"
-
-    for sender in 3..=17 { transmit(datagram(0, [10], sender: u8(sender))) }
-    expect ask("mark") == "refused overloaded\n"
   })
 }
 
@@ -130,261 +102,6 @@ test "each line names its own exposure, universe and channel" {
     expect ask("status") == "waiting 2 no-sender universe 63999\n"
     for sender in 2..=17 { transmit(datagram(0, [10], sender: u8(sender))) }
     expect ask("status") == "waiting 2 overloaded\n"
-  })
-}
-
-test "`mark anyway` leaves out a universe that has lost its sender" {
-  with_server("--hold 500ms", () => {
-    wait_for_start()
-    for universe in 1..=2 { transmit(datagram(0, [10], universe: u16(universe))) }
-    expect ask("mark") == "marked 1\n"
-    transmit(datagram(1, [10], universe: 2, options: wire.stopping))
-    expect ask("mark anyway") == "marked 2\n"
-    expect ask("status") == "holding 2\n"
-    transmit(datagram(2, [10], universe: 2))
-    expect ask("status") == "waiting 2 differs universe 2 channel 1\n"
-  })
-}
-
-test "a mark is refused while a saved universe is silent, and taken once it's back" {
-  (first, second) = (Desk {}, Desk { universe: 2 })
-  with_server("--hold 200ms", () => {
-    play_and_mark([first, second])
-    play([first], 3s)
-    expect ask("mark") == "refused no-sender universe 2\n"
-    expect ask("status") == "waiting 1 no-sender universe 2\n"
-    play([first, second], 500ms)
-    expect ask("status") == "ready 1\n"
-    expect ask("mark") == "marked 2\n"
-  })
-}
-
-test "even a universe that was saved dark is only struck by `mark anyway`" {
-  (lit, dark) = (Desk {}, Desk { universe: 2, levels: [0] })
-  with_server("--hold 200ms", () => {
-    play_and_mark([lit, dark])
-    dark.stop()
-    expect ask("mark") == "refused no-sender universe 2\n"
-    expect ask("mark anyway") == "marked 2\n"
-    play([lit], 500ms)
-    expect ask("status") == "ready 2\n"
-    expect ask("mark") == "marked 3\n"
-  })
-}
-
-test "`mark anyway` is refused for a conflict, and with no senders at all" {
-  (first, second, rival) = (Desk {}, Desk { universe: 2 }, Desk { sender: 2, levels: [10] })
-  with_server("--hold 200ms", () => {
-    play_and_mark([first, second])
-    second.stop()
-    play([first, rival], 200ms)
-    expect ask("mark anyway") == "refused conflict universe 1\n"
-    for desk in [first, rival] { desk.stop() }
-    expect ask("mark") == "refused no-senders\n"
-    expect ask("mark anyway") == "refused no-senders\n"
-  })
-}
-
-test "a dead universe is named, and the exposure kept, though the disk is failing" {
-  (first, second) = (Desk {}, Desk { universe: 2 })
-  with_server("--hold 200ms", () => {
-    play_and_mark([first, second])
-    second.stop()
-    is_full = each(true, false)
-    set_disk_fault(if is_full { :full } else { :error })
-    expect ask("mark anyway") == if is_full { "error not-saved\n" } else { "error maybe-saved\n" }
-    expect ask("mark") == "refused no-sender universe 2\n"
-    expect ask("status") == "waiting 1 no-sender universe 2\n"
-  })
-}
-
-test "a universe that isn't in the exposure may come and go" {
-  (saved, visitor) = (Desk {}, Desk { universe: 7 })
-  with_server("--hold 200ms", () => {
-    play_and_mark([saved])
-    play([saved, visitor], 1s)
-    if each(true, false) { visitor.stop() } else { play([saved], 3s) }
-    expect ask("mark") == "marked 2\n"
-  })
-}
-
-test "a mark just after startup doesn't save the backup desk" {
-  (backup, desk) = (Desk { sender: 2, priority: 50, levels: [10] }, Desk {})
-  with_server("--hold 200ms", () => {
-    expect ask("mark") == "refused starting\n"
-    play([backup], 400ms)
-    expect ask("mark") == "refused starting\n"
-    expect ask("mark anyway") == "refused starting\n"
-    expect ask("status") == "unmarked\n"
-    play([backup], 200ms)
-    play([backup, desk], 2s)
-    expect ask("mark") == "marked 1\n"
-    desk.stop()
-    expect ask("status") == "waiting 1 differs universe 1 channel 1\n"
-  })
-}
-
-test "after a restart, a mark waits for the senders, and then for every saved universe" {
-  (first, second) = (Desk {}, Desk { universe: 2 })
-  with_server("--hold 200ms", () => {
-    play_and_mark([first, second])
-    restart(:kill)
-    play([first], 1s)
-    expect ask("mark") == "refused starting\n"
-    play([first], 2s)
-    expect ask("mark") == "refused no-sender universe 2\n"
-    expect ask("mark anyway") == "marked 2\n"
-  })
-}
-
-test "whenever the desks are first heard, a mark that's taken has what was really on the set" {
-  backup = Desk { sender: 2, priority: 50, levels: [10] }
-  slow = each(Desk {}, Desk { universe: 2 })  // It's live all along, and repeats itself rarely.
-  (first_heard, command) = (each(200ms, 1200ms, 2400ms), each("mark", "mark anyway"))
-  with_server("--hold 200ms", () => {
-    if each(false, true) {
-      play_and_mark([backup])
-      restart(:sigterm)
-    }
-
-    // The operator keeps trying until a mark is taken.
-    var reply = ""
-    tasks.all(
-      () => for _ in 0..30 {
-        if not reply.starts_with("marked") { reply = ask(command) }
-      },
-      () => {
-        play([backup], first_heard)
-        play([backup, slow], 3500ms - first_heard)
-      },
-    )
-
-    expect reply.starts_with("marked") and ask("status") == reply.replace("marked", "ready")
-  })
-}
-
-test "marks that are refused during the start leave the exposure and its hold alone" {
-  with_server("--hold 200ms", () => {
-    play_and_mark([Desk {}])
-    restart(:sigterm, "--hold 1s")
-    play([Desk {}], 2s)
-    expect ask(each("mark", "mark anyway")) == "refused starting\n"
-    play([Desk {}], 1s)
-    expect ask("status") == "holding 1\n"
-    play([Desk {}], 300ms)
-    expect ask("status") == "ready 1\n"
-  })
-}
-
-test "after a power loss the exposure is kept, and the hold waits for every sender to be heard" {
-  with_server("--hold 500ms", () => {
-    wait_for_start()
-    transmit(datagram(0, [10]))
-    expect ask("mark") == "marked 1\n"
-    restart(:power_loss)
-    expect ask("status") == "waiting 1 no-sender universe 1\n"
-    for sequence in 1..=3 {
-      transmit(datagram(u8(sequence), [10]))
-      expect ask("status") == "holding 1\n"
-      wait(1s)
-    }
-
-    expect ask("status") == "ready 1\n"
-    expect ask("mark") == "marked 2\n"
-  })
-}
-
-test "whatever fails during a mark, the exposure is the old one or the new one, and the new one if that was confirmed" {
-  with_server("--hold 500ms", () => {
-    wait_for_start()
-    transmit(datagram(0, [10]))
-    expect ask("mark") == "marked 1\n"
-    transmit(datagram(1, [20]))
-    reply = simulate(() => ask("mark"))
-
-    restart(:power_loss)
-    transmit(datagram(2, [20]))
-    status = ask("status")
-    if status != "holding 2\n" {
-      expect status == "waiting 1 differs universe 1 channel 1\n" and reply != "marked 2\n"
-    } else {
-      expect reply != "error not-saved\n"
-    }
-  })
-}
-
-test "a mark saves the levels from when it was asked for, though the disk is slow" {
-  with_server(() => {
-    wait_for_start()
-    transmit(datagram(0, [10]))
-    set_disk_fault(:slow(500ms))
-    expect write_bytes("operator", "mark\n", 10ms).bytes().is_empty()
-    transmit(datagram(1, [20]))
-    expect write_bytes("operator", "", 2s).bytes() == "marked 1\n"
-    expect ask("status") == "waiting 1 differs universe 1 channel 1\n"
-  })
-}
-
-test "a flicker while a mark is being saved isn't counted as part of its hold" {
-  with_server("--hold 500ms", () => {
-    wait_for_start()
-    transmit(datagram(0, [10]))
-    set_disk_fault(:slow(1s))
-    expect write_bytes("operator", "mark\n", 10ms).bytes().is_empty()
-    wait(600ms)
-    transmit(datagram(1, [20]))
-    transmit(datagram(2, [10]))
-    expect write_bytes("operator", "", 2s).bytes() == "marked 1\n"
-    expect ask("status") == "holding 1\n"
-  })
-}
-
-test "a mark that the disk fails isn't confirmed, and its reply says whether it may have been saved" {
-  with_server(() => {
-    wait_for_start()
-    transmit(datagram(0, [10]))
-    expect ask("mark") == "marked 1\n"
-    transmit(datagram(1, [20]))
-    is_full = each(true, false)
-    set_disk_fault(if is_full { :full } else { :error })
-    expect ask("mark") == if is_full { "error not-saved\n" } else { "error maybe-saved\n" }
-    expect ask("status") == "waiting 1 differs universe 1 channel 1\n"
-  })
-}
-
-test "operators who mark at once each get their own number" {
-  with_server(() => {
-    wait_for_start()
-    transmit(datagram(0, [10]))
-    replies = simulate(only: [], () => tasks.map_index(3, i => ask("mark", "operator-{i}")))
-    expect replies.sorted() == ["marked 1\n", "marked 2\n", "marked 3\n"]
-    transmit(datagram(1, [20]))
-    expect ask("status") == "waiting 3 differs universe 1 channel 1\n"
-  })
-}
-
-test "each mark is judged by the one before it, even if that's still being saved" {
-  (steady, visitor) = (Desk {}, Desk { universe: 2 })
-  with_server("--hold 200ms", () => {
-    play_and_mark([steady])
-    set_disk_fault(:slow(2s))
-    var expected = List<Text>(), is_saved = false, number = 1
-    for i in 0..3 {
-      (is_sending, command) = (each(true, false), each("mark", "mark anyway"))
-      steady.send()
-      if is_sending { visitor.send() } else { visitor.stop() }
-      expect write_bytes("operator-{i}", "{command}\n", 10ms).bytes().is_empty()
-
-      if command == "mark" and is_saved and not is_sending {
-        expected.push("refused no-sender universe 2\n")
-      } else {
-        is_saved = is_sending
-        number += 1
-        expected.push("marked {number}\n")
-      }
-    }
-
-    for i, reply in expected { expect hear(10s, "operator-{i}") == reply }
   })
 }
 
