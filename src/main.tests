@@ -4,8 +4,8 @@ import server/scenarios {
 }
 import ./wire { datagram }
 import ./scenes/rig {
-  Desk, addresses, ask, control_port, hear, play_and_mark, restart, transmit, wait_for_start,
-  with_server,
+  Desk, addresses, ask, control_port, hear, main_desk, play_and_mark, play_until_ready, restart,
+  sacn_port, transmit, wait_for_start, with_server,
 }
 
 with scenarios
@@ -89,6 +89,19 @@ test "a server whose control port is taken exits with 1, and doesn't say that it
     result = run_command(addresses)
     expect result.exit_code == 1 and result.stdout == ""
     expect result.stderr.contains("{control_port}")
+  })
+}
+
+test "a second server exits with 3 if its data is in use, and with 1 if its sACN address is" {
+  with_server(() => {
+    play_until_ready([main_desk])
+    (options, exit_code) = each(
+      ("--sacn 127.0.0.1:{sacn_port + 1}", 3),
+      ("--sacn 127.0.0.1:{sacn_port} --data other", 1),
+    )
+    result = run_command("{options} --control 127.0.0.1:{control_port + 1}")
+    expect result.exit_code == exit_code and result.stdout == ""
+    expect ask("status") == "ready 1\n"
   })
 }
 

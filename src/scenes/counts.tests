@@ -2,6 +2,7 @@
 import tasks
 import server/scenarios { wait }
 import ../wire { datagram }
+import ../wire
 import ./rig {
   Desk, ask, backup_desk, count_until_ready, expect_replies, hear, main_desk, play, transmit,
   wait_for_start, with_server,
@@ -115,5 +116,50 @@ test "late packets don't put a desk out of step if it carries on, nor does one a
         [(2600, "status", "waiting 1 differs universe 1 channel 1")],
       ),
     )
+  })
+}
+
+test "a restart whose first two packets arrive swapped shows with its third" {
+  with_server(() => {
+    count_until_ready(100)
+    for count in [51, 50] { main_desk.at([9]).send(u8(count)) }
+    expect ask("status") == "ready 1\n"
+    main_desk.at([9]).send(52)
+    expect_replies([], out_of_step)
+  })
+}
+
+test "a desk that stops and restarts just behind is out of step once its old levels would time out" {
+  with_server(() => {
+    count_until_ready(99, [backup_desk])
+    tasks.all(
+      () => {
+        main_desk.send(100)
+        main_desk.send(101, options: wire.stopping)
+      },
+      () => _ = tasks.map_index(4, i => {
+        _ = tasks.sleep(500ms + 800ms * i)
+        main_desk.send(u8(90 + i))
+      }),
+      () => expect_replies(
+        [backup_desk],
+        [
+          (1500, "status", "waiting 1 differs universe 1 channel 1"),
+          (2700, "status", "waiting 1 out-of-step universe 1"),
+          (3200, "status", "holding 1"),
+        ],
+      ),
+    )
+  })
+}
+
+test "levels are lost if per-channel priority overtakes them" {
+  with_server(() => {
+    count_until_ready(100)
+    main_desk.send(102, start_code: 0xdd)
+    main_desk.at([9]).send(101)
+    expect ask("status") == "ready 1\n"
+    main_desk.at([9]).send(103)
+    expect ask("status") == "waiting 1 differs universe 1 channel 1\n"
   })
 }

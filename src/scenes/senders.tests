@@ -2,7 +2,10 @@
 import tasks
 import server/scenarios { udp_connect_to, wait, write_bytes }
 import ../wire { datagram }
-import ./rig { ask, sacn_port, transmit, wait_for_start, with_server }
+import ./rig {
+  ask, backup_desk, count_until_ready, main_desk, play, sacn_port, transmit, wait_for_start,
+  with_server,
+}
 
 with scenarios
 
@@ -29,6 +32,23 @@ test "a datagram may be padded to 1,500 bytes, and no further" {
     expect ask("mark") == "refused no-senders\n"
     transmit(padded[..1500])
     expect ask("mark") == "marked 1\n"
+  })
+}
+
+test "a preview sets no levels, but one that says it's stopping stops the live output" {
+  with_server(() => {
+    count_until_ready(100, [backup_desk])
+    tasks.all(
+      () => play([backup_desk], 600ms),
+      () => {
+        main_desk.at([9]).send(101, options: wire.preview)
+        expect ask("status") == "ready 1\n"
+        main_desk.at([9]).send(102, options: wire.preview | wire.stopping)
+        expect ask("status") == "waiting 1 differs universe 1 channel 1\n"
+        main_desk.send(103)
+        expect ask("status") == "holding 1\n"
+      },
+    )
   })
 }
 

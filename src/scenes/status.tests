@@ -2,7 +2,7 @@
 import tasks
 import server/scenarios { wait }
 import ../wire { datagram }
-import ./rig { ask, hear, transmit, wait_for_start, with_server }
+import ./rig { ask, hear, main_desk, play, play_until_ready, transmit, wait_for_start, with_server }
 
 with scenarios
 
@@ -28,6 +28,19 @@ test "the set is ready once the lights have come back and held" {
     expect ask("status") == "ready 1\n"
     wait(2s)
     expect ask("status") == "waiting 1 no-sender universe 1\n"
+  })
+}
+
+test "with a tolerance the lights can creep, since each mark is the next reference" {
+  with_server("--tolerance 2", () => {
+    play_until_ready([main_desk])
+    play([main_desk.at([198])], 1500ms)
+    expect ask("status") == "ready 1\n"
+    expect ask("mark") == "marked 2\n"
+    play([main_desk.at([196])], 1500ms)
+    expect ask("status") == "ready 2\n"
+    expect ask("cutback 1") == "back-to 1\n"
+    expect ask("status") == "waiting 1 differs universe 1 channel 1\n"
   })
 }
 
