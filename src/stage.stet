@@ -4,7 +4,8 @@ must not panic
 import ./channels { Channel, ChannelSet }
 import ./levels { Levels, Tolerances }
 import ./packet { Packet, SenderId, UniverseId }
-import ./universe { Mismatch, Output, Recount, Stream, Universe, timeout }
+import ./recount { Recount }
+import ./universe { Mismatch, Output, Stream, Universe, timeout }
 
 // Anyone can send a datagram, so these bound the memory that senders can take.
 const max_universes = 1024

@@ -3,11 +3,9 @@ must not panic
 
 import ./levels { Levels, Tolerances }
 import ./packet { Packet, Priority, SenderId }
+import ./recount { Recount, lag_of }
 
 pub const timeout = 2500ms  // E1.31's "network data loss" timeout.
-
-// E1.31 takes a packet that's this far behind to begin a new count.
-const recount_gap = 20
 
 // How far a sender has counted. This outlasts a stop, so that a late packet can't undo one.
 pub data Stream {
@@ -18,18 +16,6 @@ pub data Stream {
 
 // What a sender is asking for. Only a packet with levels keeps this live.
 pub data Output { priority: Priority, levels: Levels, live_until: MonotonicTime }
-
-// Packets that are behind their sender's count. They may be late, or the sender may be counting
-// from somewhere else, as after a restart. Once they've counted up, the sender is out of step:
-// nobody knows whether it's asking for their levels or its old ones. But unless they counted up
-// from far behind, they're taken to be late until the old levels time out.
-pub data Recount {
-  sequence: u8,
-  is_far: Bool,        // whether any has been far behind
-  priority: Priority,  // the higher of theirs and the old one
-  trusted_until: MonotonicTime = MonotonicTime.distant_future(),
-  live_until: MonotonicTime,
-}
 
 pub type Universe {
   pub readonly streams: Map<SenderId, Stream> = Map(),
@@ -70,37 +56,30 @@ fn Universe.follow_recount(edit self, packet: Packet, stream: Stream, now: Monot
   previous = @live_recount(packet.sender, now)
   counts_up = previous is some(recount) and is_newer(packet.sequence, recount.sequence)
   gap = stream.sequence -% packet.sequence
-  if gap == 0 and not counts_up { return }
+  if gap == 0 and not counts_up { return }  // It's just a repeat.
+  lag = lag_of(gap)
 
-  old_priority: Priority = match @outputs.get(packet.sender) {
+  // A packet that has no levels, or is probably just late, doesn't take back a priority.
+  keeps_priority = packet.content is :alternate(_) or (lag is :near and not counts_up)
+  kept_priority: Priority = if keeps_priority { previous?.priority else 0 } else { 0 }
+
+  @recounts[packet.sender] = Recount {
+    sequence: packet.sequence,
+    standing: match previous {
+      some(recount) => recount.standing.after(lag, counts_up, stream.levels_until)
+      none => :late(lag)
+    },
+    priority: max(@live_priority(packet.sender, now), max(new_priority, kept_priority)),
+    live_until: now + timeout,
+  }
+}
+
+// This is 0 for a sender that has no live levels.
+fn Universe.live_priority(self, sender: SenderId, now: MonotonicTime) -> Priority {
+  match @outputs.get(sender) {
     some(output) if now <= output.live_until => output.priority
     else => 0
   }
-
-  var next = Recount {
-    sequence: packet.sequence,
-    is_far: gap >= recount_gap,
-    priority: max(new_priority, old_priority),
-    live_until: now + timeout,
-  }
-
-  if previous is some(recount) {
-    // A packet that has no levels, or is probably just late, doesn't take back a priority.
-    if packet.content is :alternate(_) or not (counts_up or next.is_far) {
-      next.priority = max(next.priority, recount.priority)
-    }
-
-    next.is_far = next.is_far or recount.is_far
-    next.trusted_until = if not counts_up {
-      recount.trusted_until
-    } else if recount.is_far {
-      MonotonicTime.distant_past()
-    } else {
-      stream.levels_until
-    }
-  }
-
-  @recounts[packet.sender] = next
 }
 
 pub fn Universe.live_recount(self, sender: SenderId, now: MonotonicTime) -> Recount? {
@@ -115,8 +94,7 @@ pub fn Universe.receive(edit self, packet: Packet, now: MonotonicTime) {
   }
 
   // One late packet can't put its sender out of step, and levels or a stop in order end that.
-  claim if @live_recount(packet.sender, now) is some(recount)
-      and recount.trusted_until < MonotonicTime.distant_future() {
+  claim if @live_recount(packet.sender, now) is some(recount) and recount.standing is not :late(_) {
     (old self).live_recount(packet.sender, now) is not none
       and (is_behind or packet.content is :alternate(_) | :preview)
   }
@@ -191,7 +169,7 @@ pub proof fn two_packets_show_a_restart(
     and if (stream.sequence + 256 - first.sequence) % 256 >= 20 or at > stream.levels_until {
       before.after(first, first_at).after(second, second_at).recounts.get(first.sender)
           is some(recount)
-        and recount.trusted_until < at <= recount.live_until
+        and recount.shows_restart(at)
     }
 }
 
@@ -229,7 +207,7 @@ pub spec fn Universe.has_conflict(self, at: MonotonicTime) -> Bool {
 // Whether a sender that's out of step may have control.
 pub spec fn Universe.is_out_of_step(self, at: MonotonicTime) -> Bool {
   any _, recount in @recounts {
-    recount.trusted_until < at <= recount.live_until and every _, output in @outputs {
+    recount.shows_restart(at) and every _, output in @outputs {
       at > output.live_until or output.priority <= recount.priority
     }
   }
@@ -285,8 +263,7 @@ pub fn Universe.control(self, at: MonotonicTime) -> Control {
 
   live = @outputs.values().filter(output => at <= output.live_until)
   is_out_of_step = @recounts.any((_, recount) => {
-    recount.trusted_until < at <= recount.live_until
-      and live.all(output => output.priority <= recount.priority)
+    recount.is_out_of_step(at) and live.all(output => output.priority <= recount.priority)
   })
 
   if is_out_of_step { return :out_of_step }

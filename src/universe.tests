@@ -126,6 +126,13 @@ test "a sender that counts up from under 20 behind is out of step once its old l
   expect universe.control(at(3501)) == :agreed(lit(50))
 }
 
+test "a sender that's in doubt is out of step at once if it then counts up from far behind" {
+  var universe = after([sends(100, 10), sends(97, 20), sends(98, 20), sends(50, 20)])
+  expect universe.control(at(2500)) == :agreed(lit(10))
+  universe.receive(sends(51, 20), at(0))
+  expect universe.control(at(0)) == :out_of_step
+}
+
 test "late packets that don't count up leave a backup to take over" {
   var universe = after([sends(100, 10, priority: 150)])
   universe.receive(sends(0, 50, sender: 2), at(2000))
