@@ -5,7 +5,10 @@ import tasks
 import server/listener
 import server/saved_state
 import ./channels { ChannelSet }
-import ./live { Live, Posted }
+import ./commands
+import ./live { Live }
+import ./monitor
+import ./notice { Notice, Posted }
 import ./saved { database }
 import ./shoot
 import ./talk
@@ -18,12 +21,12 @@ claim never uses saved_state.Database.change except [
 ]
 
 claim never uses shoot.Shoot.mark except [saved.save_exposure]
-claim never uses saved.save_exposure except [live.mark]
-claim never uses live.mark except [talk.reply_to_mark]
+claim never uses saved.save_exposure except [commands.mark]
+claim never uses commands.mark except [talk.reply_to_mark]
 
 // Only a check knows that the queue has been read, so nothing else judges the lights.
-claim never uses live.Live.look except [live.check_status]
-claim never uses live.Live.status except [live.check_status]
+claim never uses live.Live.look except [monitor.check_status]
+claim never uses live.Live.status except [monitor.check_status]
 
 data Options {
   sacn: net.Address,     // where lighting data arrives, over UDP (the standard port is 5568)
@@ -52,7 +55,7 @@ fn serve(socket: net.Socket, sacn: net.Address, control: net.Address) {
     port => Console.line("listening on {control.line_with_port(port)}, with sACN on {sacn}"),
     connection => talk.handle_connection(edit connection),
     talk.send_goodbye,
-    background: () => live.run(socket),
+    background: () => monitor.run(socket),
   )
   if not has_listened { tasks.quit(1) }
 }
@@ -70,7 +73,7 @@ fn main() {
     closed_at = Clock.monotonic()
     socket = net.listen_udp(options.sacn.host, options.sacn.port)
     with Live = live.restore(options.hold, options.tolerance, ignored, closed_at),
-        Posted = live.Notice() {
+        Posted = Notice() {
       database.upkeep().run(() => serve(socket, options.sacn, options.control))
     }
   }

@@ -2,7 +2,8 @@
 import error
 import net
 import server/listener
-import ./live
+import ./commands
+import ./notice
 import ./shoot { CutbackRefusal, Pass }
 import ./stage { Obstacle, Scope, Status }
 
@@ -71,10 +72,10 @@ fn reply_to_failed_save(what: Literal, cause: error.Error) -> Text {
 }
 
 fn reply_to_mark(scope: Scope) -> Text {
-  claim result.starts_with("marked") == live.mark returned _
-  claim before live.mark(given) { given == scope }
+  claim result.starts_with("marked") == commands.mark returned _
+  claim before commands.mark(given) { given == scope }
 
-  number = live.mark(scope) catch e {
+  number = commands.mark(scope) catch e {
     return match e {
       Obstacle(obstacle) => "refused {describe(obstacle)}\n"
       NoAnswer(_) => "error not-saved\n"
@@ -86,19 +87,19 @@ fn reply_to_mark(scope: Scope) -> Text {
 }
 
 fn reply_to_switch(number: Int) -> Text {
-  claim result.starts_with("pass") == live.switch returned _
-  claim before live.switch(pass) { pass == number }
+  claim result.starts_with("pass") == commands.switch returned _
+  claim before commands.switch(pass) { pass == number }
 
   pass = Pass.of(number) else return "refused no-pass\n"
-  latest = live.switch(pass) catch cause { return reply_to_failed_save("a switch", cause) }
+  latest = commands.switch(pass) catch cause { return reply_to_failed_save("a switch", cause) }
   pass_line(pass, latest)
 }
 
 fn reply_to_cutback(last: Int) -> Text {
-  claim result.starts_with("back-to") == live.cut_back returned _
-  claim before live.cut_back(given) { given == last }
+  claim result.starts_with("back-to") == commands.cut_back returned _
+  claim before commands.cut_back(given) { given == last }
 
-  live.cut_back(last) catch e {
+  commands.cut_back(last) catch e {
     return match e {
       CutbackRefusal(:too_far) => "refused too-far\n"
       CutbackRefusal(:no_exposure) => "refused no-exposure\n"
@@ -125,13 +126,13 @@ pub fn handle_connection(edit connection: listener.Connection) {
   var watched: Status? = none  // For a client that's watching, the last status that it was sent.
   loop {
     if is_outdated(watched) {
-      status = live.latest_status()
+      status = commands.latest_status()
       watched = status
       connection.send(status_line(status))
     }
 
     connection.mark_idle()
-    line = connection.read_line_or(max_line_size, live.status_changed, () => is_outdated(watched))
+    line = connection.read_line_or(max_line_size, notice.status_changed, () => is_outdated(watched))
       else continue
 
     // A bad line closes the connection, since the client may be speaking some other protocol.
@@ -151,12 +152,12 @@ pub fn handle_connection(edit connection: listener.Connection) {
         connection.send(reply_to_cutback(last))
       }
       :pass => {
-        (pass, latest) = live.selection()
+        (pass, latest) = commands.selection()
         connection.send(pass_line(pass, latest))
       }
       :status | :watch => {
         connection.flush()  // An earlier status shouldn't be held back through a stall.
-        status = live.fresh_status() else fail listener.EndReason.aborted
+        status = commands.fresh_status() else fail listener.EndReason.aborted
         if command is :watch or watched is not none { watched = status }
         connection.send(status_line(status))
       }
@@ -165,7 +166,7 @@ pub fn handle_connection(edit connection: listener.Connection) {
 }
 
 fn is_outdated(watched: Status?) -> Bool {
-  watched is some(status) and status != live.latest_status()
+  watched is some(status) and status != commands.latest_status()
 }
 
 pub fn send_goodbye(socket: net.Conn, reason: listener.EndReason) {

@@ -4,8 +4,13 @@ import fake_net
 import net { fake_sender }
 import sim
 import system { Disks, FakeDisk, FakeEnv }
+import ./channels { ChannelSet }
+import ./commands { fresh_status, mark }
+import ./inbox { max_backlog }
+import ./notice { Notice }
 import ./packet { UniverseId }
 import ./samples { lit }
+import ./stage { Look, Obstacle, Status }
 import ./wire { datagram }
 
 // Times are in milliseconds from startup. The lights are marked at 3 s, and there's no hold time.
@@ -133,7 +138,7 @@ fn run_machine(arrivals: [Arrival], stall: Stall?, asks: [Ask]) -> Run {
       saved_state.Store = database.open_in("data") {
     closed_at = Clock.monotonic()
     socket = net.listen_udp("127.0.0.1", 5568)
-    with Live = restore(0s, 0, ChannelSet(), closed_at), Posted = Notice() {
+    with Live = live.restore(0s, 0, ChannelSet(), closed_at), Posted = Notice() {
       tasks.cancel_when(() => operate(asks), () => run(socket))
     }
   }
