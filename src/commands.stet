@@ -18,28 +18,28 @@ pub fn fresh_status() -> Status? {
   claim before Posted.latest(_) { last wait_for_check returned true }
   claim if result is some(status) { last Posted.latest returned posted and status == posted }
 
-  if wait_for_check() { latest_status() } else { none }
+  if wait_for_check(:status) { latest_status() } else { none }
 }
 
 // Returns the levels that are in control, and the pass that's selected, from one check.
 fn fresh_snapshot() -> (Pass, Look) {
-  claim before wait_for_check() { Posted.want_snapshot called }
+  claim before wait_for_check(request) { request is :snapshot }
   claim before Posted.snapshot() { last wait_for_check returned true }
   claim if succeeds {
-    last Posted.snapshot returned :taken(pass, look)
+    last Posted.snapshot returned some(:taken(pass, look))
       and result.0 == pass
       and identical(result.1, look)
   }
 
   // The queue is read after the start is over, so every live sender has been heard.
   claim before Live.is_starting(at) { last Clock.monotonic returned now and at == now }
-  claim before wait_for_check() { last Live.is_starting returned false }
+  claim before wait_for_check(_) { last Live.is_starting returned false }
   claim (fails Obstacle(:starting)) or last Live.is_starting returned false
 
   if Live.is_starting(Clock.monotonic()) { fail Obstacle.starting }
-  Posted.want_snapshot()
-  if not wait_for_check() { fail NoAnswer {} }
-  match Posted.snapshot() {
+  if not wait_for_check(:snapshot) { fail NoAnswer {} }
+  snapshot = Posted.snapshot() else panic("a check that's asked for a snapshot posts one")
+  match take snapshot {
     :taken(pass, look) => (pass, look)
     :refused(obstacle) => fail obstacle
   }
@@ -63,7 +63,7 @@ pub fn mark(scope: Scope) -> Int {
 
   (pass, look) = fresh_snapshot()
   number = saved.save_exposure(pass, look, scope)
-  _ = wait_for_check()  // so that no watcher hears about the old exposure after the reply
+  _ = wait_for_check(:status)  // so that no watcher hears about the old exposure after the reply
   number
 }
 
@@ -76,7 +76,7 @@ pub fn switch(pass: Pass) -> Int? {
   claim after saved.save_switch(_) returned _ { wait_for_check called }
 
   latest = saved.save_switch(pass)
-  _ = wait_for_check()  // as after a mark
+  _ = wait_for_check(:status)  // as after a mark
   latest
 }
 
@@ -86,7 +86,7 @@ pub fn cut_back(last: Int) {
   claim after saved.save_cutback(_) returned _ { wait_for_check called }
 
   saved.save_cutback(last)
-  _ = wait_for_check()  // as after a mark
+  _ = wait_for_check(:status)  // as after a mark
 }
 
 // Returns the selected pass and its latest exposure.

@@ -23,7 +23,7 @@ fn check_status(socket: net.Socket, edit buffer: List<u8>) {
   // A new hold starts now, and the status is the Stage's own, as of now.
   claim before Live.adopt(_, _, from) { last Clock.monotonic returned now and from == now }
   claim before Live.status(at) { last Clock.monotonic returned now and at == now }
-  claim last Live.status(at) returned status and Posted.post(status, at) called
+  claim last Live.status(at) returned status and Posted.post(status, at, _) called
 
   // A stall up to that time has been noticed.
   claim before Live.status(at) { last Live.attend(_, now, _) returned _ and now == at }
@@ -58,12 +58,12 @@ fn check_status(socket: net.Socket, edit buffer: List<u8>) {
 
   // A mark's levels are as of the moment when the queue had been read, however long ago that is.
   claim before Live.look(at) { last Live.attend(_, now, _) returned _ and at == now }
-  claim before Posted.post(_, _) {
-    last Posted.is_snapshot_wanted returned false or Posted.post_snapshot called
+  claim before Posted.post(_, _, snapshot) {
+    last Posted.request returned request and (snapshot is not none) == (request is some(:snapshot))
   }
 
-  claim before Posted.post_snapshot(snapshot) {
-    if snapshot is :taken(pass, look) {
+  claim before Posted.post(_, _, snapshot) {
+    if snapshot is some(:taken(pass, look)) {
       (last Live.look returned taken and identical(look, taken))
         and last saved_state.Database<saved.State>.state returned state
         and pass == state.shoot().selected
@@ -76,7 +76,7 @@ fn check_status(socket: net.Socket, edit buffer: List<u8>) {
       and (now <= heard or (last Live.next_timeout returned first and now <= first))
   }
 
-  is_for_mark = Posted.is_snapshot_wanted()
+  is_for_mark = Posted.request() is some(:snapshot)
   next_timeout = if is_for_mark { Live.next_timeout() } else { MonotonicTime.distant_future() }
   (heard_until, checked_at) = receive_backlog(socket, edit buffer)
   Live.attend(heard_until, checked_at, Clock.now())
@@ -90,15 +90,15 @@ fn check_status(socket: net.Socket, edit buffer: List<u8>) {
     Live.adopt(state.target(), shoot.retargets, checked_at)
   }
 
-  if is_for_mark {
+  snapshot: Snapshot? = if is_for_mark {
     // If a flood left packets in the queue, one may be from a sender that has just timed out.
     is_in_doubt = max(heard_until, next_timeout) < checked_at
-    Posted.post_snapshot(
-      if is_in_doubt { :refused(:stalled) } else { take_snapshot(shoot.selected, checked_at) }
-    )
+    if is_in_doubt { :refused(:stalled) } else { take_snapshot(shoot.selected, checked_at) }
+  } else {
+    none
   }
 
-  Posted.post(Live.status(checked_at), checked_at)
+  Posted.post(Live.status(checked_at), checked_at, snapshot)
 }
 
 // Keeps the Stage up to date until it's canceled, with a check each tick and whenever one is
