@@ -16,6 +16,16 @@ pub const max_backlog = 4096
 //   hold more than `max_backlog` of them.
 const max_udp_size = 65_535
 
+// The Stage has every packet that arrived before `heard_until`. That's when the reading finished,
+// unless a flood kept the queue from emptying.
+pub data Reading { heard_until: MonotonicTime, finished_at: MonotonicTime }
+
+// Whether a sender that was due to time out then may seem to have, with its next packet still
+// queued.
+pub fn Reading.may_have_missed(self, timeout_at: MonotonicTime) -> Bool {
+  max(@heard_until, timeout_at) < @finished_at
+}
+
 // With this much room, the socket reads straight into the buffer.
 pub fn new_buffer() -> List<u8> {
   var buffer = List<u8>()
@@ -43,18 +53,15 @@ fn quit_without_socket() {
   tasks.quit(1)
 }
 
-// Reads the datagrams that are queued. Returns the time up to which the Stage has them all, and the
-// time when it finished. Those only differ in a flood.
-pub fn receive_backlog(
-  socket: net.Socket,
-  edit datagram: List<u8>,
-) -> (MonotonicTime, MonotonicTime) {
+// Reads the datagrams that are queued.
+pub fn receive_backlog(socket: net.Socket, edit datagram: List<u8>) -> Reading {
   claim after Udp.receive_now(_, _, _) returned :ok(_, _) { receive_datagram called }
 
-  // That first time is from before the socket was found empty, or else from before it was read at
+  // `heard_until` is from before the socket was found empty, or else from before it was read at
   // all.
   claim after Udp.receive_now(_, _, _) returned :empty { Clock.monotonic never called }
-  claim last Udp.receive_now returned :empty or Clock.monotonic.calls.first()?.result == result.0
+  claim last Udp.receive_now returned :empty
+    or Clock.monotonic.calls.first()?.result == result.heard_until
 
   started_at = Clock.monotonic()
   for _ in 0..max_backlog {
@@ -62,13 +69,13 @@ pub fn receive_backlog(
     datagram.clear()
     match Udp.receive_now(socket, edit datagram, max_udp_size) {
       :ok(_, _) => receive_datagram(datagram)
-      :empty => return (now, now)
+      :empty => return Reading { heard_until: now, finished_at: now }
       :refused => {}
       :closed => quit_without_socket()
     }
   }
 
-  (started_at, Clock.monotonic())
+  Reading { heard_until: started_at, finished_at: Clock.monotonic() }
 }
 
 pub fn receive_until_canceled(socket: net.Socket, edit datagram: List<u8>) {

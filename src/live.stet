@@ -1,4 +1,4 @@
-// The one Stage that the server's tasks share.
+// The one Stage that the server's tasks share, and how it follows the store.
 import server/saved_state
 import ./channels { ChannelSet }
 import ./saved { database }
@@ -39,4 +39,31 @@ pub fn restore(
   state = database.state()
   stage.adopt(state.target(), state.shoot().retargets, started_at)
   stage
+}
+
+// Has the Stage match the selected pass's latest exposure. The store decides which that is, since a
+// change can be saved even though its own task failed or was stopped.
+pub fn follow_store(now: MonotonicTime) {
+  // The Stage is left with the exposure that's on disk, and all of its hold is for that exposure.
+  claim last saved_state.Database<saved.State>.state returned state
+    and ((last Live.is_following(number, seen) returned true
+        and number == state.shoot().target()
+        and seen == state.shoot().retargets)
+      or last Live.adopt(adopted, count, _) returned _
+        and identical(adopted, state.target())
+        and count == state.shoot().retargets)
+
+  // Nothing else disturbs the hold.
+  claim before Live.adopt(_, _, _) {
+    (last saved_state.Database<saved.State>.state returned state
+      and last Live.is_following(number, seen) returned false
+      and number == state.shoot().target()
+      and seen == state.shoot().retargets)
+  }
+
+  state = database.state()
+  shoot = state.shoot()
+  if not Live.is_following(shoot.target(), shoot.retargets) {
+    Live.adopt(state.target(), shoot.retargets, now)
+  }
 }

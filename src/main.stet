@@ -25,8 +25,15 @@ claim never uses saved.save_exposure except [commands.mark]
 claim never uses commands.mark except [talk.reply_to_mark]
 
 // Only a check knows that the queue has been read, so nothing else judges the lights.
-claim never uses live.Live.look except [monitor.check_status]
 claim never uses live.Live.status except [monitor.check_status]
+claim never uses live.Live.look except [monitor.update_for_mark]
+claim never uses monitor.update_for_mark except [monitor.check_status]
+
+// These have no other callers, so the claims on the ones listed cover every call.
+claim never uses live.Live.attend except [live.restore, monitor.update_stage]
+claim never uses live.Live.forget_silent except [monitor.update_stage]
+claim never uses live.Live.adopt except [live.restore, live.follow_store]
+claim never uses live.follow_store except [monitor.update_stage]
 
 data Options {
   sacn: net.Address,     // where lighting data arrives, over UDP (the standard port is 5568)
