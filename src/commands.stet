@@ -1,9 +1,12 @@
 // What each of the operator's commands does. talk.stet has their words.
 import ./live { Live }
 import ./notice { Posted, wait_for_check }
-import ./saved { database }
+import ./saved { Scope, database }
 import ./shoot { Pass }
-import ./stage { Look, Obstacle, Scope, Status }
+import ./stage { Look, Status }
+
+// A mark came before the server had listened long enough to hear every live sender.
+pub data StillStarting {}
 
 // Returns the status from the latest check, unless there has been a stall since.
 pub fn latest_status() -> Status {
@@ -34,14 +37,14 @@ fn fresh_snapshot() -> (Pass, Look) {
   // The queue is read after the start is over, so every live sender has been heard.
   claim before Live.is_starting(at) { last Clock.monotonic returned now and at == now }
   claim before wait_for_check(_) { last Live.is_starting returned false }
-  claim (fails Obstacle(:starting)) or last Live.is_starting returned false
+  claim (fails StillStarting) or last Live.is_starting returned false
 
-  if Live.is_starting(Clock.monotonic()) { fail Obstacle.starting }
+  if Live.is_starting(Clock.monotonic()) { fail StillStarting {} }
   if not wait_for_check(:snapshot) { fail NoAnswer {} }
   snapshot = Posted.snapshot() else panic("a check that's asked for a snapshot posts one")
   match take snapshot {
     :taken(pass, look) => (pass, look)
-    :refused(obstacle) => fail obstacle
+    :refused(refusal) => fail refusal
   }
 }
 

@@ -3,7 +3,8 @@
 import ./channels { ChannelSet }
 import ./packet { Packet, Priority }
 import ./samples { at, sends, stops }
-import ./stage { Exposure, Scope, Stage, check_scope }
+import ./saved { MissingUniverse, Scope, check_scope }
+import ./stage { Exposure, Stage }
 
 // Things happen on whole beats, and the model also looks halfway between them.
 const beat_ms = 500
@@ -181,7 +182,8 @@ fn mark(edit model: Model, edit stage: Stage, edit latest: Exposure?, scope: Sco
   look = stage.look(at(model.ms))
   dead = model.saved.keys().first_where(universe => model.levels(universe).is_empty())
   if scope is :whole_set and dead is some(universe) {
-    expect check_scope(latest, look, scope) fails :mismatch(universe, :no_sender)
+    expect check_scope(latest, look, scope) fails MissingUniverse(missing)
+      and missing.id == universe
     return
   }
 

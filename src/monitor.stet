@@ -43,7 +43,7 @@ fn update_for_mark(socket: net.Socket, edit buffer: List<u8>) -> (MonotonicTime,
   reading = update_stage(socket, edit buffer)
   now = reading.finished_at
   if reading.may_have_missed(next_timeout) { return (now, :refused(:stalled)) }
-  look = Live.look(now) catch obstacle { return (now, :refused(obstacle)) }
+  look = Live.look(now) catch refusal { return (now, :refused(refusal)) }
   (now, :taken(database.state().shoot().selected, look))
 }
 

@@ -10,7 +10,7 @@ import ./inbox { max_backlog }
 import ./notice { Notice }
 import ./packet { UniverseId }
 import ./samples { lit }
-import ./stage { Look, Obstacle, Status }
+import ./stage { Look, LookRefusal, Status }
 import ./wire { datagram }
 
 // Times are in milliseconds from startup. The lights are marked at 3 s, and there's no hold time.
@@ -97,7 +97,7 @@ FakeSocket is Udp {
 
 with fake_net, Fs, Disk, Disks, FileInfo, FileControl = FakeDisk.new(), Env = FakeEnv.new()
 
-type Outcome = marked(Look) | refused(Obstacle) | told(Status)
+type Outcome = marked(Look) | refused(LookRefusal) | told(Status)
 
 // An operator sends `mark anyway` or `status` at this time, or else after the reply before it.
 data Ask { ms: Int, is_mark: Bool }
@@ -109,7 +109,7 @@ fn obey(is_mark: Bool) -> Outcome {
     return :told(fresh_status() else panic("nothing cancels it"))
   }
 
-  _ = mark(:anyway) catch Obstacle(obstacle) { return :refused(obstacle) }
+  _ = mark(:anyway) catch LookRefusal(refusal) { return :refused(refusal) }
   :marked(database.state().target()?.look else panic("it was marked"))
 }
 

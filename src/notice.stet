@@ -1,13 +1,13 @@
 // How the operators' tasks ask the monitor for a check, and how they get its outcome.
 import tasks
 import ./shoot { Pass }
-import ./stage { Look, Obstacle, Status }
+import ./stage { Look, LookRefusal, Status }
 
 // Every check works out the status. It only takes a snapshot as well if it's asked to.
 pub type Request = status | snapshot
 
 // The levels for a mark. The pass comes with them, since a switch may be saved ahead of the mark.
-pub type Snapshot = taken(Pass, Look) | refused(Obstacle)
+pub type Snapshot = taken(Pass, Look) | refused(LookRefusal)
 
 // The outcome of the latest check, and what's wanted of the next.
 pub type Notice {

@@ -2,8 +2,16 @@
 import server/rules
 import server/saved_state
 import server/store
+import ./packet { UniverseId }
 import ./shoot { Pass, Shoot }
-import ./stage { Exposure, Look, Scope }
+import ./stage { Exposure, Look }
+
+// Whether a mark has to cover every universe of the exposure before it, or may leave out those that
+// have no sender.
+pub type Scope = whole_set | anyway
+
+// A mark had to cover this universe, but it has no sender.
+pub data MissingUniverse { id: UniverseId }
 
 pub type State {
   saved_shoot: Shoot? = none,                     // none until the first change
@@ -117,6 +125,21 @@ fn State.keep(edit self, take shoot: Shoot) {
   @saved_shoot = shoot
 }
 
+// Refuses a mark of `look` if a universe of the latest exposure has lost its sender.
+pub fn check_scope(latest: Exposure?, look: Look, scope: Scope) fails MissingUniverse {
+  claim if fails MissingUniverse(missing) {
+    scope is :whole_set
+      and (latest is some(before) and before.look.has(missing.id))
+      and not look.has(missing.id)
+  }
+
+  if scope is :whole_set and latest is some(before) {
+    for id, _ in before.look {
+      if not look.has(id) { fail MissingUniverse { id } }
+    }
+  }
+}
+
 // A mark is judged here, inside the change, since the Stage doesn't know of an exposure that's
 // still being saved.
 fn State.record(edit self, pass: Pass, look: Look, scope: Scope) -> Int {
@@ -140,7 +163,7 @@ fn State.record(edit self, pass: Pass, look: Look, scope: Scope) -> Int {
 
   claim if succeeds { result == (old self).shoot().highest + 1 }
 
-  stage.check_scope(@latest(pass), look, scope)
+  check_scope(@latest(pass), look, scope)
   var shoot = @shoot()
   number = shoot.mark(pass)
   @looks.put(number, look)
@@ -198,7 +221,7 @@ pub fn save_exposure(pass: Pass, look: Look, scope: Scope) -> Int {
   }
 
   // The change isn't run while the disk is failing, and a dead universe still has to be named.
-  stage.check_scope(database.state().latest(pass), look, scope)
+  check_scope(database.state().latest(pass), look, scope)
   database.change(rules.no_caller(), (state, _) => state.record(pass, look, scope))
 }
 

@@ -34,7 +34,7 @@ test "levels can only be saved under the next number" {
 test "a mark has to cover its own pass's latest exposure, and no other" {
   var state = inheriting(7, 10)
   elsewhere: Look = Map.of_pairs([(2, lit(20))])
-  expect state.record(1, elsewhere, :whole_set) fails :mismatch(1, :no_sender)
+  expect state.record(1, elsewhere, :whole_set) fails MissingUniverse { id: 1 }
   expect state.record(2, elsewhere, :whole_set) == 8
   expect state.latest(1) == Exposure { number: 7, look: look_at(10) }
   expect state.latest(2) == Exposure { number: 8, look: elsewhere }

@@ -19,11 +19,16 @@ pub type Look = Map<UniverseId, Levels>
 
 pub data Exposure { number: Int, look: Look }
 
-// Whether a mark has to cover every universe of the exposure before it, or may leave out those that
-// have no sender.
-pub type Scope = whole_set | anyway
+// Why the set isn't ready.
+pub type Obstacle = stalled | overloaded | mismatch(UniverseId, Mismatch)
 
-pub type Obstacle = starting | stalled | no_senders | overloaded | mismatch(UniverseId, Mismatch)
+// Why there are no levels to take for a mark.
+pub type LookRefusal =
+  | stalled
+  | overloaded
+  | no_senders
+  | conflict(UniverseId)
+  | out_of_step(UniverseId)
 
 pub type Status =
   | unmarked
@@ -391,7 +396,7 @@ pub fn Stage.next_timeout(self) -> MonotonicTime {
 }
 
 // Returns the current levels, for a new exposure.
-pub fn Stage.look(self, now: MonotonicTime) -> Look fails Obstacle {
+pub fn Stage.look(self, now: MonotonicTime) -> Look fails LookRefusal {
   claim if succeeds {
     every id, universe in @universes { universe.matches(result.get(id), levels.exact, now) }
   }
@@ -406,18 +411,14 @@ pub fn Stage.look(self, now: MonotonicTime) -> Look fails Obstacle {
   spec is_overloaded = now <= @overloaded_until
   spec has_sender = any _, universe in @universes { universe.has_sender(now) }
   claim if succeeds { has_sender and not is_overloaded }
-  claim (fails Obstacle(:stalled)) == (now <= @stalled_until)
-  claim if fails Obstacle(obstacle) {
-    match obstacle {
-      :starting => false
+  claim (fails LookRefusal(:stalled)) == (now <= @stalled_until)
+  claim if fails LookRefusal(refusal) {
+    match refusal {
       :stalled => now <= @stalled_until
       :overloaded => is_overloaded
       :no_senders => not has_sender
-      :mismatch(id, why) => @universes.get(id) is some(universe) and match why {
-        :conflict => universe.has_conflict(now)
-        :out_of_step => universe.is_out_of_step(now)
-        :no_sender | :differs(_) => false
-      }
+      :conflict(id) => @universes.get(id) is some(universe) and universe.has_conflict(now)
+      :out_of_step(id) => @universes.get(id) is some(universe) and universe.is_out_of_step(now)
     }
   }
 
@@ -428,30 +429,14 @@ pub fn Stage.look(self, now: MonotonicTime) -> Look fails Obstacle {
   for id, universe in @universes {
     match universe.control(now) {
       :nobody => {}
-      :conflict => fail :mismatch(id, :conflict)
-      :out_of_step => fail :mismatch(id, :out_of_step)
+      :conflict => fail :conflict(id)
+      :out_of_step => fail :out_of_step(id)
       :agreed(levels) => look[id] = levels
     }
   }
 
   if look.is_empty() { fail :no_senders }
   look
-}
-
-// Refuses a mark of `look` if a universe of the latest exposure has lost its sender.
-pub fn check_scope(latest: Exposure?, look: Look, scope: Scope) fails Obstacle {
-  claim if fails Obstacle(obstacle) {
-    scope is :whole_set
-      and obstacle is :mismatch(id, :no_sender)
-      and (latest is some(before) and before.look.has(id))
-      and not look.has(id)
-  }
-
-  if scope is :whole_set and latest is some(before) {
-    for id, _ in before.look {
-      if not look.has(id) { fail :mismatch(id, :no_sender) }
-    }
-  }
 }
 
 // Whether the running hold is for exposure `number`, with no other one to match in between.
@@ -490,7 +475,6 @@ pub fn Stage.adopt(edit self, exposure: Exposure?, retargets: Int, from: Monoton
 // Whether `obstacle` really keeps the lights from matching `look`.
 spec fn Stage.has_fault(self, obstacle: Obstacle, look: Look, now: MonotonicTime) -> Bool {
   match obstacle {
-    :starting | :no_senders => false  // Those are only reasons to refuse a mark.
     :stalled => now <= @stalled_until
     :overloaded => now <= @overloaded_until
     :mismatch(id, why) => match @universes.get(id) {

@@ -27,7 +27,7 @@ test "a look has the levels in control of each universe that has a sender" {
 test "there's no look without a sender, or while tied senders disagree" {
   expect after([]).look(at(0)) fails :no_senders
   expect after([sends(0, 10)]).look(at(2501)) fails :no_senders
-  expect after([sends(0, 10), sends(0, 11, sender: 2)]).look(at(0)) fails :mismatch(1, :conflict)
+  expect after([sends(0, 10), sends(0, 11, sender: 2)]).look(at(0)) fails :conflict(1)
 }
 
 test "the start lasts for 2.5 s, whatever has been heard" {
@@ -240,7 +240,7 @@ test "tied senders have to agree even on an ignored channel" {
   var stage = marked_ignoring("1/2")
   stage.receive(sends_slots(0, [200, 9, 255], sender: 2), at(1000))
   expect stage.status(at(1000)) == :waiting(1, :mismatch(1, :conflict))
-  expect stage.look(at(1000)) fails :mismatch(1, :conflict)
+  expect stage.look(at(1000)) fails :conflict(1)
   stage.receive(sends_slots(101, [200, 9, 255]), at(1000))
   expect stage.status(at(1999)) == :holding(1) and stage.status(at(2000)) == :ready(1)
 }

@@ -2,10 +2,11 @@
 import error
 import net
 import server/listener
-import ./commands
+import ./commands { StillStarting }
 import ./notice
+import ./saved { MissingUniverse, Scope }
 import ./shoot { CutbackRefusal, Pass }
-import ./stage { Obstacle, Scope, Status }
+import ./stage { LookRefusal, Obstacle, Status }
 
 const max_line_size = 256
 
@@ -39,9 +40,7 @@ fn parse_command(line: [u8]) -> Command? {
 
 fn describe(obstacle: Obstacle) -> Text {
   match obstacle {
-    :starting => "starting"
     :stalled => "stalled"
-    :no_senders => "no-senders"
     :overloaded => "overloaded"
     :mismatch(id, :no_sender) => "no-sender universe {id}"
     :mismatch(id, :conflict) => "conflict universe {id}"
@@ -77,7 +76,13 @@ fn reply_to_mark(scope: Scope) -> Text {
 
   number = commands.mark(scope) catch e {
     return match e {
-      Obstacle(obstacle) => "refused {describe(obstacle)}\n"
+      StillStarting(_) => "refused starting\n"
+      LookRefusal(:stalled) => "refused stalled\n"
+      LookRefusal(:overloaded) => "refused overloaded\n"
+      LookRefusal(:no_senders) => "refused no-senders\n"
+      LookRefusal(:conflict(id)) => "refused conflict universe {id}\n"
+      LookRefusal(:out_of_step(id)) => "refused out-of-step universe {id}\n"
+      MissingUniverse(missing) => "refused no-sender universe {missing.id}\n"
       NoAnswer(_) => "error not-saved\n"
       error.Error(cause) => reply_to_failed_save("an exposure", cause)
     }
