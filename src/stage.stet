@@ -11,9 +11,6 @@ import ./universe { Mismatch, Output, Stream, Universe, timeout }
 const max_universes = 1024
 const max_senders = 16  // in each universe
 
-// To go any longer without attending to the socket is a stall.
-const max_gap = 500ms
-
 // The levels of every universe that has a sender.
 pub type Look = Map<UniverseId, Levels>
 
@@ -35,21 +32,6 @@ pub type Status =
   | waiting(exposure: Int, Obstacle)
   | holding(exposure: Int)
   | ready(exposure: Int)
-
-// What can still be said of a status that was worked out this long ago.
-pub fn Status.after(self, age: Duration) -> Status {
-  claim if age <= 500ms or self is :unmarked {
-    result == self
-  } else {
-    result is :waiting(_, :stalled)
-  }
-
-  if age <= max_gap { return self }
-  match self {
-    :unmarked => :unmarked
-    :waiting(number, _) | :holding(number) | :ready(number) => :waiting(number, :stalled)
-  }
-}
 
 pub type Stage {
   hold: Duration,
@@ -100,6 +82,27 @@ pub fn Stage.is_starting(self, now: MonotonicTime) -> Bool {
   now - @listening_since < timeout
 }
 
+// Whether it's a stall to go this long without attending to the socket. That's asked at two times.
+// The check that follows a stall asks in `Stage.attend`, which holds up the set from then on. But
+// an operator's task may resume ahead of that check, with a status from before the stall still to
+// send. The Stage doesn't know yet, so that task asks in `Status.after`.
+fn is_stall(gap: Duration) -> Bool { gap > 500ms }
+
+// What can still be said of a status that was worked out this long ago.
+pub fn Status.after(self, age: Duration) -> Status {
+  claim if age <= 500ms or self is :unmarked {
+    result == self
+  } else {
+    result is :waiting(_, :stalled)
+  }
+
+  if not is_stall(age) { return self }
+  match self {
+    :unmarked => :unmarked
+    :waiting(number, _) | :holding(number) | :ready(number) => :waiting(number, :stalled)
+  }
+}
+
 // Notes that by `now`, every packet that arrived before `heard_until` has been received. The clock
 // stands still while the machine sleeps, so only the date shows that kind of stall.
 pub fn Stage.attend(edit self, heard_until: MonotonicTime, now: MonotonicTime, date: Moment) {
@@ -120,7 +123,7 @@ pub fn Stage.attend(edit self, heard_until: MonotonicTime, now: MonotonicTime, d
   }
 
   gap = max(now - @heard_until, date - (@last_date else date))
-  if gap > max_gap { @stalled_until = now + timeout }
+  if is_stall(gap) { @stalled_until = now + timeout }
   @heard_until = heard_until
   @last_date = date
 }
