@@ -430,6 +430,15 @@ pub fn Stage.look(self, now: MonotonicTime) -> Look fails LookRefusal {
 
   var look: Look = Map()
   for id, universe in @universes {
+    // Without this, the first claim takes a long search.
+    invariant every each, its_universe in @universes {
+      if _rest.has(each) {
+        not look.has(each)
+      } else {
+        its_universe.matches(look.get(each), levels.exact, now)
+      }
+    }
+
     match universe.control(now) {
       :nobody => {}
       :conflict => fail :conflict(id)
