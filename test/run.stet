@@ -1,6 +1,4 @@
-// Runs the built server on real sockets, with as many universes and senders as it has room for,
-// with datagrams from the shortest to the longest, with stalls, with the longest cutback, and with
-// the longest list of ignored channels.
+// Runs the built server on real sockets and with real signals, and at its largest sizes.
 import codec
 import exec
 import net
@@ -28,30 +26,49 @@ fn datagram(sender: Int, universe: Int, sequence: u8, level: u8) -> List<u8> {
 
 fn hex(digits: Str) -> List<u8> { codec.from_hex(digits) else panic("that isn't hex") }
 
+// The desks and the operator of one server.
 type Rig {
   desk: net.Socket,
   operator: net.Conn,
-  sequence: u8 = 254,
+  sender_count: Int,  // in each universe
   last_universe: Int = universes,
-  sender_count: Int = senders,
+  sequence: u8 = 254,
 }
 
-fn Rig.new(port: net.Port) -> Rig {
+fn Rig.new(port: net.Port, sender_count: Int = 1) -> Rig {
   :ok(desk) = Udp.connect("127.0.0.1", port) else panic("there's no UDP socket")
-  Rig { desk, operator: net.connect("127.0.0.1", port) }
+  Rig { desk, operator: net.connect("127.0.0.1", port), sender_count }
 }
 
-fn Rig.ask(self, command: Str) -> Text {
-  @operator.add("{command}\n".bytes)
-  @reply()
-}
+fn Rig.tell(self, command: Str) { @operator.add("{command}\n".bytes) }
 
 fn Rig.reply(self) -> Text {
   (@operator.next() else panic("the server hung up")).utf8_lossy()
 }
 
+// The next reply has to be one of these lines.
+fn Rig.expect_one_of(self, lines: [Str]) {
+  reply = @reply()
+  if not lines.any(line => reply == "{line}\n") {
+    Log.line("expected {lines.join(" or ")}, but got {reply}")
+    panic("a reply was wrong")
+  }
+}
+
+fn Rig.expect_reply(self, command: Str, expected: Str) {
+  @tell(command)
+  @expect_one_of([expected])
+}
+
 fn Rig.send(self, bytes: [u8]) {
   if Udp.write(@desk, bytes) is not :sent { panic("a datagram wasn't sent") }
+}
+
+// The next packet from the first sender in universe 1.
+fn Rig.next_packet(edit self, level: u8) -> List<u8> {
+  bytes = datagram(0, 1, @sequence, level)
+  @sequence +%= 1
+  bytes
 }
 
 // Each of these comes from a sender that there's no room for, so taking one would overload the set.
@@ -81,14 +98,15 @@ fn Rig.send_frame(edit self, level: u8) {
 }
 
 // Datagrams can be lost, so this keeps sending as a desk does.
-fn Rig.send_until(edit self, level: u8, expected: Str) {
+fn Rig.send_until(edit self, level: u8, status: Str) {
   for _ in 0..30 {
     @send_frame(level)
-    if @ask("status") == expected { return }
+    @tell("status")
+    if @reply() == "{status}\n" { return }
   }
 
-  Log.line("expected {expected}, but got {@ask("status")}")
-  panic("the status was wrong")
+  @expect_reply("status", status)
+  panic("the status came too late")
 }
 
 fn start_server(port: net.Port, folder: Str = "data", ignored: Str? = none) -> exec.Child {
@@ -119,62 +137,51 @@ fn stop_server(take server: exec.Child) {
   if exec.stop(server, :term, 10s) is not :exited(0) { panic("the server didn't stop cleanly") }
 }
 
+fn kill_server(take server: exec.Child) {
+  if exec.stop(server, :kill, 10s) is not :killed(_) { panic("the server wasn't killed") }
+}
+
 fn signal(server: exec.Child, kind: unix.SignalKind) {
   if Exec.signal(server, kind, false) is not :done { panic("a signal wasn't sent") }
 }
 
-// Stalls the server while `backlog` packets at `level` arrive, then one that's brighter, and then a
-// command. Returns the reply.
-fn Rig.ask_in_stall(edit self, server: exec.Child, backlog: Int, level: u8, command: Str) -> Text {
+// Stalls the server while these datagrams arrive and then any command, and for `pause` after that.
+fn Rig.stall(self, server: exec.Child, queued: [List<u8>], command: Str?, pause: Duration) {
   signal(server, :stop)
-  for i in 0..=backlog {
-    @send(datagram(0, 1, @sequence, if i < backlog { level } else { level + 1 }))
-    @sequence +%= 1
-  }
-
-  @operator.add("{command}\n".bytes)
-  _ = tasks.sleep(20ms)
+  for bytes in queued { @send(bytes) }
+  if command is some(line) { @tell(line) }
+  _ = tasks.sleep(pause)
   signal(server, :cont)
-  @reply()
 }
 
-fn check_stalls(port: net.Port) {
-  server = start_server(port, "stalls")
+// This many packets at `level`, and then one that's brighter.
+fn Rig.backlog(edit self, count: Int, level: u8) -> List<List<u8>> {
+  List.filled_by(count + 1, i => @next_packet(if i < count { level } else { level + 1 }))
+}
+
+// No status or mark overlooks a change that's queued behind other packets.
+fn check_change_behind_backlog(port: net.Port) {
+  server = start_server(port, "backlog")
   var rig = Rig(port)
   wait_for_start()
-  rig.send(datagram(0, 1, rig.sequence - 1, 10))
+  rig.send(rig.next_packet(10))
   _ = tasks.sleep(20ms)
-  if rig.ask("mark") != "marked 1\n" { panic("the mark failed") }
+  rig.expect_reply("mark", "marked 1")
 
   // Each mark saves the level that the next round's backlog has.
   for round in 0..=50 {
-    backlog = 3 * round
-    level = u8(10 + 2 * round)
-    status = rig.ask_in_stall(server, backlog, level, "status")
-    if status != "waiting {round + 1} differs universe 1 channel 1\n" {
-      Log.line("after a backlog of {backlog}, got {status}")
-      panic("the status overlooked a packet that had arrived")
-    }
+    (count, level, exposure) = (3 * round, u8(10 + 2 * round), round + 1)
+    rig.stall(server, rig.backlog(count, level), "status", 20ms)
+    rig.expect_one_of(["waiting {exposure} differs universe 1 channel 1"])
 
-    reply = rig.ask_in_stall(server, backlog, level + 1, "mark")
-    if reply != "marked {round + 2}\n" { panic("the mark failed") }
+    rig.stall(server, rig.backlog(count, level + 1), "mark", 20ms)
+    rig.expect_one_of(["marked {exposure + 1}"])
     _ = tasks.sleep(20ms)
-    status_after = rig.ask("status")
-    if status_after != "holding {round + 2}\n" and status_after != "ready {round + 2}\n" {
-      Log.line("after a backlog of {backlog}, got {status_after}")
-      panic("the mark overlooked a packet that had arrived")
-    }
+    rig.tell("status")
+    rig.expect_one_of(["holding {exposure + 1}", "ready {exposure + 1}"])
   }
 
   stop_server(server)
-}
-
-fn Rig.expect_reply(self, command: Str, expected: Str) {
-  reply = @ask(command)
-  if reply != "{expected}\n" {
-    Log.line("expected {expected} for {command}, but got {reply}")
-    panic("a reply was wrong")
-  }
 }
 
 const oversized_rounds: [(Int, Str, Str)] = [
@@ -184,23 +191,19 @@ const oversized_rounds: [(Int, Str, Str)] = [
   (70, "mark", "marked 3"),
 ]
 
-// In a short stall, a change is queued behind a run of oversized datagrams.
-fn check_oversized_runs(port: net.Port) {
+// Nor one that's queued behind a run of oversized datagrams.
+fn check_change_behind_oversized(port: net.Port) {
   server = start_server(port, "oversized")
   var rig = Rig(port)
   wait_for_start()
-  rig.send(datagram(0, 1, 0, 200))
+  rig.send(rig.next_packet(200))
   rig.expect_reply("mark", "marked 1")
 
   for i, (count, command, expected) in oversized_rounds {
     _ = tasks.sleep(50ms)
-    signal(server, :stop)
-    for _ in 0..count { rig.send([0; 1501]) }
-    rig.send(datagram(0, 1, u8(i + 1), u8(7 + i)))
-    rig.operator.add("{command}\n".bytes)
-    _ = tasks.sleep(100ms)
-    signal(server, :cont)
-    if rig.reply() != "{expected}\n" { panic("oversized datagrams hid a change") }
+    oversized = List.filled(count, List.filled(1501, u8(0)))
+    rig.stall(server, oversized + [rig.next_packet(u8(7 + i))], command, 100ms)
+    rig.expect_one_of([expected])
     if command == "mark" {
       _ = tasks.sleep(300ms)
       rig.expect_reply("status", expected.replace("marked", "ready"))
@@ -213,15 +216,12 @@ fn check_oversized_runs(port: net.Port) {
 // The desk dies during a stall that's long enough to count.
 fn check_long_stall(port: net.Port) {
   server = start_server(port, "long-stall")
-  rig = Rig(port)
+  var rig = Rig(port)
   wait_for_start()
-  rig.send(datagram(0, 1, 0, 200))
+  rig.send(rig.next_packet(200))
   rig.expect_reply("mark", "marked 1")
 
-  signal(server, :stop)
-  rig.send(datagram(0, 1, 1, 200))
-  _ = tasks.sleep(600ms)
-  signal(server, :cont)
+  rig.stall(server, [rig.next_packet(200)], none, 600ms)
   rig.expect_reply("status", "waiting 1 stalled")
   rig.expect_reply("mark anyway", "refused stalled")
   _ = tasks.sleep(2600ms)
@@ -234,7 +234,6 @@ fn check_long_stall(port: net.Port) {
 fn check_longest_cutback(port: net.Port) {
   first = start_server(port, "passes")
   var rig = Rig(port)
-  rig.sender_count = 1
   wait_for_start()
   for _ in 0..3 { rig.send_frame(50) }
   for pass in 1..=8 {
@@ -243,7 +242,7 @@ fn check_longest_cutback(port: net.Port) {
     rig.expect_reply("mark", "marked {pass}")
   }
 
-  rig.send_until(60, "waiting 8 differs universe 1 channel 1\n")
+  rig.send_until(60, "waiting 8 differs universe 1 channel 1")
   for _ in 0..3 { rig.send_frame(60) }
   for number in 9..=120 {
     rig.send_frame(60)
@@ -251,18 +250,17 @@ fn check_longest_cutback(port: net.Port) {
     rig.expect_reply("mark", "marked {number}")
   }
 
-  if exec.stop(first, :kill, 10s) is not :killed(_) { panic("the server wasn't killed") }
+  kill_server(first)
 
   second = start_server(port, "passes")
   rig = Rig(port)
-  rig.sender_count = 1
   rig.expect_reply("pass", "pass 1 exposure 120")
   rig.expect_reply("cutback 19", "refused too-far")
   rig.expect_reply("cutback 20", "back-to 20")
   wait_for_start()
-  rig.send_until(50, "ready 1\n")
+  rig.send_until(50, "ready 1")
   rig.expect_reply("pass 8", "pass 8 exposure 20")
-  rig.send_until(60, "ready 20\n")
+  rig.send_until(60, "ready 20")
   rig.expect_reply("mark", "marked 121")
   stop_server(second)
 }
@@ -277,12 +275,11 @@ fn check_longest_list(port: net.Port) {
 
   first = start_server(port, "ignored", list)
   var rig = Rig(port)
-  rig.sender_count = 1
   wait_for_start()
   for _ in 0..3 { rig.send_frame(50) }
   rig.expect_reply("mark", "marked 1")
-  rig.send_until(60, "waiting 1 differs universe {universes} channel 512\n")
-  rig.send_until(50, "ready 1\n")
+  rig.send_until(60, "waiting 1 differs universe {universes} channel 512")
+  rig.send_until(50, "ready 1")
   rig.last_universe -= 1
   rig.send_frame(255)
   rig.expect_reply("status", "ready 1")
@@ -290,44 +287,48 @@ fn check_longest_list(port: net.Port) {
 
   second = start_server(port, "ignored")
   rig = Rig(port)
-  rig.sender_count = 1
   wait_for_start()
-  rig.send_until(255, "waiting 1 differs universe 1 channel 1\n")
-  rig.send_until(50, "ready 1\n")
+  rig.send_until(255, "waiting 1 differs universe 1 channel 1")
+  rig.send_until(50, "ready 1")
   stop_server(second)
+}
+
+// With as many universes and senders as there's room for, an exposure outlasts a stop and a kill,
+// junk has no effect, and a universe can be struck.
+fn check_largest_set(port: net.Port) {
+  first = start_server(port)
+  var rig = Rig(port, senders)
+  wait_for_start()
+  for _ in 0..3 { rig.send_frame(200) }
+  rig.expect_reply("mark", "marked 1")
+  rig.send_until(201, "waiting 1 differs universe 1 channel 1")
+  rig.send_until(200, "ready 1")
+  stop_server(first)
+
+  second = start_server(port)
+  rig = Rig(port, senders)
+  rig.send_until(200, "ready 1")
+  rig.send_junk()
+  rig.expect_reply("mark", "marked 2")
+  kill_server(second)
+
+  third = start_server(port)
+  rig = Rig(port, senders)
+  rig.send_until(200, "ready 2")
+  rig.last_universe -= 1
+  rig.send_until(200, "waiting 2 no-sender universe {universes}")
+  rig.expect_reply("mark", "refused no-sender universe {universes}")
+  rig.expect_reply("mark anyway", "marked 3")
+  rig.send_until(200, "ready 3")
+  stop_server(third)
 }
 
 fn main() {
   port = settings.port("PORT") else panic("PORT isn't set")
-  check_oversized_runs(port)
-  check_stalls(port)
+  check_change_behind_backlog(port)
+  check_change_behind_oversized(port)
   check_long_stall(port)
   check_longest_cutback(port)
   check_longest_list(port)
-
-  first = start_server(port)
-  var rig = Rig(port)
-  wait_for_start()
-  for _ in 0..3 { rig.send_frame(200) }
-  if rig.ask("mark") != "marked 1\n" { panic("the mark failed") }
-  rig.send_until(201, "waiting 1 differs universe 1 channel 1\n")
-  rig.send_until(200, "ready 1\n")
-  stop_server(first)
-
-  second = start_server(port)
-  rig = Rig(port)
-  rig.send_until(200, "ready 1\n")
-  rig.send_junk()
-  if rig.ask("mark") != "marked 2\n" { panic("a malformed datagram had an effect") }
-  if exec.stop(second, :kill, 10s) is not :killed(_) { panic("the server wasn't killed") }
-
-  third = start_server(port)
-  rig = Rig(port)
-  rig.send_until(200, "ready 2\n")
-  rig.last_universe -= 1
-  rig.send_until(200, "waiting 2 no-sender universe {universes}\n")
-  if rig.ask("mark") != "refused no-sender universe {universes}\n" { panic("it wasn't refused") }
-  if rig.ask("mark anyway") != "marked 3\n" { panic("the universe wasn't struck") }
-  rig.send_until(200, "ready 3\n")
-  stop_server(third)
+  check_largest_set(port)
 }
