@@ -26,6 +26,13 @@ fn datagram(sender: Int, universe: Int, sequence: u8, level: u8) -> List<u8> {
 
 fn hex(digits: Str) -> List<u8> { codec.from_hex(digits) else panic("that isn't hex") }
 
+fn check_reply(reply: Str, allowed: [Str]) {
+  if not allowed.any(text => reply == "{text}\n") {
+    Log.line("expected {allowed.join(" or ")}, but got {reply}")
+    panic("a reply was wrong")
+  }
+}
+
 // The desks and the operator of one server.
 type Rig {
   desk: net.Socket,
@@ -47,13 +54,7 @@ fn Rig.reply(self) -> Text {
 }
 
 // The next reply has to be one of these lines.
-fn Rig.expect_one_of(self, lines: [Str]) {
-  reply = @reply()
-  if not lines.any(line => reply == "{line}\n") {
-    Log.line("expected {lines.join(" or ")}, but got {reply}")
-    panic("a reply was wrong")
-  }
-}
+fn Rig.expect_one_of(self, lines: [Str]) { check_reply(@reply(), lines) }
 
 fn Rig.expect_reply(self, command: Str, expected: Str) {
   @tell(command)
@@ -229,6 +230,34 @@ fn check_long_stall(port: net.Port) {
   stop_server(server)
 }
 
+// Returns all that the server sends before it closes the connection.
+fn read_to_end(connection: net.Conn) -> Text {
+  var bytes = List<u8>()
+  while connection.next() is some(more) { bytes.extend(more) }
+  bytes.utf8_lossy()
+}
+
+// One client closes its sending side, which a scene can't do, and one sends a bad line.
+fn check_clients_that_leave(port: net.Port) {
+  server = start_server(port, "clients")
+  var rig = Rig(port)
+  wait_for_start()
+  rig.send(rig.next_packet(200))
+  rig.expect_reply("mark", "marked 1")
+  _ = tasks.sleep(300ms)
+
+  watcher = net.connect("127.0.0.1", port)
+  watcher.add(" pass\nwatch\n".bytes)
+  Net.shutdown(watcher)
+  check_reply(read_to_end(watcher), ["pass 1 exposure 1\nready 1"])
+
+  stranger = net.connect("127.0.0.1", port)
+  stranger.add("STATUS\n".bytes)
+  check_reply(read_to_end(stranger), ["error unknown-command"])
+  rig.expect_reply("status", "ready 1")
+  stop_server(server)
+}
+
 // Fills the server with all the exposures that it keeps, each of every universe, and then cuts back
 // as far as it can.
 fn check_longest_cutback(port: net.Port) {
@@ -328,6 +357,7 @@ fn main() {
   check_change_behind_backlog(port)
   check_change_behind_oversized(port)
   check_long_stall(port)
+  check_clients_that_leave(port)
   check_longest_cutback(port)
   check_longest_list(port)
   check_largest_set(port)
