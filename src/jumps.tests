@@ -1,7 +1,7 @@
 // A desk's count can seem to jump: it restarts, a long run of its packets is lost, or one turns up
 // so late that it looks new. This judges Stage by what the desks are really asking for.
 import ./packet { Packet, Priority }
-import ./samples { at, lit, sends, stops }
+import ./samples { at, lit, look_at, sends, stops }
 import ./stage { Exposure, Stage }
 import ./wire { datagram }
 
@@ -63,7 +63,7 @@ test "once a desk has sent two packets, neither its old levels nor its backup st
   start_codes: [u8; 3],
 ) {
   var stage = Stage(200ms, 0, at(-2500))
-  stage.adopt(Exposure { number: 1, look: Map.of_pairs([(1, lit(saved_level))]) }, 0, at(0))
+  stage.adopt(Exposure { number: 1, look: look_at(saved_level) }, 0, at(0))
   stage.receive(packet_for(before, 1, count), at(0))
 
   level = level_in_control([after, backup].filter_map(cue => cue))

@@ -1,8 +1,8 @@
 // Compares Stage with a slow model of SPEC.md. The model keeps every packet, counts without
 // wrapping, and looks at the lights at every moment.
 import ./channels { ChannelSet }
-import ./packet { Packet, Priority }
-import ./samples { at, sends, stops }
+import ./packet { Content, Priority }
+import ./samples { at, lit, packet_with }
 import ./saved { MissingUniverse, Scope, check_scope }
 import ./stage { Exposure, Stage }
 
@@ -152,16 +152,15 @@ fn deliver(edit model: Model, edit stage: Stage, send: Send, kind: Kind, order: 
     model.hear_behind(heard, order)
   }
 
-  stop = stops(u8.wrap(count), send.sender, send.universe())
   priority: Priority = if send.is_high { 200 } else { 0 }
-  packet = match kind {
-    :levels => sends(stop.sequence, send.level, send.sender, priority, stop.universe)
-    :stop => stop
-    :alternate => Packet { ..stop, content: :alternate(priority) }
-    :preview => Packet { ..stop, content: :preview }
+  content: Content = match kind {
+    :levels => :levels(priority, lit(send.level))
+    :stop => :stop
+    :alternate => :alternate(priority)
+    :preview => :preview
   }
 
-  stage.receive(packet, at(model.ms))
+  stage.receive(packet_with(u8.wrap(count), content, send.sender, send.universe()), at(model.ms))
 }
 
 fn mark(edit model: Model, edit stage: Stage, edit latest: Exposure?, scope: Scope) {

@@ -8,8 +8,7 @@ import ./channels { ChannelSet }
 import ./commands { fresh_status, mark }
 import ./inbox { max_backlog }
 import ./notice { Notice }
-import ./packet { UniverseId }
-import ./samples { lit }
+import ./samples { look_at }
 import ./stage { Look, LookRefusal, Status }
 import ./wire { datagram }
 
@@ -142,10 +141,6 @@ fn run_machine(arrivals: [Arrival], stall: Stall?, asks: [Ask]) -> Run {
       tasks.cancel_when(() => operate(asks), () => run(socket))
     }
   }
-}
-
-fn look_at(level: u8, universes: Int = 1) -> Look {
-  Map.of_pairs(List.filled_by(universes, i => (UniverseId(i + 1), lit(level))))
 }
 
 const differs: Status = :waiting(1, :mismatch(1, :differs(1)))

@@ -1,6 +1,4 @@
-import ./samples { lit }
-
-fn look_at(level: u8) -> Look { Map.of_pairs([(1, lit(level))]) }
+import ./samples { lit, look_at }
 
 fn inheriting(number: Int, level: u8) -> State {
   State { inherited: Exposure { number, look: look_at(level) } }

@@ -1,14 +1,19 @@
-import ./samples { at, lit, sends, stops }
+import ./samples { at, lit, sends, sends_slots, stops }
 
-fn after(packets: [Packet], tolerance: u8 = 0) -> Stage {
-  var stage = Stage(1s, tolerance, at(-2500))
+fn after(packets: [Packet], tolerance: u8 = 0, ignoring: Str? = none) -> Stage {
+  ignored = match ignoring {
+    some(list) => channels.parse(list) else panic("the list is good")
+    none => ChannelSet()
+  }
+
+  var stage = Stage(1s, tolerance, at(-2500), ignored)
   for packet in packets { stage.receive(packet, at(0)) }
   stage
 }
 
 // The packets arrive, and exposure 1 is marked, at time 0. The hold is a second.
-fn marked_after(packets: [Packet], tolerance: u8 = 0) -> Stage {
-  var stage = after(packets, tolerance)
+fn marked_after(packets: [Packet], tolerance: u8 = 0, ignoring: Str? = none) -> Stage {
+  var stage = after(packets, tolerance, ignoring)
   stage.adopt(Exposure { number: 1, look: stage.look(at(0)) }, 0, at(0))
   stage
 }
@@ -53,7 +58,7 @@ test "a level matches if it's within the tolerance, either way" {
 test "the last channel counts too" {
   var stage = marked_after([sends(0, 10)]), changed = lit(10)
   changed[511] = 1
-  stage.receive(Packet { ..sends(1, 10), content: :levels(100, changed) }, at(0))
+  stage.receive(sends_slots(1, changed), at(0))
   expect stage.status(at(1000)) == :waiting(1, :mismatch(1, :differs(512)))
 }
 
@@ -201,43 +206,30 @@ test "in a flood, a stall lasts until 2.5 s after all that was queued during it 
   expect stage.look(at(5540)) fails :stalled and stage.look(at(5541)) fails :no_senders
 }
 
-fn sends_slots(sequence: u8, slots: [u8], sender: u8 = 1) -> Packet {
-  Packet { ..sends(sequence, 0, sender), content: :levels(100, levels.from_slots(slots)) }
-}
-
-// Exposure 1 is marked at time 0, at levels 200, 0, 255. The desk has counted to 100.
-fn marked_ignoring(list: Str) -> Stage {
-  var stage = Stage(1s, 0, at(-2500), channels.parse(list) else panic("the list is good"))
-  stage.receive(sends_slots(100, [200, 0, 255]), at(0))
-  stage.adopt(Exposure { number: 1, look: stage.look(at(0)) }, 0, at(0))
-  stage
-}
-
 test "an ignored channel may go from dark to full, or from full to dark, and a look has its level" {
-  var stage = marked_ignoring("1/2-3")
+  var stage = marked_after([sends_slots(100, [200, 0, 255])], ignoring: "1/2-3")
   stage.receive(sends_slots(101, [200, 255, 0]), at(900))
   expect stage.status(at(1000)) == :ready(1)
   expect stage.look(at(1000)).get(1) == levels.from_slots([200, 255, 0])
 }
 
 test "a flicker beside an ignored channel starts the hold again" {
-  var stage = marked_ignoring("1/2,2/1-3")
+  var stage = marked_after([sends_slots(100, [200, 0, 255])], ignoring: "1/2,2/1-3")
   stage.receive(each(sends_slots(101, [201, 9, 255]), sends_slots(101, [200, 9, 254])), at(900))
   stage.receive(sends_slots(102, [200, 9, 255]), at(900))
   expect stage.status(at(1899)) == :holding(1) and stage.status(at(1900)) == :ready(1)
 }
 
 test "a backup that differs only on an ignored channel takes over without a break" {
-  var stage = marked_ignoring("1/2")
+  var stage = marked_after([sends_slots(100, [200, 0, 255])], ignoring: "1/2")
   stage.receive(sends_slots(101, [200, 7, 255]), at(0))
-  backup = Packet { ..stops(0, sender: 2), content: :levels(50, levels.from_slots([200, 9, 255])) }
-  stage.receive(backup, at(2000))
+  stage.receive(sends_slots(0, [200, 9, 255], sender: 2, priority: 50), at(2000))
   if each(false, true) { stage.forget_silent(at(2501)) }
   expect stage.status(at(2501)) == :ready(1)
 }
 
 test "tied senders have to agree even on an ignored channel" {
-  var stage = marked_ignoring("1/2")
+  var stage = marked_after([sends_slots(100, [200, 0, 255])], ignoring: "1/2")
   stage.receive(sends_slots(0, [200, 9, 255], sender: 2), at(1000))
   expect stage.status(at(1000)) == :waiting(1, :mismatch(1, :conflict))
   expect stage.look(at(1000)) fails :conflict(1)
@@ -246,7 +238,7 @@ test "tied senders have to agree even on an ignored channel" {
 }
 
 test "a saved universe needs a sender that's in step, even if all its channels are ignored" {
-  var stage = marked_ignoring("1/1-512")
+  var stage = marked_after([sends_slots(100, [200, 0, 255])], ignoring: "1/1-512")
   expect stage.status(at(2501)) == :waiting(1, :mismatch(1, :no_sender))
   for sequence in 0..2 { stage.receive(sends(u8(sequence), 200), at(1000)) }
   expect stage.status(at(1000)) == :waiting(1, :mismatch(1, :out_of_step))

@@ -1,4 +1,4 @@
-import ./samples { at, lit, sends, stops }
+import ./samples { at, lit, packet_with, sends, stops }
 
 fn after(packets: [Packet]) -> Universe {
   var universe = Universe()
@@ -48,10 +48,7 @@ test "only a packet that's ahead replaces the levels, wherever the count wraps" 
 
 test "neither a repeat nor a packet without levels keeps old levels live" {
   var universe = after([sends(5, 10)])
-  universe.receive(
-    each(sends(5, 10), Packet { ..stops(6), content: each(:preview, :alternate(100)) }),
-    at(2000),
-  )
+  universe.receive(each(sends(5, 10), packet_with(6, each(:preview, :alternate(100)))), at(2000))
   expect universe.control(at(2500)) == :agreed(lit(10))
   expect universe.control(at(2501)) == :nobody
 }
@@ -81,7 +78,7 @@ test "a sender is out of step once it counts up from 20 or more behind" {
 test "a sender stays out of step until it sends levels or a stop in order, or goes silent" {
   var universe = after([sends(100, 10)])
   for sequence in 0..2 { universe.receive(sends(u8(sequence), 20), at(1000)) }
-  universe.receive(Packet { ..stops(101), content: each(:preview, :alternate(100)) }, at(1000))
+  universe.receive(packet_with(101, each(:preview, :alternate(100))), at(1000))
   expect universe.control(at(3500)) == :out_of_step and universe.control(at(3501)) == :nobody
 
   is_stop = each(true, false)
@@ -98,7 +95,7 @@ test "a sender that's out of step doesn't matter while it's outranked" {
 }
 
 test "previews don't put a sender out of step" {
-  previews = List.filled_by(3, i => Packet { ..stops(u8(i)), content: :preview })
+  previews = List.filled_by(3, i => packet_with(u8(i), :preview))
   expect after([sends(100, 10)] + previews).control(at(0)) == :agreed(lit(10))
 }
 
@@ -108,7 +105,7 @@ test "a packet with another start code can raise the priority that's in doubt, b
     sends(100, 10, priority: 50),
     sends(0, 30, sender: 2),
     sends(0, 20, priority: Priority(first)),
-    Packet { ..stops(1), content: :alternate(Priority(second)) },
+    packet_with(1, :alternate(Priority(second))),
   ])
   expect universe.control(at(0)) == :out_of_step
 }
@@ -120,7 +117,7 @@ test "a sender that counts up from under 20 behind is out of step once its old l
   for sequence in sequences { universe.receive(sends(sequence, 20), at(1000)) }
 
   // That doesn't put the timeout off.
-  universe.receive(Packet { ..stops(101), content: each(:preview, :alternate(150)) }, at(2000))
+  universe.receive(packet_with(101, each(:preview, :alternate(150))), at(2000))
   expect universe.control(at(2500)) == :agreed(lit(10))
   expect universe.control(at(2501)) == :out_of_step and universe.control(at(3500)) == :out_of_step
   expect universe.control(at(3501)) == :agreed(lit(50))
