@@ -1,9 +1,34 @@
 # Stage Lighting Hold Receiver
-Receives sACN (ANSI E1.31) lighting data over UDP, and tells a stop-motion camera operator when the
-lights match the previous exposure.
+On a stop-motion set, each frame has to be lit like the one before. This server listens to the
+lighting desk, and tells the camera operator when it is. You *mark* an exposure, which saves the
+current levels, and the server says `ready` once the lights have matched them for the *hold time*.
 
-    stet build
-    tmp/main --sacn 127.0.0.1:5568 --control 127.0.0.1:5569 --hold 2s
+The desk sends sACN (ANSI E1.31) over UDP. Each packet has the levels of one *universe*, which is a
+numbered group of up to 512 channels. If several desks send a universe, the one with the highest
+priority has control. A desk loses control if it says that it's stopping, or is silent for 2.5 s.
+
+## Trying it without a desk
+Run this in bash, from this folder. demo/desk.sh stands in for a desk, with one channel at level 200.
+
+```bash
+stet build
+tmp/main --sacn 127.0.0.1:5568 --control 127.0.0.1:5569 --data "$(mktemp -d)" &
+server=$!
+demo/desk.sh 5568 200 &
+desk=$!
+sleep 4  # The server takes no marks for its first 2.5 s.
+exec 3<>/dev/tcp/127.0.0.1/5569
+printf 'mark\nwatch\n' >&3
+head -n 3 <&3
+kill $desk $server
+```
+
+The server logs a few notes about its new data folder, and says that it's listening. Then you get
+`marked 1` and `holding 1`, and a second later `ready 1`.
+
+## Running it on a set
+Start the server as above, with a data folder that you'll keep, and have the desk send unicast sACN
+to the `--sacn` address. Stop it with Ctrl-C or SIGTERM.
 
 | Option | Meaning |
 |-|-|
@@ -17,14 +42,7 @@ lights match the previous exposure.
 If an option is given twice, only its last value is read. So a second `--ignore` replaces the first.
 
 ## Marking and watching
-The operator sends a line for each command. With the desk running, try this in bash:
-
-    sleep 3  # The server takes no marks for its first 2.5 s.
-    exec 3<>/dev/tcp/127.0.0.1/5569
-    printf 'mark\nwatch\n' >&3
-    cat <&3
-
-It prints `marked 1` and `holding 1`, and two seconds later `ready 1`.
+The operator connects to the `--control` address, and sends a line for each command.
 
 - `mark` saves the current levels as exposure N of the selected pass, and replies `marked N`. Or it
   replies `refused` with one of the reasons below, and changes nothing. If the disk fails, it replies
