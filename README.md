@@ -41,6 +41,17 @@ to the `--sacn` address. Stop it with Ctrl-C or SIGTERM.
 
 If an option is given twice, only its last value is read. So a second `--ignore` replaces the first.
 
+| Exit code | Meaning |
+|-|-|
+| 0 | The server was told to stop, and stopped cleanly |
+| 2 | An option is bad |
+| 3 | Another server is using the data folder |
+| 4 | The data folder is damaged |
+| 1 | Something else failed, such as an address that's already taken |
+
+Stet's runtime can also end it with 101 after a bug, 102 if memory runs out, or 143 if a shutdown
+interrupts a write.
+
 ## Marking and watching
 The operator connects to the `--control` address, and sends a line for each command.
 
@@ -53,6 +64,10 @@ The operator connects to the `--control` address, and sends a line for each comm
 - `watch` does too, and from then on sends the status again when it changes, which is checked every
   20 ms. The connection still takes commands.
 
+A watcher that reads slowly gets old lines, and a watcher can stay at `ready` during a stall or its
+own slow mark. So a camera script should ask `status`, on a connection that isn't watching, just
+before it fires.
+
 | Refusal | Meaning |
 |-|-|
 | `starting` | The server has listened for under 2.5 s, so a live desk may not have been heard. This comes ahead of any other reason |
@@ -62,7 +77,8 @@ The operator connects to the `--control` address, and sends a line for each comm
 | `conflict universe U`, `out-of-step universe U`, `overloaded` | As for a status |
 
 The lights match if every channel is within the tolerance of its saved level. A universe that isn't
-in the exposure has to be dark, or have no sender.
+in the exposure has to be dark, or have no sender. With a tolerance, the lights can creep from frame
+to frame, since each mark is the next reference.
 
 | Status | Meaning |
 |-|-|
@@ -109,6 +125,14 @@ P and N have one to nine digits. Both commands work from startup, whatever the d
 are confirmed once they're on disk. If the disk fails, they reply as `mark` does. The hold starts
 again whenever one changes the exposure to match, and no hold starts in the first 2.5 s.
 
+A pass's first mark can lack a dead universe, since that pass has no earlier exposure to check it
+against. So see that every universe is being sent before you make one.
+
+## The data folder
+A mark, a switch or a cutback that has been confirmed survives a crash or a power loss. But confirmed
+marks can be lost if the data folder is replaced while it's in use, or if its log is cut short after
+a crash, as by a bad copy. So stop the server before you move or copy the folder.
+
 A data folder from before there were passes opens with its exposure in pass 1. Once anything has
 been saved in it, the older server can't open it.
 
@@ -141,6 +165,8 @@ The server only knows what the packets tell it, and each has a count of just one
 | It restarts further behind | The same | Until two of its packets that aren't previews have arrived in order, and at most 2.5 s. If its first two arrive swapped, that takes a third |
 | Its old levels time out before two such packets have arrived | It counts as gone, so its backup can be called ready or marked | Until its next levels arrive, which is at most 2.5 s more |
 | One stray packet turns up over 128 behind, or after its desk has been silent for 2.5 s | It looks new, so its old levels can be called ready or marked | Until its desk has sent two more packets, or up to 20 if they look only a little late, and at most 2.5 s |
+| A later packet, such as per-channel priority, overtakes a desk's levels | Those levels look late and are lost, so the ones before them can be called ready or marked | Until that desk's next levels arrive, and at most 2.5 s |
+| A preview also says that it's stopping | That stops the desk's live output, so its backup can be called ready or marked | Until that desk's next levels arrive |
 | The network loses packets, or the server stalls and its queue overflows | The hold doesn't start again, and the last levels that were heard can be called ready or marked | Until that desk's next packet arrives, and at most 2.5 s. After that it counts as gone, so a backup is judged in its place for as long as the loss lasts |
 | The server stalls for up to 0.5 s | Packets count from when they're read, so a desk that died during the stall can be called ready or marked after its timeout | Up to 0.5 s longer than the timeout |
 | It does so in a flood of datagrams, just as a desk is due to time out | That desk's next packet may still be queued, so with a hold of under 0.5 s its backup can be called ready. A mark is refused | Until the next check |
@@ -153,105 +179,104 @@ before you shoot. That covers 2.5 s for its old count to time out, 2.5 s for its
 short stall.
 
 ## What's proved
-**Reading a datagram** (src/packet.stet), for any bytes:
-- It's accepted exactly when it's a well-formed data packet. All 16 bytes of the sender's id, the
-  universe, the count, the priority and every level are read from their own places.
-- A stop is read as a stop, and a preview or an alternate start code never as levels, nor as each
-  other.
+Stet's compiler proves these rules for any packets, timing and order of commands. Where part of a
+rule is only tested, the rule says so. They're about the packets that reach the server, so the table
+above still applies. The packet layout is E1.31 as we know it, and hasn't been tried with a real
+desk. The rules about saving assume that Stet's store does what its authors say.
 
-**The rules** (src/universe.stet and src/stage.stet), for any packets and times that they're given:
-- The status is ready only if every universe matches, and the hold time has passed since the last
-  mismatch, the last overload or stall, the last change of exposure and the end of the first 2.5 s.
-  No later packet or timeout makes a mismatch or a stall be forgotten, or changes the exposure, the
-  hold time, the tolerance or the ignored channels.
-- A gap of over 0.5 s between checks makes the set stalled for 2.5 s, and nothing else does. That
-  comes ahead of any other reason in a status, and no levels are taken meanwhile.
+**When you're told `ready`**
+- You're only told `ready` once every universe has matched the selected pass's latest exposure for
+  the whole hold time. That it comes as soon as it should over a whole run is only tested, against a
+  slow model. So is that the line you're sent is the newest status.
+- Even a flicker starts the hold again, and no later packet or timeout can hide it. An overload or a
+  stall starts it again too, and no hold starts in the first 2.5 s.
+- A switch or a cutback starts the hold again if it changes the exposure to match, even if that's
+  undone at once. Otherwise it leaves the hold running.
 - A universe is judged by exactly its highest-priority live senders. It doesn't match if they
   disagree, if a channel that isn't ignored is outside the tolerance, if it was saved and has no
   sender, or if a sender that's out of step may have control.
-- If a universe is given two packets in a row that are behind their sender's count, and count up
-  within 2.5 s, that sender is out of step, unless one is a preview. That's at once if the first was
-  20 or more behind, and otherwise once its old levels time out. One late packet isn't enough. That
-  such packets reach their universe, that it's no sooner, and which priorities the sender may have
-  are only tested.
-- What a `waiting` status blames is really at fault, down to the universe and the channel.
-- A sender's levels stop counting 2.5 s after the server reads them, or when it says that it's
-  stopping. Time spent in the socket's queue isn't counted.
-- A repeated packet, or one that's up to 128 behind, changes no live sender's levels, count or
-  timeout, and doesn't undo a stop, wherever the count wraps. That holds for 2.5 s after the
-  sender's newest packet. The table above says what one byte can't tell.
-- Any other packet takes effect, and only for its own sender in its own universe. The exception is a
+- What a `waiting` status blames is really at fault, down to the universe and the channel. That the
+  line has the right words and numbers is only tested.
+- No packet can change the exposure, the hold time, the tolerance or the ignored channels.
+
+**Which packets count**
+- A datagram of up to 1,500 bytes is accepted exactly when it's a well-formed data packet, and its
+  sender, universe, count, priority and levels are read correctly. A stop is always read as a stop,
+  and a preview or an alternate start code is never taken for levels, nor one for the other. That the
+  socket hands each datagram over just as it was sent is only tested.
+- No datagram can crash the code that reads it or judges the lights. That the server goes on
+  listening whatever arrives is only tested.
+- A desk's levels stop counting when it says that it's stopping, or 2.5 s after the server read them.
+  Time that they spent in the socket's queue isn't counted.
+- For 2.5 s after a desk's newest packet, a repeat or one that's up to 128 behind can't change its
+  levels or its count, keep it live or undo its stop, wherever the count wraps.
+- Any other packet takes effect, and only for its own desk in its own universe. The exception is a
   17th sender or a 1,025th universe, which makes the set overloaded for 2.5 s.
-- Freeing room drops every silent sender and empty universe, and keeps every live sender's levels
-  and count.
-- A mark takes exactly the levels that are in control of each universe with a sender.
-- There are levels to take unless there's a stall, an overload, a conflict, a sender out of step that
-  may have control, or no sender at all. Then the mark is refused, and the reason is true.
-- Reading a datagram and applying these rules can't crash.
+- Each check frees the room of every silent desk and empty universe, and keeps every live desk's
+  levels and count. That there's a check every 20 ms is only tested.
+- Two packets in a row that are behind their desk's count, and count up within 2.5 s, put that desk
+  out of step, unless one is a preview. That's at once if the first was 20 or more behind, and
+  otherwise once its old levels time out. One late packet is never enough. It's only tested that such
+  packets reach this rule, that it applies no sooner, and which priorities the desk may then have.
 
-**Ignored channels** (src/channels.stet and src/stage.stet), for any list:
-- A list is refused if any of its items is bad, and otherwise names just their channels. Reading one
-  item is only tested, and so is passing the list from the command line to the rules.
-- A listed channel matches at any level, and `differs` never names it. Tied senders still have to
-  agree on it at every moment, so even two that send the same effect keep starting the hold again.
-- Every other channel is held to the tolerance, and even a flicker in one starts the hold again.
-- The levels that are taken for a mark include those of the listed channels.
+**Stalls and queued packets**
+- Before it works out a status or takes levels, the server reads the socket until nothing is queued,
+  or for 4,096 datagrams of any size. That the queue holds fewer than that isn't proved, and when
+  measured it held 2,520. That your `status` or `mark` gets such a reading from after you sent it is
+  only tested.
+- A gap of over 0.5 s between checks makes the set `stalled` for 2.5 s, and nothing else does. That
+  comes ahead of any other reason in a status, and no levels are taken meanwhile. It's only tested
+  that the machine's sleep is noticed, and that a status which a stall held up is sent as `stalled`.
 
-**Passes and cutbacks** (src/shoot.stet and src/saved.stet), for any order of commands:
-- A mark gets the next number, and changes no other pass's latest exposure, nor the selected pass.
+**Marks**
+- You're only told `marked` once the store has taken exactly the levels that were in control of each
+  universe with a sender, into the pass that was then selected. That they survive a crash or a power
+  loss, and are loaded at the next start, is only tested.
+- Those levels are from the moment when the queue had been read. If a flood kept it from emptying,
+  they're only taken if no desk was due to time out meanwhile.
+- No mark is taken in the first 2.5 s, which is long enough to hear every live desk. That
+  `refused starting` comes ahead of other reasons is only tested.
+- No levels are taken during a stall, an overload or a conflict, while a desk that's out of step may
+  have control, or with no sender at all. Such a refusal gives a true reason, apart from the
+  `stalled` that a flood can cause. It's only tested that a mark is taken whenever there's no reason
+  to refuse it, and that a refused one leaves the exposure and the hold alone.
+- Only `mark anyway` makes an exposure that lacks a universe of the one before it in its pass, even
+  when operators mark and cut back at once. Only a plain `mark` is refused for that, and the refusal
+  names a saved universe that had no sender.
+
+**Passes and cutbacks**
+- A mark gets the next number, and changes neither the selected pass nor any other pass's latest
+  exposure.
 - A number that's in use keeps its pass and its levels, and one that was taken back never returns.
-  That levels are only saved under the next number is also checked at each save.
-- A cutback takes back exactly the exposures above N, and a switch takes back none. The rule refuses
-  a cutback exactly as the table says, and then changes nothing.
-- A mark only forgets an exposure that no cutback could name or return a pass to, and at most 108 are
-  kept. That the levels of the rest are removed from the store is only tested.
+  Each save also checks that levels only go under the next number.
+- A cutback takes back exactly the exposures above N, and a switch takes back none. A cutback is
+  `too-far` or `no-exposure` exactly as the table says, and then changes nothing. That either command
+  goes through whenever there's no reason to refuse it is only tested.
+- Either is confirmed only once the store has taken it. That it survives a crash or a power loss is
+  only tested.
+- At most 108 exposures are kept, and one is only forgotten if no cutback could name it or return a
+  pass to it. That its levels are then removed from the store is only tested.
 
-**The server around them** (src/main.stet, src/live.stet, src/saved.stet and src/talk.stet):
-- Every packet that's accepted goes to the rules, which are always given the clock's latest
-  reading. That each datagram is read just as it was sent is only tested.
-- Before each status is worked out, the socket is read until it reports that nothing is queued, or
-  for 4,096 datagrams, and oversized ones count like any other. That its queue holds fewer than
-  that isn't proved. When measured, it held 2,520.
-- Each check tells the rules how far the queue has been read, before it works out a status or takes
-  levels. That a sleep of the machine is noticed, and that a status which a stall has held up is sent
-  as `stalled`, are only tested.
-- Each status is worked out for the exposure that's then the selected pass's latest in the store.
-  Only a ready status is written as `ready`. That you're sent the newest status is only tested.
-- A switch or a cutback starts the hold again if it changes that exposure, even if the change is
-  undone at once, and otherwise doesn't.
-- The reply is `marked` only once the store has taken the levels that were in control, into the
-  selected pass. Both are taken by the check that has just read the queue, and as of that moment.
-  If the queue didn't empty, they're only taken if no sender was due to time out meanwhile. That
-  each mark gets the levels of a check that came after it is only tested.
-- A switch or a cutback is confirmed only once the store has taken it.
-- Only the line `mark anyway` makes an exposure that lacks a universe of the one before it in its
-  pass, even when operators mark and cut back at once. Only a plain `mark` is refused for that, and
-  the refusal names a saved universe that had no sender.
-- No mark is taken until 2.5 s after the sACN socket was opened, which is long enough to hear every
-  live sender.
+**Ignored channels**
+- A list is refused if any of its items is bad, and otherwise names just their channels. Reading one
+  item is only tested, and so is passing the list on from the command line.
+- A listed channel matches at any level, and `differs` never names it. Tied desks still have to agree
+  on it at every moment, so even two that send the same effect keep starting the hold again.
+- Every other channel is held to the tolerance, down to a flicker.
+- A mark saves the levels of the listed channels too.
 
-The proofs stop there. The packet layout is E1.31 as we know it, and hasn't been tried with a real
-desk. The proofs about saving assume that Stet's store does what its authors say. REVIEWS.md has the
-bugs that have been found in what isn't proved.
+## What else is only tested
+- The tests cover the options and their defaults, and the exit codes 0 to 3. They check that a bad
+  `--ignore` list leaves the data folder untouched, and that a list lasts for only one run.
+- They cover the rest of the operator's protocol: how commands are read, the words and numbers in a
+  reply, the time limits, and that watchers are told of each change.
+- They check that the server reads the clock afresh each time, and that `status` and `mark` take in
+  the packets that are queued, whatever is ahead of them and wherever a stall falls.
+- They check that operators who mark, switch and cut back at once get the replies of some order of
+  their commands.
+- They check that an older server's data folder opens.
 
-## What's only tested
-- That ready comes as soon as it should over a whole run, which is compared with a slow model.
-- That the server keeps reading the socket whatever arrives, takes datagrams of up to 1,500 bytes,
-  reads the clock afresh each time, and frees room and checks the status every 20 ms.
-- That `status` and `mark` take in the packets that are queued, whatever is ahead of them and
-  wherever a stall falls.
-- The options and their defaults, and that the server exits with 1 if its control port is taken.
-- That a bad `--ignore` list makes it exit with 2 before it touches the data folder, and that a list
-  lasts for only one run.
-- That a mark is taken whenever there's no reason to refuse it, that `refused starting` comes
-  first, and that a refused mark leaves the exposure and the running hold alone.
-- The rest of the operator's protocol: reading the other commands, the other words and the numbers
-  in a reply, the time limits, and that watchers are told of each change.
-- That a switch or a cutback is taken whenever there's no reason to refuse it, and that operators who
-  mark, switch and cut back at once get the replies of some order of their commands.
-- That a confirmed mark, switch or cutback survives a crash or a power loss, and is loaded at the
-  next start, and that an older server's data folder opens.
-
+## Speed and memory
 When measured, 1,024 full universes at 44 frames a second took a fifth of one core and 10 MB. With
 16 such senders in every universe, datagrams were lost, though the operator still got replies.
 Over 6,000 marks of 1,024 universes, memory leveled off at about 90 MB. The data folder rose and
