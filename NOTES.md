@@ -30,8 +30,8 @@ There are none.
     pass, even when operators mark at once.
 13. A cutback returns each pass to its latest exposure that's left, however old. Yet memory and disk
     use don't keep growing over a long shoot.
-14. A refused command changes neither the exposures, their numbers, the selected pass nor the running
-    hold.
+14. A refused command changes neither the exposures, their numbers, the selected pass nor the
+    running hold.
 15. No datagram, however malformed, stops the server.
 
 ## Other rules
@@ -75,12 +75,12 @@ There are none.
   before and after that change.
 - An exposure can't be cut back to until it's on disk.
 - While the disk is failing after `error maybe-saved`, even a switch or a cutback that would change
-  nothing gets an error, since a restart may find something else. Refusals and `pass` alone are still
-  answered.
+  nothing gets an error, since a restart may find something else. Refusals and `pass` alone are
+  still answered.
 
 **The operator's connection**
-- If several things are wrong, and the set isn't starting or stalled, a status or a refusal names one
-  of them.
+- If several things are wrong, and the set isn't starting or stalled, a status or a refusal names
+  one of them.
 - A watcher that falls behind skips to the latest status only once its connection is full. With a
   hold of under 20 ms, a watcher can miss a flicker.
 - A client that closes its sending side gets its replies, and then its watch ends.

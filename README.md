@@ -8,7 +8,7 @@ numbered group of up to 512 channels. If several desks send a universe, the one 
 priority has control. A desk loses control if it says that it's stopping, or is silent for 2.5 s.
 
 ## Trying it without a desk
-Run this in bash, from this folder. demo/desk.sh stands in for a desk, with one channel at level 200.
+Run this in bash, from this folder. demo/desk.sh stands in for a desk with one channel lit.
 
 ```bash
 stet build
@@ -56,8 +56,8 @@ interrupts a write.
 The operator connects to the `--control` address, and sends a line for each command.
 
 - `mark` saves the current levels as exposure N of the selected pass, and replies `marked N`. Or it
-  replies `refused` with one of the reasons below, and changes nothing. If the disk fails, it replies
-  `error not-saved` or `error maybe-saved`.
+  replies `refused` with one of the reasons below, and changes nothing. If the disk fails, it
+  replies `error not-saved` or `error maybe-saved`.
 - `mark anyway` is for a universe that you've struck on purpose. It leaves out the universes that
   have no sender, and has the same replies.
 - `status` replies with one of the lines below.
@@ -129,9 +129,9 @@ A pass's first mark can lack a dead universe, since that pass has no earlier exp
 against. So see that every universe is being sent before you make one.
 
 ## The data folder
-A mark, a switch or a cutback that has been confirmed survives a crash or a power loss. But confirmed
-marks can be lost if the data folder is replaced while it's in use, or if its log is cut short after
-a crash, as by a bad copy. So stop the server before you move or copy the folder.
+A mark, a switch or a cutback that has been confirmed survives a crash or a power loss. But
+confirmed marks can be lost if the data folder is replaced while it's in use, or if its log is cut
+short after a crash, as by a bad copy. So stop the server before you move or copy the folder.
 
 A data folder from before there were passes opens with its exposure in pass 1. Once anything has
 been saved in it, the older server can't open it.
@@ -146,15 +146,15 @@ A listed channel matches at any level, in every pass and exposure, and needn't b
 that isn't in the exposure. A mark still saves its level. The list lasts for one run, so after a
 restart without that channel in it, it's judged by the level that it was marked at.
 
-Each item is `U/C` or `U/C-D`, with commas between them and no spaces. U is from 1 to 63,999, C and D
-are from 1 to 512, D is at least C, and each has one to five digits. Items may come in any order,
+Each item is `U/C` or `U/C-D`, with commas between them and no spaces. U is from 1 to 63,999, C and
+D are from 1 to 512, D is at least C, and each has one to five digits. Items may come in any order,
 repeat or overlap. With any other list, even an empty one, the server exits with 2 before it listens
 or touches the data folder.
 
 The rules about senders still apply. Tied senders that disagree are a `conflict`, even if it's only
-on a listed channel, and a universe can be `no-sender` or `out-of-step`, even if all its channels are
-listed. So give a backup desk that mirrors the main one a lower priority. At the same priority, their
-packets arrive one after the other, and each change of a listed channel starts the hold again.
+on a listed channel, and a universe can be `no-sender` or `out-of-step`, even if all its channels
+are listed. So give a backup desk that mirrors the main one a lower priority. At the same priority,
+their packets arrive one after the other, and each change of a listed channel starts the hold again.
 
 ## When `ready` or a mark can be wrong
 The server only knows what the packets tell it, and each has a count of just one byte.
@@ -202,22 +202,23 @@ desk. The rules about saving assume that Stet's store does what its authors say.
 **Which packets count**
 - A datagram of up to 1,500 bytes is accepted exactly when it's a well-formed data packet, and its
   sender, universe, count, priority and levels are read correctly. A stop is always read as a stop,
-  and a preview or an alternate start code is never taken for levels, nor one for the other. That the
-  socket hands each datagram over just as it was sent is only tested.
-- No datagram can crash the code that reads it or judges the lights. That the server goes on
+  and a preview or an alternate start code is never taken for levels, nor one for the other. That
+  the socket hands each datagram over just as it was sent is only tested.
+- No datagram can crash the code that decodes it or judges the lights. That the server goes on
   listening whatever arrives is only tested.
-- A desk's levels stop counting when it says that it's stopping, or 2.5 s after the server read them.
-  Time that they spent in the socket's queue isn't counted.
+- A desk's levels stop counting when it says that it's stopping, or 2.5 s after the server read
+  them. Time that they spent in the socket's queue isn't counted.
 - For 2.5 s after a desk's newest packet, a repeat or one that's up to 128 behind can't change its
   levels or its count, keep it live or undo its stop, wherever the count wraps.
 - Any other packet takes effect, and only for its own desk in its own universe. The exception is a
   17th sender or a 1,025th universe, which makes the set overloaded for 2.5 s.
-- Each check frees the room of every silent desk and empty universe, and keeps every live desk's
-  levels and count. That there's a check every 20 ms is only tested.
+- Making room forgets every silent desk and empty universe, and keeps every live desk's levels and
+  count. That the server makes room and checks the lights every 20 ms is only tested.
 - Two packets in a row that are behind their desk's count, and count up within 2.5 s, put that desk
   out of step, unless one is a preview. That's at once if the first was 20 or more behind, and
-  otherwise once its old levels time out. One late packet is never enough. It's only tested that such
-  packets reach this rule, that it applies no sooner, and which priorities the desk may then have.
+  otherwise once its old levels time out. One late packet is never enough. It's only tested that
+  such packets reach this rule, that it applies no sooner, and which priorities the desk may then
+  have.
 
 **Stalls and queued packets**
 - Before it works out a status or takes levels, the server reads the socket until nothing is queued,
@@ -250,8 +251,8 @@ desk. The rules about saving assume that Stet's store does what its authors say.
 - A number that's in use keeps its pass and its levels, and one that was taken back never returns.
   Each save also checks that levels only go under the next number.
 - A cutback takes back exactly the exposures above N, and a switch takes back none. A cutback is
-  `too-far` or `no-exposure` exactly as the table says, and then changes nothing. That either command
-  goes through whenever there's no reason to refuse it is only tested.
+  `too-far` or `no-exposure` exactly as the table says, and then changes nothing. That either
+  command goes through whenever there's no reason to refuse it is only tested.
 - Either is confirmed only once the store has taken it. That it survives a crash or a power loss is
   only tested.
 - At most 108 exposures are kept, and one is only forgotten if no cutback could name it or return a
@@ -260,8 +261,8 @@ desk. The rules about saving assume that Stet's store does what its authors say.
 **Ignored channels**
 - A list is refused if any of its items is bad, and otherwise names just their channels. Reading one
   item is only tested, and so is passing the list on from the command line.
-- A listed channel matches at any level, and `differs` never names it. Tied desks still have to agree
-  on it at every moment, so even two that send the same effect keep starting the hold again.
+- A listed channel matches at any level, and `differs` never names it. Tied desks still have to
+  agree on it at every moment, so even two that send the same effect keep starting the hold again.
 - Every other channel is held to the tolerance, down to a flicker.
 - A mark saves the levels of the listed channels too.
 

@@ -2,7 +2,6 @@
 import tasks
 import server/scenarios { wait }
 import ../wire { datagram }
-import ../wire
 import ./rig {
   Desk, ask, backup_desk, count_until_ready, expect_replies, hear, main_desk, play, transmit,
   wait_for_start, with_server,
